@@ -1,0 +1,113 @@
+// The confirmations that a sale needs, and the money that follows from them.
+import ./day { Amount, Minute, Money, Sale }
+
+pub table Kind     | title: Str {
+  buyer_signature  | "the buyer's signature"
+  seller_signature | "the seller's signature"
+  approval         | "the lender's approval"
+  figures          | "the statement of final figures"
+}
+
+pub data Figures { buyer_fees: Amount = 0, seller_fees: Amount = 0, payoff: Amount = 0 }
+
+pub type Terms = buyer_signature | seller_signature | approval(loan: Amount) | figures(Figures)
+
+// An office's word, which is good up to and including the minute that it expires.
+pub data Confirmation { terms: Terms, expires: Minute }
+
+// A sale's latest confirmation of each kind.
+pub data Papers {
+  buyer_signature: Minute? = none,
+  seller_signature: Minute? = none,
+  approval: Expiring<Amount>? = none,
+  figures: Expiring<Figures>? = none,
+}
+
+pub data Expiring<T> { value: T, expires: Minute }
+
+// Where a sale's money comes from, and what's left for the seller.
+pub data Statement {
+  from_loan: Money,
+  from_cash: Money,
+  proceeds: Money,  // negative if the seller owes more than the price brings in
+}
+
+pub fn is_needed(kind: Kind, sale: Sale) -> Bool { kind != :approval or sale.loan > 0 }
+
+pub fn needed_by(sale: Sale) -> List<Kind> { Kind.all.filter(kind => is_needed(kind, sale)) }
+
+pub fn Papers.add(edit self, confirmation: Confirmation) {
+  expires = confirmation.expires
+  match confirmation.terms {
+    :buyer_signature => @buyer_signature = expires
+    :seller_signature => @seller_signature = expires
+    :approval(value) => @approval = Expiring { value, expires }
+    :figures(value) => @figures = Expiring { value, expires }
+  }
+}
+
+pub fn Papers.withdraw(edit self, kind: Kind) {
+  claim @expiry(kind) is none
+
+  match kind {
+    :buyer_signature => @buyer_signature = none
+    :seller_signature => @seller_signature = none
+    :approval => @approval = none
+    :figures => @figures = none
+  }
+}
+
+pub fn Papers.expiry(self, kind: Kind) -> Minute? {
+  match kind {
+    :buyer_signature => @buyer_signature
+    :seller_signature => @seller_signature
+    :approval => @approval?.expires
+    :figures => @figures?.expires
+  }
+}
+
+pub fn Papers.last_until(self, sale: Sale, minute: Minute) -> Bool {
+  claim result
+    == (@buyer_signature is some(buyer)
+      and minute <= buyer
+      and @seller_signature is some(seller)
+      and minute <= seller
+      and @figures is some(figures)
+      and minute <= figures.expires
+      and (sale.loan == 0 or (@approval is some(approval) and minute <= approval.expires)))
+
+  Kind.all.all(kind => {
+    not is_needed(kind, sale) or (@expiry(kind) is some(expires) and minute <= expires)
+  })
+}
+
+// Returns none until the offices have given every amount.
+pub fn Papers.statement(self, sale: Sale) -> Statement? {
+  claim (result is none) == (@figures is none or (sale.loan > 0 and @approval is none))
+
+  // The buyer pays the price and the fees exactly, and borrows no more than was approved.
+  claim if result is some(money) and @figures is some(figures) {
+    money.from_loan + money.from_cash == sale.price + figures.value.buyer_fees
+      and money.from_cash >= 0
+      and 0 <= money.from_loan <= if sale.loan > 0 { @approval?.value else 0 } else { 0 }
+      and money.proceeds + figures.value.payoff + figures.value.seller_fees == sale.price
+  }
+
+  loan: Amount = if is_needed(:approval, sale) { (try @approval).value } else { 0 }
+  work_out(sale.price, loan, (try @figures).value)
+}
+
+// The best guess so far, which is good for planning but never for paying.
+pub fn Papers.estimate(self, sale: Sale) -> Statement {
+  work_out(sale.price, @approval?.value else sale.loan, @figures?.value else Figures {})
+}
+
+fn work_out(price: Amount, loan: Amount, figures: Figures) -> Statement {
+  cost: Money = price + figures.buyer_fees
+  from_loan: Money = if loan < cost { loan } else { cost }
+  Statement {
+    from_loan,
+    from_cash: cost - from_loan,
+    proceeds: price - figures.payoff - figures.seller_fees,
+  }
+}
