@@ -1,0 +1,101 @@
+import ./day_file
+import ./papers { Figures, Terms }
+
+const alder = 0
+const birch = 1
+const noon = 720
+
+// Bell needs all of Alder's proceeds, and all its cash, to buy Birch.
+const chain: Str = `
+  {
+    "households": [{"name": "Ames", "cash": 100}, {"name": "Bell", "cash": 50}, {"name": "Cruz"}],
+    "sales": [
+      {"home": "Alder", "seller": "Bell", "buyer": "Ames", "price": 100},
+      {"home": "Birch", "seller": "Cruz", "buyer": "Bell", "price": 150}
+    ]
+  }
+  `
+
+fn confirmed(text: Str) -> Ledger {
+  var books = Ledger.new(day_file.parse(text))
+  for sale in [alder, birch] {
+    for terms in [Terms.buyer_signature, :seller_signature, :figures(Figures {})] {
+      books.confirm(sale, Confirmation { terms, expires: 2000 })
+    }
+  }
+
+  books
+}
+
+fn both() -> Turns { Map.of_pairs([(alder, 0), (birch, 1)]) }
+
+fn only(sale: SaleId) -> Turns { Map.of_pairs([(sale, 0)]) }
+
+test "a sale's proceeds pay for the purchase once it has closed, and not before" {
+  var books = confirmed(chain)
+  expect books.instruct(only(birch), noon) fails NotReady {}
+  expect books.instruct(both(), noon).map(given => given.sale) == [alder]
+  expect books.instruct(only(birch), noon + 60) fails NotReady {}
+
+  books.settle(alder, :closed)
+  expect books.cash == [0, 150, 0]
+  expect books.instruct(only(birch), noon + 60)[0].money.from_cash == 150
+  expect books.cash == [0, 0, 0]
+}
+
+test "a cent short on either purchase stops both" {
+  var books = confirmed(chain)
+  terms = Terms.figures(Figures { buyer_fees: 0.01 })
+  books.confirm(each(alder, birch), Confirmation { terms, expires: 2000 })
+  expect books.instruct(both(), noon) fails NotReady {}
+}
+
+test "a sale goes without its seller's purchase only by agreement" {
+  var books = confirmed(chain)
+  expect books.instruct(only(alder), noon) fails NotReady {}
+
+  books = confirmed(chain.replace(`"cash": 50`, `"agrees_to_gap": true`))
+  expect books.instruct(only(alder), noon).size == 1
+}
+
+test "the purchase has to be confirmed until its own turn is over, and before the cutoff" {
+  var books = confirmed(chain)
+  expect books.instruct(both(), books.day.cutoff - 29) fails NotReady {}
+
+  books.confirm(birch, Confirmation { terms: :seller_signature, expires: noon + 30 })
+  expect books.instruct(both(), noon + 1) fails NotReady {}
+  expect books.instruct(both(), noon).size == 1
+}
+
+test "a sale waits while its seller's purchase is uncertain" {
+  var books = confirmed(chain.replace(`"cash": 50`, `"cash": 150`))
+  _ = books.instruct(only(birch), noon)
+  expect books.instruct(each(only(alder), both()), noon + 60) fails NotReady {}
+
+  books.settle(birch, :closed)
+  expect books.instruct(only(alder), noon + 60).size == 1
+}
+
+test "a sale is instructed again only if the first instruction never arrived" {
+  var books = confirmed(chain)
+  _ = books.instruct(both(), noon)
+  expect books.instruct(both(), noon) fails NotReady {}
+
+  outcome = each(Outcome.never_arrived, :rejected("no title"))
+  books.settle(alder, outcome)
+  expect books.cash == [100, 50, 0]
+  again = books.instruct(both(), noon) catch _ { [] }
+  expect again.size == if outcome is :never_arrived { 1 } else { 0 }
+}
+
+test "a seller who owes more than the price brings the rest in cash" {
+  var books = confirmed(chain.replace(`"cash": 50`, `"cash": 50, "agrees_to_gap": true`))
+  books.confirm(alder, Confirmation { terms: :figures(Figures { payoff: 150.01 }), expires: 2000 })
+  expect books.instruct(only(alder), noon) fails NotReady {}
+
+  books.confirm(alder, Confirmation { terms: :figures(Figures { payoff: 150 }), expires: 2000 })
+  _ = books.instruct(only(alder), noon)
+  expect books.cash == [0, 0, 0]
+  books.settle(alder, :closed)
+  expect books.cash == [0, 0, 0]
+}
