@@ -45,7 +45,10 @@ pub data Day {
       and sales[id].buyer < households.size
       and households[sales[id].seller].sale == id
       and households[sales[id].buyer].purchase == id
-  }
+  },
+    every household in households {
+      (household.sale else -1) < sales.size and (household.purchase else -1) < sales.size
+    }
 
 pub fn Day.buyer(self, sale: SaleId) -> read Household { @households[@sales[sale].buyer] }
 

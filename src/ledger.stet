@@ -80,8 +80,37 @@ pub fn Ledger.statement(self, sale: SaleId) -> Statement? {
   @papers[sale].statement(@day.sales[sale])
 }
 
+// The rules for one sale of a group, for the claims. `is_ready` is the code that they judge.
+spec fn may_close(books: Ledger, sale: SaleId, turn: Size, turns: Turns, now: Minute) -> Bool {
+  deal = books.day.sales.get(sale) else return false
+  seller = books.day.households[deal.seller]
+  due = now + (turn + 1) * books.day.closing_time
+  books.stages[sale] is :open
+    and due <= books.day.cutoff
+    and books.papers[sale].last_until(deal, due)
+    and books.papers[sale].statement(deal) is some(money)
+    and money.from_cash.units
+      <= books.cash[deal.buyer].units + cents_expected(books, deal.buyer, turn, turns)
+    and books.cash[deal.seller].units + money.proceeds.units >= 0
+    and (seller.agrees_to_gap
+      or seller.purchase is none
+      or (seller.purchase is some(purchase)
+        and (books.stages[purchase] is :closed(_) or turns.has(purchase))))
+}
+
+// How a buyer's own sale in the group changes its funds. Only one with an earlier turn adds to
+// them.
+spec fn cents_expected(books: Ledger, buyer: HouseholdId, turn: Size, turns: Turns) -> Int {
+  own = books.day.households[buyer].sale else return 0
+  own_turn = turns.get(own) else return 0
+  money = books.papers[own].statement(books.day.sales[own]) else return 0
+  if own_turn < turn { money.proceeds.units } else { min(money.proceeds.units, 0) }
+}
+
 // Whether the sale can close in its turn, if those before it in the group close on time.
 fn Ledger.is_ready(self, sale: SaleId, turn: Size, turns: Turns, now: Minute) -> Bool {
+  claim result == may_close(self, sale, turn, turns, now)
+
   due = now + (turn + 1) * @day.closing_time
   @stages[sale] is :open
     and due <= @day.cutoff
@@ -93,8 +122,9 @@ fn Ledger.is_ready(self, sale: SaleId, turn: Size, turns: Turns, now: Minute) ->
 fn Ledger.is_funded(self, sale: SaleId, turn: Size, turns: Turns) -> Bool {
   money = @statement(sale) else return false
   var funds = @cash[@day.sales[sale].buyer]
-  if @day.buyer(sale).sale is some(own) and turns.get(own) is some(own_turn) {
-    own_money = @statement(own) else return false
+  if @day.buyer(sale).sale is some(own)
+      and turns.get(own) is some(own_turn)
+      and @statement(own) is some(own_money) {
     funds += if own_turn < turn { own_money.proceeds } else { -deficit(own_money) }
   }
 
@@ -109,6 +139,41 @@ fn Ledger.houses_the_seller(self, sale: SaleId, turns: Turns) -> Bool {
 
 // Instructs the sales whose turn is 0, provided that the whole group is ready.
 pub fn Ledger.instruct(edit self, turns: Turns, now: Minute) -> List<Instruction> {
+  // A group is refused only if one of its sales isn't ready, and then nothing changes.
+  claim succeeds == every sale, turn in turns { may_close(old self, sale, turn, turns, now) }
+  claim if fails { identical(self, old self) }
+
+  // Each instruction is for a sale that was open, is paid from funds in hand, has the amounts that
+  // the offices confirmed, and is due before any confirmation expires.
+  claim if succeeds {
+    every given in result {
+      turns.get(given.sale) == 0
+        and (old @stages)[given.sale] is :open
+        and @stages[given.sale] == :instructed(given)
+        and given.buyer == @day.sales[given.sale].buyer
+        and given.seller == @day.sales[given.sale].seller
+        and given.money.from_cash <= (old @cash)[given.buyer]
+        and @papers[given.sale].statement(@day.sales[given.sale]) == given.money
+        and given.due == now + @day.closing_time
+        and @papers[given.sale].last_until(@day.sales[given.sale], given.due)
+    }
+  }
+
+  // Nobody sells, without agreeing to a gap, while their purchase is uncertain, rejected or
+  // unconfirmed.
+  claim if succeeds {
+    every given in result {
+      every other in 0..@day.sales.size {
+        if @day.sales[other].buyer == given.seller
+            and not @day.households[given.seller].agrees_to_gap {
+          (old @stages)[other] is :closed(_)
+            or ((old @stages)[other] is :open
+              and @papers[other].last_until(@day.sales[other], given.due))
+        }
+      }
+    }
+  }
+
   if not turns.all((sale, turn) => @is_ready(sale, turn, turns, now)) { fail NotReady {} }
 
   var instructions = List<Instruction>()
@@ -137,6 +202,11 @@ fn Ledger.commit(edit self, sale: SaleId, now: Minute) -> Instruction {
 }
 
 pub fn Ledger.settle(edit self, sale: SaleId, outcome: Outcome) {
+  // Only word that the instruction never arrived opens a sale again, and only a closing pays out.
+  claim (@stages[sale] is :open) == (outcome is :never_arrived)
+  claim (@stages[sale] is :closed(_)) == (outcome is :closed)
+  claim every other in 0..@stages.size { other == sale or @stages[other] == (old @stages)[other] }
+
   :instructed(given) = @stages[sale] else panic("only an instructed sale has an outcome")
   @cash[given.seller] += deficit(given.money)
   if outcome is :closed {
