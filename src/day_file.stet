@@ -2,6 +2,10 @@
 import json { Json }
 import ./day { Amount, Day, Household, HouseholdId, Sale }
 import ./file_values { ClockTime, Label, Length }
+import ./script { Script }
+
+// The day, and a script for each of its sales.
+pub data DayFile { day: Day, scripts: List<Script> }
 
 pub data BadDay { message: Text }
 
@@ -16,17 +20,24 @@ data DayEntry is Json {
 
 data HouseholdEntry is Json { name: Label, cash: Amount = 0, agrees_to_gap: Bool = false }
 
-data SaleEntry is Json { home: Label, seller: Label, buyer: Label, price: Amount, loan: Amount = 0 }
+data SaleEntry is Json {
+  home: Label,
+  seller: Label,
+  buyer: Label,
+  price: Amount,
+  loan: Amount = 0,
+  offices: Script = Script {},
+}
 
 fn refuse(message: Str) -> never { fail BadDay { message } }
 
-pub fn parse(text: [u8]) -> Day {
+pub fn parse(text: [u8]) -> DayFile {
   // A misspelled field would otherwise be skipped, and its default used without a word.
   entry = json.decode_strict<DayEntry>(text) catch e { refuse("{e}") }
   if entry.cutoff.minute <= entry.opens.minute { refuse("the cutoff must be after the opening") }
 
   (households, sales) = link(entry.households, entry.sales)
-  Day {
+  today = Day {
     opens: entry.opens.minute,
     cutoff: entry.cutoff.minute,
     closing_time: entry.closing_time.minutes,
@@ -34,6 +45,8 @@ pub fn parse(text: [u8]) -> Day {
     households,
     sales,
   }
+
+  DayFile { day: today, scripts: entry.sales.map(sale => sale.offices) }
 }
 
 // Replaces names with ids, and tells each household which sale and purchase are its own.

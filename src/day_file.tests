@@ -15,7 +15,7 @@ fn complaint(part: Str, replacement: Str) -> Text {
 }
 
 test "a household is linked to its sale and its purchase" {
-  parsed = parse(two_sales)
+  parsed = parse(two_sales).day
   expect parsed.households[1]
     == Household { name: "Bell", cash: 0, agrees_to_gap: false, sale: 0, purchase: 1 }
   expect parsed.sales[1] == Sale { home: "Birch", seller: 2, buyer: 1, price: 150, loan: 50 }

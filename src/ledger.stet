@@ -8,6 +8,7 @@ pub type Instruction {
   pub readonly buyer: HouseholdId,
   pub readonly seller: HouseholdId,
   pub readonly money: Statement,
+  pub readonly sent: Minute,
   pub readonly due: Minute,  // with no answer by then, the closing is uncertain
 }
 
@@ -194,7 +195,7 @@ fn Ledger.commit(edit self, sale: SaleId, now: Minute) -> Instruction {
     panic("a sale that's ready is open and covered")
   }
 
-  instruction = Instruction { sale, buyer, seller, money, due: now + @day.closing_time }
+  instruction = Instruction { sale, buyer, seller, money, sent: now, due: now + @day.closing_time }
   @cash[buyer] -= money.from_cash
   @cash[seller] -= deficit(money)
   @stages[sale] = :instructed(instruction)

@@ -17,7 +17,7 @@ const chain: Str = `
   `
 
 fn confirmed(text: Str) -> Ledger {
-  var books = Ledger.new(day_file.parse(text))
+  var books = Ledger.new(day_file.parse(text).day)
   for sale in [alder, birch] {
     for terms in [Terms.buyer_signature, :seller_signature, :figures(Figures {})] {
       books.confirm(sale, Confirmation { terms, expires: 2000 })

@@ -22,9 +22,9 @@ fn main() -> u8 {
     return report_error(2, "{e}")
   }
 
-  today = day_file.parse(text) catch e { return report_error(2, e.message) }
+  file = day_file.parse(text) catch e { return report_error(2, e.message) }
 
-  for sale in today.sales { Console.print("{sale.home}: {dollars(sale.price)}") }
+  for sale in file.day.sales { Console.print("{sale.home}: {dollars(sale.price)}") }
 
   0
 }

@@ -14,7 +14,7 @@ fn row(letters: Str, is_ring: Bool = false) -> Ledger {
   }
 
   Ledger.new(
-    day_file.parse("\{\"households\":[{households.join(",")}],\"sales\":[{sales.join(",")}]}")
+    day_file.parse("\{\"households\":[{households.join(",")}],\"sales\":[{sales.join(",")}]}").day
   )
 }
 

@@ -1,0 +1,21 @@
+// The offices that the brokerage deals with: signing agents, lenders and closing agents.
+import ./day { Minute, SaleId }
+import ./ledger { Instruction, Outcome }
+import ./papers { Confirmation, Kind }
+
+pub type Reply =
+  | confirmed(Confirmation)
+  | refused(reason: Text)  // final, and it withdraws an earlier confirmation
+  | not_yet
+  | no_answer
+
+// The time limits are on the simulated clock, so each call gives up by its own deadline.
+pub port Offices {
+  confirm(sale: SaleId, kind: Kind, deadline: Minute) within forever -> Reply
+
+  // This can't be undone. Returns none if there's no answer by the time that it's due.
+  close(instruction: Instruction) within forever -> Outcome?
+
+  // Returns none if the office can't yet say what became of the instruction.
+  inquire(instruction: Instruction) within forever -> Outcome?
+}
