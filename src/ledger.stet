@@ -13,7 +13,7 @@ pub type Instruction {
 }
 
 // An uncertain closing is still `instructed`: its money has left, and its proceeds haven't come.
-pub type Stage = open | instructed(Instruction) | closed(Instruction) | rejected
+pub type Stage = open | instructed(Instruction) | closed(Instruction) | rejected(reason: Text)
 
 // What became of an instruction, once that's known.
 pub type Outcome = closed | rejected(reason: Text) | never_arrived
@@ -46,7 +46,7 @@ pub type Ledger {
 // Payments count from the moment they're instructed, but proceeds only once the sale has closed.
 spec fn cents_moved(stage: Stage, household: Int) -> Int {
   match stage {
-    :open | :rejected => 0
+    :open | :rejected(_) => 0
     :instructed(given) => (if given.seller == household {
       min(given.money.proceeds.units, 0)
     } else {
@@ -218,7 +218,7 @@ pub fn Ledger.settle(edit self, sale: SaleId, outcome: Outcome) {
 
   @stages[sale] = match outcome {
     :closed => :closed(given)
-    :rejected(_) => :rejected
+    :rejected(reason) => :rejected(reason)
     :never_arrived => :open
   }
 }

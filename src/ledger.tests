@@ -1,5 +1,6 @@
 import ./day_file
 import ./papers { Figures, Terms }
+import ./samples { confirm_all }
 
 const alder = 0
 const birch = 1
@@ -16,16 +17,7 @@ const chain: Str = `
   }
   `
 
-fn confirmed(text: Str) -> Ledger {
-  var books = Ledger.new(day_file.parse(text).day)
-  for sale in [alder, birch] {
-    for terms in [Terms.buyer_signature, :seller_signature, :figures(Figures {})] {
-      books.confirm(sale, Confirmation { terms, expires: 2000 })
-    }
-  }
-
-  books
-}
+fn confirmed(text: Str) -> Ledger { confirm_all(Ledger.new(day_file.parse(text).day)) }
 
 fn both() -> Turns { Map.of_pairs([(alder, 0), (birch, 1)]) }
 

@@ -24,6 +24,8 @@ pub data Plan {
   groups: List<Group>,      // each comes after those that it follows
 }
 
+pub fn Group.first_sale(self) -> SaleId { @turns.keys()[0] }
+
 pub fn Group.finish(self) -> Minute { @start + @length }
 
 // How much more than its cash in hand the buyer needs, as far as anyone knows yet.

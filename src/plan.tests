@@ -1,22 +1,4 @@
-import ./day_file
-
-// A row of households, in which each buys the next one's home for 100. A letter says whether it has
-// the cash (rich) or needs its proceeds (poor), and a capital means that it agrees to a gap.
-fn row(letters: Str, is_ring: Bool = false) -> Ledger {
-  var households = List<Text>(), sales = List<Text>()
-  for id, letter in letters.bytes {
-    cash = if letter.lower_ascii() == 'r' { 100 } else { 0 }
-    households.push("\{\"name\":\"{id}\",\"cash\":{cash},\"agrees_to_gap\":{letter < 'a'}}")
-    next = (id + 1) % letters.size
-    if next > 0 or is_ring {
-      sales.push("\{\"home\":\"{id}\",\"buyer\":\"{id}\",\"seller\":\"{next}\",\"price\":100}")
-    }
-  }
-
-  Ledger.new(
-    day_file.parse("\{\"households\":[{households.join(",")}],\"sales\":[{sales.join(",")}]}").day
-  )
-}
+import ./samples { row }
 
 // Each group's sales, with the minute at which each could be instructed.
 fn schedule(books: Ledger) -> Text {

@@ -1,0 +1,33 @@
+// Ledgers for the tests of several modules.
+import ./day_file
+import ./ledger { Ledger }
+import ./papers { Confirmation, Figures, Terms }
+
+// A row of households, in which each buys the next one's home for 100. A letter says whether it has
+// the cash (rich) or needs its proceeds (poor), and a capital means that it agrees to a gap.
+pub fn row(letters: Str, is_ring: Bool = false) -> Ledger {
+  var households = List<Text>(), sales = List<Text>()
+  for id, letter in letters.bytes {
+    cash = if letter.lower_ascii() == 'r' { 100 } else { 0 }
+    households.push("\{\"name\":\"{id}\",\"cash\":{cash},\"agrees_to_gap\":{letter < 'a'}}")
+    next = (id + 1) % letters.size
+    if next > 0 or is_ring {
+      sales.push("\{\"home\":\"{id}\",\"buyer\":\"{id}\",\"seller\":\"{next}\",\"price\":100}")
+    }
+  }
+
+  Ledger.new(
+    day_file.parse("\{\"households\":[{households.join(",")}],\"sales\":[{sales.join(",")}]}").day
+  )
+}
+
+// Gives every sale its signatures and its figures, with no fees, for the whole day.
+pub fn confirm_all(take books: Ledger) -> Ledger {
+  for sale in 0..books.stages.size {
+    for terms in [Terms.buyer_signature, :seller_signature, :figures(Figures {})] {
+      books.confirm(sale, Confirmation { terms, expires: 2000 })
+    }
+  }
+
+  books
+}

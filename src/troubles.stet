@@ -1,0 +1,101 @@
+// Finds what stands in each sale's own way, and how far along the chain that reaches.
+import ./day { Minute, Money, SaleId }
+import ./ledger { Ledger, deficit }
+import ./papers { Kind, needed_by }
+import ./plan { Group, Plan, cash_gap }
+import ./requests { Requests }
+
+pub type Trouble =
+  | missing(Kind)
+  | expiring(Kind)  // it wouldn't last through the sale's turn, if its group started now
+  | refused(Kind, reason: Text)
+  | buyer_short(Money)
+  | seller_short(Money)
+  | circle(short: Money)
+  | uncertain
+  | rejected(reason: Text)
+
+// The worst of a sale's own troubles, and those of every sale that it depends on.
+pub type Outlook = on_track | held | stopped
+
+pub data Review { troubles: List<List<Trouble>>, outlooks: List<Outlook> }
+
+pub fn Review.new(books: Ledger, requests: Requests, plan: Plan, now: Minute) -> Review {
+  var troubles = books.stages.map(stage => {
+    var found = List<Trouble>()
+    match stage {
+      :instructed(given) => if now >= given.due { found.push(:uncertain) }
+      :rejected(reason) => found.push(:rejected(reason))
+      :open | :closed(_) => {}
+    }
+
+    found
+  })
+
+  var outlooks = troubles.map(own => outlook_of(own))
+  for group in plan.groups {
+    var outlook = Outlook.on_track
+    for other in group.follows { outlook = worse(outlook, outlooks[other]) }
+    for sale, turn in group.turns {
+      due = now + (turn + 1) * books.day.closing_time
+      troubles[sale] = paper_troubles(books, requests, sale, due)
+      if not requests.is_refused(sale) {
+        troubles[sale].append(money_troubles(books, requests, sale, group))
+      }
+
+      outlook = worse(outlook, outlook_of(troubles[sale]))
+    }
+
+    for sale, _ in group.turns { outlooks[sale] = outlook }
+  }
+
+  Review { troubles, outlooks }
+}
+
+pub fn Review.outlook(self, group: Group) -> Outlook { @outlooks[group.first_sale()] }
+
+fn outlook_of(troubles: [Trouble]) -> Outlook {
+  if troubles.any(trouble => trouble is :refused(_, _) | :rejected(_)) { return :stopped }
+  if troubles.is_empty() { :on_track } else { :held }
+}
+
+fn worse(a: Outlook, b: Outlook) -> Outlook {
+  if Int(a) >= Int(b) { a } else { b }
+}
+
+fn paper_troubles(books: Ledger, requests: Requests, sale: SaleId, due: Minute) -> List<Trouble> {
+  needed_by(books.day.sales[sale]).filter_map(kind => {
+    if requests.get(sale, kind).state is :refused(reason) { return Trouble.refused(kind, reason) }
+
+    // After a refusal nobody asks for the rest, so their absence is no office's fault.
+    if requests.is_refused(sale) { return none }
+    expires = books.papers[sale].expiry(kind) else return Trouble.missing(kind)
+    if expires < due { Trouble.expiring(kind) } else { none }
+  })
+}
+
+fn money_troubles(books: Ledger, requests: Requests, sale: SaleId, group: Group) -> List<Trouble> {
+  var found = List<Trouble>()
+  money = books.statement(sale) else return found
+  gap = cash_gap(books, sale)
+  if still_to_come(books, requests, sale) is some(coming) and gap > coming {
+    found.push(:buyer_short(gap - coming))
+  }
+
+  seller_gap = deficit(money) - books.cash[books.day.sales[sale].seller]
+  if seller_gap > 0 { found.push(:seller_short(seller_gap)) }
+  if group.is_circle { found.push(:circle(gap)) }
+  found
+}
+
+// What the buyer's own sale will add to its cash, or take from it. Returns none if there's no
+// telling, since the amounts aren't known or that sale won't close.
+fn still_to_come(books: Ledger, requests: Requests, purchase: SaleId) -> Money? {
+  own = books.day.buyer(purchase).sale else return 0
+  match books.stages[own] {
+    :closed(_) => 0
+    :instructed(given) => given.money.proceeds + deficit(given.money)
+    :open if not requests.is_refused(own) => books.statement(own)?.proceeds
+    :open | :rejected(_) => none
+  }
+}

@@ -1,0 +1,56 @@
+import ./papers { Confirmation, Figures, Terms }
+import ./samples { confirm_all, row }
+
+fn review(books: Ledger, now: Minute = 0) -> Review {
+  Review.new(books, Requests.new(books.stages.size), Plan.new(books, now), now)
+}
+
+fn set_figures(edit books: Ledger, sale: SaleId, figures: Figures) {
+  books.confirm(sale, Confirmation { terms: :figures(figures), expires: 2000 })
+}
+
+test "a missing confirmation holds only the sales that depend on it" {
+  var books = confirm_all(row("rpPpp"))
+  books.withdraw(2, :figures)
+  expect review(books).troubles == [[], [], [:missing(:figures)], []]
+  expect review(books).outlooks == [:on_track, :on_track, :held, :held]
+}
+
+test "a confirmation has to last through its own sale's turn" {
+  var books = confirm_all(row("rpp"))
+  for sale in 0..2 {
+    books.confirm(sale, Confirmation { terms: :buyer_signature, expires: 30 })
+  }
+
+  expect review(books, 0).troubles == [[], []]
+  expect review(books, 1).troubles == [[], [:expiring(:buyer_signature)]]
+}
+
+test "a shortfall is found before the sale that funds it is instructed" {
+  var books = confirm_all(row("rpp"))
+  set_figures(edit books, 0, Figures { seller_fees: 0.01 })
+  expect review(books).troubles == [[], [:buyer_short(0.01)]]
+  expect review(books).outlooks == [:held, :held]
+}
+
+test "cash that a household's sale will need isn't spent on its purchase" {
+  var books = confirm_all(row("rrp"))
+  set_figures(edit books, 0, Figures { payoff: 105 })
+  expect review(books).troubles == [[], [:buyer_short(5)]]
+  set_figures(edit books, 0, Figures { payoff: 201 })
+  expect review(books).troubles[0] == [:seller_short(1)]
+}
+
+test "an overdue closing holds those that need it, and a rejected one stops them" {
+  var books = confirm_all(row("rpp"))
+  _ = books.instruct(Plan.new(books, 0).groups[0].turns, 0)
+  expect review(books, 14).outlooks == [:on_track, :on_track]
+  expect review(books, 15) == Review { troubles: [[:uncertain], []], outlooks: [:held, :held] }
+
+  books.settle(0, :rejected("no title"))
+  expect review(books, 15).outlooks == [:stopped, :stopped]
+}
+
+test "a circle says how much cash would let each buyer go first" {
+  expect review(confirm_all(row("pp", is_ring: true))).troubles == [[:circle(100)], [:circle(100)]]
+}
