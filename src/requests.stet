@@ -9,7 +9,10 @@ pub const retry_pause = 5
 
 pub type State = idle(until: Minute) | out(since: Minute) | refused(reason: Text)
 
-pub data Request { state: State = :idle(0) }
+pub data Request {
+  state: State = :idle(0),
+  is_stalled: Bool = false,  // the latest request got neither a yes nor a no
+}
 
 pub type Requests { by_sale: List<List<Request>> }
 
@@ -33,6 +36,7 @@ pub fn Requests.send(edit self, sale: SaleId, kind: Kind, now: Minute) {
 
 pub fn Requests.receive(edit self, sale: SaleId, kind: Kind, reply: Reply, now: Minute) {
   edit request = @by_sale[sale][Int(kind)]
+  request.is_stalled = reply is :not_yet | :no_answer
   request.state = match reply {
     :confirmed(_) => :idle(now)
     :refused(reason) => :refused(reason)

@@ -1,11 +1,13 @@
-// Ledgers for the tests of several modules.
-import ./day_file
+// Days for the tests of several modules.
+import json
+import ./day_file { DayFile }
 import ./ledger { Ledger }
 import ./papers { Confirmation, Figures, Terms }
+import ./script { Script }
 
 // A row of households, in which each buys the next one's home for 100. A letter says whether it has
 // the cash (rich) or needs its proceeds (poor), and a capital means that it agrees to a gap.
-pub fn row(letters: Str, is_ring: Bool = false) -> Ledger {
+pub fn row_file(letters: Str, is_ring: Bool = false) -> DayFile {
   var households = List<Text>(), sales = List<Text>()
   for id, letter in letters.bytes {
     cash = if letter.lower_ascii() == 'r' { 100 } else { 0 }
@@ -16,9 +18,16 @@ pub fn row(letters: Str, is_ring: Bool = false) -> Ledger {
     }
   }
 
-  Ledger.new(
-    day_file.parse("\{\"households\":[{households.join(",")}],\"sales\":[{sales.join(",")}]}").day
-  )
+  day_file.parse("\{\"households\":[{households.join(",")}],\"sales\":[{sales.join(",")}]}")
+}
+
+pub fn row(letters: Str, is_ring: Bool = false) -> Ledger {
+  Ledger.new(row_file(letters, is_ring).day)
+}
+
+pub fn scripted(take file: DayFile, sale: Int, offices: Str) -> DayFile {
+  file.scripts[sale] = json.decode_strict<Script>(offices)
+  file
 }
 
 // Gives every sale its signatures and its figures, with no fees, for the whole day.

@@ -6,7 +6,15 @@ import ./day { Minute }
 const alarms = tasks.Notify.new()
 const all_asleep = tasks.Notify.new()
 
-pub shared port Timeline = DayClock { now, is_quiet, add_task, end_task, set_alarm, tick }
+pub shared port Timeline = DayClock {
+  now,
+  is_quiet,
+  has_no_tasks,
+  add_task,
+  end_task,
+  set_alarm,
+  tick,
+}
 
 pub type DayClock { minute: Minute, awake: Size = 0, sleepers: Map<Minute, Size> = Map() }
 
@@ -15,6 +23,8 @@ pub fn DayClock.new(minute: Minute) -> DayClock { DayClock { minute } }
 fn DayClock.now(self) -> Minute { @minute }
 
 fn DayClock.is_quiet(self) -> Bool { @awake == 0 }
+
+fn DayClock.has_no_tasks(self) -> Bool { @awake == 0 and @sleepers.is_empty() }
 
 // Call this before a task starts, so that the clock waits for it, and `end_task` when it's done.
 fn DayClock.add_task(edit self) { @awake += 1 }

@@ -1,0 +1,118 @@
+// The brokerage's decisions. Each minute, the desk takes in the offices' answers and says what to
+// send next. It does no waiting of its own.
+import ./day { Day, Minute, SaleId }
+import ./ledger { Instruction, Ledger, Outcome }
+import ./offices { Reply }
+import ./papers { Kind, needed_by }
+import ./plan { Group, Plan }
+import ./requests { Requests }
+import ./troubles { Review }
+
+pub type Errand = confirm(SaleId, Kind, deadline: Minute) | close(Instruction)
+
+pub type News = reply(SaleId, Kind, Reply) | outcome(SaleId, Outcome?)
+
+pub type Event =
+  | heard(SaleId, Kind, Reply)
+  | started(List<SaleId>)
+  | instructed(Instruction)
+  | uncertain(SaleId)
+  | settled(SaleId, Outcome)
+
+pub data Entry { at: Minute, event: Event }
+
+pub type Desk {
+  pub readonly books: Ledger,
+  pub readonly log: List<Entry> = [],
+  requests: Requests,
+  started: Set<SaleId> = Set(),  // sales whose group has had its first instruction
+}
+
+pub fn Desk.new(take day: Day) -> Desk {
+  Desk { requests: Requests.new(day.sales.size), books: Ledger.new(day) }
+}
+
+pub fn Desk.has_more_to_send(self, now: Minute) -> Bool {
+  now < @books.day.cutoff and @books.stages.any(stage => stage is :open)
+}
+
+pub fn Desk.step(edit self, news: [News], now: Minute) -> List<Errand> {
+  // Sorting keeps the log the same, whichever of a minute's tasks finished first.
+  for item in news.sorted_by(item => item.order()) {
+    match item {
+      :reply(sale, kind, reply) => @record_reply(sale, kind, reply, now)
+      :outcome(sale, outcome) => @record_outcome(sale, outcome, now)
+    }
+  }
+
+  plan = Plan.new(@books, now)
+  review = Review.new(@books, @requests, plan, now)
+  var errands = List<Errand>()
+  for group in plan.groups {
+    is_in_time = group.finish() <= @books.day.cutoff
+    if group.follows.is_empty() and review.outlook(group) is :on_track and is_in_time {
+      errands.append(@instruct(group, now))
+    } else if now < @books.day.cutoff {
+      errands.append(@ask(group, now))
+    }
+  }
+
+  errands
+}
+
+fn News.order(self) -> (SaleId, Int) {
+  match self {
+    :reply(sale, kind, _) => (sale, Int(kind))
+    :outcome(sale, _) => (sale, Kind.all.size)
+  }
+}
+
+fn Desk.note(edit self, at: Minute, take event: Event) { @log.push(Entry { at, event }) }
+
+fn Desk.record_reply(edit self, sale: SaleId, kind: Kind, reply: Reply, now: Minute) {
+  was_stalled = @requests.get(sale, kind).is_stalled
+  @requests.receive(sale, kind, reply, now)
+  match reply {
+    :confirmed(confirmation) => @books.confirm(sale, confirmation)
+    :refused(_) => @books.withdraw(sale, kind)
+    :not_yet | :no_answer => if was_stalled { return }  // Once in the log is enough.
+  }
+
+  @note(now, :heard(sale, kind, reply))
+}
+
+fn Desk.record_outcome(edit self, sale: SaleId, outcome: Outcome?, now: Minute) {
+  known = outcome else return @note(now, :uncertain(sale))
+  @books.settle(sale, known)
+  @note(now, :settled(sale, known))
+}
+
+fn Desk.instruct(edit self, group: Group, now: Minute) -> List<Errand> {
+  instructions = @books.instruct(group.turns, now) catch _ {
+    panic("the ledger accepts every group in which the review found no trouble")
+  }
+
+  members = group.turns.keys()
+  if not members.all(sale => @started.has(sale)) {
+    @started.extend(members)
+    @note(now, :started(members))
+  }
+
+  for instruction in instructions { @note(now, :instructed(instruction)) }
+  instructions.map(instruction => Errand.close(instruction))
+}
+
+fn Desk.ask(edit self, group: Group, now: Minute) -> List<Errand> {
+  deadline = min(now + @books.day.patience, @books.day.cutoff)
+  var errands = List<Errand>()
+  for sale, _ in group.turns {
+    for kind in needed_by(@books.day.sales[sale]) {
+      if @books.papers[sale].expiry(kind) is none and @requests.may_ask(sale, kind, now) {
+        @requests.send(sale, kind, now)
+        errands.push(:confirm(sale, kind, deadline))
+      }
+    }
+  }
+
+  errands
+}

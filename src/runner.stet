@@ -1,0 +1,67 @@
+// Runs the day. Each of the desk's errands gets a task of its own, so a slow office holds up nobody
+// else, and only the desk's task touches the books.
+import queue
+import tasks
+import ./day_file { DayFile }
+import ./desk { Desk, Errand, News }
+import ./offices { Offices }
+import ./simulation { Simulation }
+import ./timeline { DayClock, Timeline, next_minute }
+
+shared port Inbox = Tray { put, take_all }
+
+type Tray { news: List<News> = [] }
+
+fn Tray.put(edit self, take item: News) { @news.push(item) }
+
+fn Tray.take_all(edit self) -> List<News> { replace(edit @news, []) }
+
+// Even if a task panics, the clock mustn't go on waiting for it.
+unique type RunningTask {} cleanup Timeline.end_task()
+
+// Returns the desk as it stands at the end of the day.
+pub fn run(file: DayFile) -> Desk {
+  var desk = Desk.new(file.day)
+  with Timeline = DayClock.new(file.day.opens), Inbox = Tray {} {
+    with Offices = (Simulation { sales: file.day.sales, scripts: file.scripts }) {
+      queue.Queue<Errand>.new(64).feed_workers(
+        max_tasks: tasks.unlimited,
+        start => work_until_done(edit desk, start),
+        errand => {
+          _running = RunningTask {}
+          Inbox.put(carry_out(errand))
+        },
+      )
+    }
+  }
+
+  desk
+}
+
+fn work_until_done(edit desk: Desk, start: fn(take Errand) -> Bool) {
+  loop {
+    now = Timeline.now()
+    errands = desk.step(Inbox.take_all(), now)
+    if errands.is_empty() and Timeline.has_no_tasks() and not desk.has_more_to_send(now) { return }
+    for errand in errands {
+      Timeline.add_task()
+      if not start(errand) { panic("nothing cancels the desk during the day") }
+    }
+
+    next_minute()
+  }
+}
+
+// A call that breaks says nothing about what the office did, so it counts as no answer.
+fn carry_out(errand: Errand) -> News {
+  match errand {
+    :confirm(sale, kind, deadline) => {
+      answer = Offices.confirm(sale, kind, deadline)
+      :reply(sale, kind, if answer is :ok(reply) { reply } else { :no_answer })
+    }
+    :close(instruction) => {
+      answer = Offices.close(instruction)
+      :outcome(instruction.sale, if answer is :ok(outcome) { outcome } else { none })
+    }
+  }
+}
