@@ -5,10 +5,16 @@ import ./ledger { Instruction, Ledger, Outcome }
 import ./offices { Reply }
 import ./papers { Kind, needed_by }
 import ./plan { Group, Plan }
-import ./requests { Requests }
+import ./requests { Requests, retry_pause }
 import ./troubles { Review }
 
-pub type Errand = confirm(SaleId, Kind, deadline: Minute) | close(Instruction)
+// How long after the cutoff the desk goes on asking about an uncertain closing.
+const overtime = 60
+
+pub type Errand =
+  | confirm(SaleId, Kind, deadline: Minute)
+  | close(Instruction)
+  | inquire(Instruction)
 
 pub type News = reply(SaleId, Kind, Reply) | outcome(SaleId, Outcome?)
 
@@ -25,7 +31,8 @@ pub type Desk {
   pub readonly books: Ledger,
   pub readonly log: List<Entry> = [],
   requests: Requests,
-  started: Set<SaleId> = Set(),  // sales whose group has had its first instruction
+  started: Set<SaleId> = Set(),             // sales whose group has had its first instruction
+  inquiries: Map<SaleId, Minute?> = Map(),  // when next to ask about each uncertain closing
 }
 
 pub fn Desk.new(take day: Day) -> Desk {
@@ -33,7 +40,8 @@ pub fn Desk.new(take day: Day) -> Desk {
 }
 
 pub fn Desk.has_more_to_send(self, now: Minute) -> Bool {
-  now < @books.day.cutoff and @books.stages.any(stage => stage is :open)
+  (now < @books.day.cutoff and @books.stages.any(stage => stage is :open))
+    or (now < @books.day.cutoff + overtime and not @inquiries.is_empty())
 }
 
 pub fn Desk.step(edit self, news: [News], now: Minute) -> List<Errand> {
@@ -47,7 +55,7 @@ pub fn Desk.step(edit self, news: [News], now: Minute) -> List<Errand> {
 
   plan = Plan.new(@books, now)
   review = Review.new(@books, @requests, plan, now)
-  var errands = List<Errand>()
+  var errands = @inquire(now)
   for group in plan.groups {
     is_in_time = group.finish() <= @books.day.cutoff
     if group.follows.is_empty() and review.outlook(group) is :on_track and is_in_time {
@@ -82,9 +90,36 @@ fn Desk.record_reply(edit self, sale: SaleId, kind: Kind, reply: Reply, now: Min
 }
 
 fn Desk.record_outcome(edit self, sale: SaleId, outcome: Outcome?, now: Minute) {
-  known = outcome else return @note(now, :uncertain(sale))
-  @books.settle(sale, known)
-  @note(now, :settled(sale, known))
+  if outcome is some(known) {
+    @inquiries.swap_remove(sale)
+    @books.settle(sale, known)
+    @note(now, :settled(sale, known))
+  } else if @inquiries.has(sale) {
+    @inquiries[sale] = now + retry_pause
+  } else {
+    @inquiries[sale] = now
+    @note(now, :uncertain(sale))
+  }
+}
+
+// An instruction that may have taken effect is never repeated. The desk only asks what became of
+// it.
+fn Desk.inquire(edit self, now: Minute) -> List<Errand> {
+  if now > @books.day.cutoff + overtime { return [] }
+  due = @inquiries.filter_map((sale, next) => if next is some(at) and at <= now {
+    sale
+  } else {
+    none
+  })
+
+  var errands = List<Errand>()
+  for sale in due {
+    :instructed(given) = @books.stages[sale] else panic("an uncertain closing was instructed")
+    @inquiries[sale] = none  // Nobody asks again until this inquiry is back.
+    errands.push(:inquire(given))
+  }
+
+  errands
 }
 
 fn Desk.instruct(edit self, group: Group, now: Minute) -> List<Errand> {

@@ -63,5 +63,9 @@ fn carry_out(errand: Errand) -> News {
       answer = Offices.close(instruction)
       :outcome(instruction.sale, if answer is :ok(outcome) { outcome } else { none })
     }
+    :inquire(instruction) => {
+      answer = Offices.inquire(instruction)
+      :outcome(instruction.sale, if answer is :ok(outcome) { outcome } else { none })
+    }
   }
 }

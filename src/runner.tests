@@ -48,3 +48,26 @@ test "the day is the same in whatever order the tasks run" {
   file = row_file("rpRp")
   expect simulate(only: [], () => run(file).log) == run(file).log
 }
+
+test "after an uncertain closing, the sale that it funds waits to learn that it closed" {
+  file = scripted(row_file("rppRp"), 0, `{"closing": [{"takes": "2h"}]}`)
+  expect instructions(file) == "0@09:05 3@09:05 1@11:09 2@11:14"
+}
+
+test "a sale waits while its seller's purchase is uncertain, and stays put if that was rejected" {
+  file = scripted(row_file("rrp"), 1, `{"closing": [{"answer": "no", "takes": "2h"}]}`)
+  expect instructions(file) == "1@09:05"
+  expect run(file).books.stages[1] is :rejected(_)
+}
+
+test "a lost instruction is given again only once the office says that it never arrived" {
+  lost = `{"closing": [{"answer": "lost", "takes": "1h"}, {"from": "09:06", "answer": "yes", "takes": "5m"}]}`
+  expect instructions(scripted(row_file("rpp"), 0, lost)) == "0@09:05 0@10:09 1@10:14"
+}
+
+test "the desk asks for an hour past the cutoff, and then leaves the closing unresolved" {
+  expect run(scripted(row_file("rpp"), 0, `{"closing": [{"takes": "7h45m"}]}`)).books.stages
+    is [:closed(_), :open]
+  expect run(scripted(row_file("rpp"), 0, `{"closing": [{"takes": "8h"}]}`)).books.stages
+    is [:instructed(_), :open]
+}
