@@ -3,10 +3,11 @@
 import ./day { Day, Minute, SaleId }
 import ./ledger { Instruction, Ledger, Outcome }
 import ./offices { Reply }
-import ./papers { Kind, needed_by }
+import ./papers { Kind }
 import ./plan { Group, Plan }
+import ./renewals
 import ./requests { Requests, retry_pause }
-import ./troubles { Review }
+import ./troubles { Outlook, Review }
 
 // How long after the cutoff the desk goes on asking about an uncertain closing.
 const overtime = 60
@@ -20,6 +21,7 @@ pub type News = reply(SaleId, Kind, Reply) | outcome(SaleId, Outcome?)
 
 pub type Event =
   | heard(SaleId, Kind, Reply)
+  | renewing(SaleId, Kind, expires: Minute)
   | started(List<SaleId>)
   | instructed(Instruction)
   | uncertain(SaleId)
@@ -57,11 +59,12 @@ pub fn Desk.step(edit self, news: [News], now: Minute) -> List<Errand> {
   review = Review.new(@books, @requests, plan, now)
   var errands = @inquire(now)
   for group in plan.groups {
+    outlook = review.outlook(group)
     is_in_time = group.finish() <= @books.day.cutoff
-    if group.follows.is_empty() and review.outlook(group) is :on_track and is_in_time {
+    if group.follows.is_empty() and outlook is :on_track and is_in_time {
       errands.append(@instruct(group, now))
     } else if now < @books.day.cutoff {
-      errands.append(@ask(group, now))
+      errands.append(@ask(group, outlook, now))
     }
   }
 
@@ -137,16 +140,17 @@ fn Desk.instruct(edit self, group: Group, now: Minute) -> List<Errand> {
   instructions.map(instruction => Errand.close(instruction))
 }
 
-fn Desk.ask(edit self, group: Group, now: Minute) -> List<Errand> {
+fn Desk.ask(edit self, group: Group, outlook: Outlook, now: Minute) -> List<Errand> {
   deadline = min(now + @books.day.patience, @books.day.cutoff)
   var errands = List<Errand>()
-  for sale, _ in group.turns {
-    for kind in needed_by(@books.day.sales[sale]) {
-      if @books.papers[sale].expiry(kind) is none and @requests.may_ask(sale, kind, now) {
-        @requests.send(sale, kind, now)
-        errands.push(:confirm(sale, kind, deadline))
-      }
+  for (sale, kind) in renewals.to_ask(@books, @requests, group, outlook, now) {
+    if @books.papers[sale].expiry(kind) is some(expires)
+        and not @requests.get(sale, kind).is_stalled {
+      @note(now, :renewing(sale, kind, expires))
     }
+
+    @requests.send(sale, kind, now)
+    errands.push(:confirm(sale, kind, deadline))
   }
 
   errands

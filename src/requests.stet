@@ -12,6 +12,8 @@ pub type State = idle(until: Minute) | out(since: Minute) | refused(reason: Text
 pub data Request {
   state: State = :idle(0),
   is_stalled: Bool = false,  // the latest request got neither a yes nor a no
+  turnaround: Int = 0,       // the minutes that the latest confirmation took to come
+  lifetime: Int = 0,         // the minutes that it was good for
 }
 
 pub type Requests { by_sale: List<List<Request>> }
@@ -36,6 +38,12 @@ pub fn Requests.send(edit self, sale: SaleId, kind: Kind, now: Minute) {
 
 pub fn Requests.receive(edit self, sale: SaleId, kind: Kind, reply: Reply, now: Minute) {
   edit request = @by_sale[sale][Int(kind)]
+  :out(since) = request.state else panic("a reply answers a request")
+  if reply is :confirmed(confirmation) {
+    request.turnaround = now - since
+    request.lifetime = confirmation.expires - now
+  }
+
   request.is_stalled = reply is :not_yet | :no_answer
   request.state = match reply {
     :confirmed(_) => :idle(now)

@@ -1,5 +1,5 @@
 import ./day { clock_text }
-import ./samples { row_file, scripted }
+import ./samples { row_file, scripted, signs_at }
 
 // When each sale was instructed, as in "0@09:05".
 fn instructions(file: DayFile) -> Text {
@@ -19,8 +19,7 @@ test "independent sales close side by side" {
 }
 
 test "a late signature holds the group, but not the sale below a gap" {
-  late = `{"seller_signature": [{"answer": "not_yet"}, {"from": "11:00", "answer": "yes"}]}`
-  expect instructions(scripted(row_file("rPpp"), 2, late)) == "0@09:05 1@11:05 2@11:10"
+  expect instructions(scripted(row_file("rPpp"), 2, signs_at("11:00"))) == "0@09:05 1@11:05 2@11:10"
 }
 
 test "a request that's lost is sent again" {
@@ -70,4 +69,59 @@ test "the desk asks for an hour past the cutoff, and then leaves the closing unr
     is [:closed(_), :open]
   expect run(scripted(row_file("rpp"), 0, `{"closing": [{"takes": "8h"}]}`)).books.stages
     is [:instructed(_), :open]
+}
+
+fn renewals(file: DayFile) -> List<Text> {
+  run(file).log.filter_map(entry => {
+    if entry.event is :renewing(_, _, _) { clock_text(entry.at) } else { none }
+  })
+}
+
+// Two sales that close together, of which the first isn't signed until `signed`.
+fn stalled_pair(signed: Str, second: Str) -> DayFile {
+  scripted(scripted(row_file("rpp"), 0, signs_at(signed)), 1, second)
+}
+
+test "a confirmation that lasts long enough isn't renewed" {
+  expect renewals(scripted(row_file("rpp"), 1, `{"figures": [{"lasts": "30m"}]}`)).is_empty()
+}
+
+test "a held group renews ahead, so that it can start as soon as it's freed" {
+  file = stalled_pair("11:30", `{"figures": [{"takes": "20m", "lasts": "2h"}]}`)
+  expect renewals(file) == ["10:31"]
+  expect instructions(file) == "0@11:35 1@11:40"
+}
+
+test "a group isn't held for a renewal that would be back too late" {
+  // The figures of 15:20 are good for a start until 15:25, and the last start is at 15:30.
+  file = stalled_pair("15:20", `{"figures": [{"takes": "20m", "lasts": "35m"}]}`)
+  expect renewals(file).last() == "15:00"
+  expect instructions(file) == "0@15:25 1@15:30"
+}
+
+test "a group waits for a renewal that's out, so that a refusal strands nobody" {
+  refusing = `{"figures": [{"takes": "20m", "lasts": "2h"}, {"from": "10:00", "answer": "no"}]}`
+  expect instructions(stalled_pair("10:20", refusing)) == "0@10:25 1@10:30"
+  expect instructions(stalled_pair("10:30", refusing)) == ""
+}
+
+test "renewed figures replace the old ones" {
+  rising = `{"figures": [{"lasts": "1h"}, {"from": "09:30", "buyer_fees": 0.01}]}`
+  expect instructions(stalled_pair("12:00", rising)) == ""
+}
+
+test "a slow renewal and a short-lived one are timed to meet" {
+  awkward = `{"figures": [{"takes": "50m", "lasts": "35m"}], "buyer_signature": [{"lasts": "40m"}]}`
+  expect instructions(stalled_pair("12:00", awkward)) == "0@12:20 1@12:25"
+}
+
+test "a confirmation that can never last through its turn is renewed only as it lapses" {
+  file = scripted(row_file("rpp"), 1, `{"figures": [{"lasts": "29m"}]}`)
+  expect instructions(file) == ""
+  expect renewals(file)[..2] == ["09:35", "10:10"]
+}
+
+test "nothing is renewed for a group that has been refused" {
+  file = scripted(row_file("rpp"), 0, `{"figures": [{"answer": "no"}]}`)
+  expect renewals(scripted(file, 1, `{"figures": [{"lasts": "1h"}]}`)).is_empty()
 }

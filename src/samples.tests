@@ -25,6 +25,14 @@ pub fn row(letters: Str, is_ring: Bool = false) -> Ledger {
   Ledger.new(row_file(letters, is_ring).day)
 }
 
+// A script in which the seller doesn't sign until then.
+pub fn signs_at(time: Str) -> Text {
+  `{"seller_signature": [{"answer": "not_yet"}, {"from": "TIME", "answer": "yes"}]}`.replace(
+    "TIME",
+    time,
+  )
+}
+
 pub fn scripted(take file: DayFile, sale: Int, offices: Str) -> DayFile {
   file.scripts[sale] = json.decode_strict<Script>(offices)
   file

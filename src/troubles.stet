@@ -8,6 +8,7 @@ import ./requests { Requests }
 pub type Trouble =
   | missing(Kind)
   | expiring(Kind)  // it wouldn't last through the sale's turn, if its group started now
+  | renewing(Kind)
   | refused(Kind, reason: Text)
   | buyer_short(Money)
   | seller_short(Money)
@@ -38,7 +39,7 @@ pub fn Review.new(books: Ledger, requests: Requests, plan: Plan, now: Minute) ->
     for other in group.follows { outlook = worse(outlook, outlooks[other]) }
     for sale, turn in group.turns {
       due = now + (turn + 1) * books.day.closing_time
-      troubles[sale] = paper_troubles(books, requests, sale, due)
+      troubles[sale] = paper_troubles(books, requests, sale, group, due)
       if not requests.is_refused(sale) {
         troubles[sale].append(money_troubles(books, requests, sale, group))
       }
@@ -63,14 +64,25 @@ fn worse(a: Outlook, b: Outlook) -> Outlook {
   if Int(a) >= Int(b) { a } else { b }
 }
 
-fn paper_troubles(books: Ledger, requests: Requests, sale: SaleId, due: Minute) -> List<Trouble> {
+fn paper_troubles(
+  books: Ledger,
+  requests: Requests,
+  sale: SaleId,
+  group: Group,
+  due: Minute,
+) -> List<Trouble> {
   needed_by(books.day.sales[sale]).filter_map(kind => {
     if requests.get(sale, kind).state is :refused(reason) { return Trouble.refused(kind, reason) }
 
     // After a refusal nobody asks for the rest, so their absence is no office's fault.
     if requests.is_refused(sale) { return none }
     expires = books.papers[sale].expiry(kind) else return Trouble.missing(kind)
-    if expires < due { Trouble.expiring(kind) } else { none }
+    if expires < due { return Trouble.expiring(kind) }
+
+    // The office may say no, or change its figures. Halfway through a group, that would leave a
+    // household that has sold with nothing to buy.
+    is_renewing = requests.get(sale, kind).state is :out(_)
+    if is_renewing and group.turns.size > 1 { Trouble.renewing(kind) } else { none }
   })
 }
 
