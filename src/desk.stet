@@ -1,5 +1,6 @@
 // The brokerage's decisions. Each minute, the desk takes in the offices' answers and says what to
 // send next. It does no waiting of its own.
+import ./causes { Tracer }
 import ./day { Day, Minute, SaleId }
 import ./ledger { Instruction, Ledger, Outcome }
 import ./offices { Reply }
@@ -32,13 +33,18 @@ pub data Entry { at: Minute, event: Event }
 pub type Desk {
   pub readonly books: Ledger,
   pub readonly log: List<Entry> = [],
+  pub readonly tracer: Tracer,
   requests: Requests,
   started: Set<SaleId> = Set(),             // sales whose group has had its first instruction
   inquiries: Map<SaleId, Minute?> = Map(),  // when next to ask about each uncertain closing
 }
 
 pub fn Desk.new(take day: Day) -> Desk {
-  Desk { requests: Requests.new(day.sales.size), books: Ledger.new(day) }
+  Desk {
+    tracer: Tracer.new(day.sales.size),
+    requests: Requests.new(day.sales.size),
+    books: Ledger.new(day),
+  }
 }
 
 pub fn Desk.has_more_to_send(self, now: Minute) -> Bool {
@@ -57,6 +63,8 @@ pub fn Desk.step(edit self, news: [News], now: Minute) -> List<Errand> {
 
   plan = Plan.new(@books, now)
   review = Review.new(@books, @requests, plan, now)
+  @tracer.update(@books, plan, review, now)
+
   var errands = @inquire(now)
   for group in plan.groups {
     outlook = review.outlook(group)
@@ -84,7 +92,10 @@ fn Desk.record_reply(edit self, sale: SaleId, kind: Kind, reply: Reply, now: Min
   was_stalled = @requests.get(sale, kind).is_stalled
   @requests.receive(sale, kind, reply, now)
   match reply {
-    :confirmed(confirmation) => @books.confirm(sale, confirmation)
+    :confirmed(confirmation) => {
+      if @books.papers[sale].is_revised_by(confirmation.terms) { @tracer.note_revision(sale, kind) }
+      @books.confirm(sale, confirmation)
+    }
     :refused(_) => @books.withdraw(sale, kind)
     :not_yet | :no_answer => if was_stalled { return }  // Once in the log is enough.
   }
@@ -144,9 +155,9 @@ fn Desk.ask(edit self, group: Group, outlook: Outlook, now: Minute) -> List<Erra
   deadline = min(now + @books.day.patience, @books.day.cutoff)
   var errands = List<Errand>()
   for (sale, kind) in renewals.to_ask(@books, @requests, group, outlook, now) {
-    if @books.papers[sale].expiry(kind) is some(expires)
-        and not @requests.get(sale, kind).is_stalled {
-      @note(now, :renewing(sale, kind, expires))
+    if @books.papers[sale].expiry(kind) is some(expires) {
+      @tracer.note_renewal(sale, kind)
+      if not @requests.get(sale, kind).is_stalled { @note(now, :renewing(sale, kind, expires)) }
     }
 
     @requests.send(sale, kind, now)

@@ -46,6 +46,15 @@ pub fn Papers.add(edit self, confirmation: Confirmation) {
   }
 }
 
+// Whether these terms change an amount that was confirmed before.
+pub fn Papers.is_revised_by(self, terms: Terms) -> Bool {
+  match terms {
+    :buyer_signature | :seller_signature => false
+    :approval(loan) => @approval is some(held) and held.value != loan
+    :figures(figures) => @figures is some(held) and held.value != figures
+  }
+}
+
 pub fn Papers.withdraw(edit self, kind: Kind) {
   claim @expiry(kind) is none
 

@@ -15,6 +15,7 @@ pub type Trouble =
   | circle(short: Money)
   | uncertain
   | rejected(reason: Text)
+  | too_long(minutes: Int)  // it and the closings before it need more than the whole day
 
 // The worst of a sale's own troubles, and those of every sale that it depends on.
 pub type Outlook = on_track | held | stopped
