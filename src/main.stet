@@ -4,8 +4,9 @@
 import cli
 import io
 import system
-import ./day { dollars }
 import ./day_file
+import ./narration
+import ./runner
 
 // Closes a day of linked home sales against simulated offices.
 data Options { file: cli.FileOrDash }
@@ -24,7 +25,18 @@ fn main() -> u8 {
 
   file = day_file.parse(text) catch e { return report_error(2, e.message) }
 
-  for sale in file.day.sales { Console.print("{sale.home}: {dollars(sale.price)}") }
+  desk = runner.run(file) catch _ { panic("a call to an office was cut short by a panic") }
+  report = [
+    section("Plan, before final figures", narration.opening_plan(file.day)),
+    section("The day", desk.log.map(entry => narration.describe_entry(file.day, entry))),
+  ].join("\n")
+  io.write_stdout(report) catch e { return report_error(3, "the report is incomplete: {e}") }
 
   0
+}
+
+fn section(title: Str, items: [Text]) -> Text {
+  var text = "{title}\n"
+  for item in items { text.add("  {item}\n") }
+  text
 }

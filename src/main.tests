@@ -8,13 +8,27 @@ const one_sale: Str = `
   }
   `
 
+const one_sale_report: Str = `
+  Plan, before final figures
+    Alone: Alder
+
+  The day
+    09:05 Alder: got the buyer's signature
+    09:05 Alder: got the seller's signature
+    09:05 Alder: got the statement of final figures (buyer's fees $0.00, seller's fees $0.00, payoff $0.00)
+    09:05 Alder: goes ahead alone
+    09:05 Alder: INSTRUCTED, with $100.00 from Ames
+    09:10 Alder: CLOSED
+
+  `
+
 fn with_tool(scene: fn()) {
   scenarios.run(main, autostart: false, files: [("day.json", one_sale)], scene)
 }
 
 test "a day is read from a file or from standard input" with scenarios {
   with_tool(() => {
-    expect run_command("day.json") == CommandResult { stdout: "Alder: $100.00\n" }
+    expect run_command("day.json") == CommandResult { stdout: one_sale_report }
     expect run_command("-", input: one_sale) == run_command("day.json")
   })
 }
