@@ -8,7 +8,7 @@ import ./papers { Kind }
 import ./plan { Group, Plan }
 import ./renewals
 import ./requests { Requests, retry_pause }
-import ./troubles { Outlook, Review }
+import ./troubles { Outlook, Review, Trouble }
 
 // How long after the cutoff the desk goes on asking about an uncertain closing.
 const overtime = 60
@@ -50,6 +50,11 @@ pub fn Desk.new(take day: Day) -> Desk {
 pub fn Desk.has_more_to_send(self, now: Minute) -> Bool {
   (now < @books.day.cutoff and @books.stages.any(stage => stage is :open))
     or (now < @books.day.cutoff + overtime and not @inquiries.is_empty())
+}
+
+pub fn Desk.troubles_at_cutoff(self) -> List<List<Trouble>> {
+  cutoff = @books.day.cutoff
+  Review.new(@books, @requests, Plan.new(@books, cutoff), cutoff).troubles
 }
 
 pub fn Desk.step(edit self, news: [News], now: Minute) -> List<Errand> {

@@ -20,6 +20,11 @@ const one_sale_report: Str = `
     09:05 Alder: INSTRUCTED, with $100.00 from Ames
     09:10 Alder: CLOSED
 
+  Completed
+    Alder: Ames bought it for $100.00, and Bell received $100.00.
+
+  1 completed, 0 postponed, 0 unresolved
+
   `
 
 fn with_tool(scene: fn()) {
@@ -40,5 +45,27 @@ test "bad input exits with 2" with scenarios {
     expect run_command("-", input: one_sale.replace(`"name": "Bell"`, `"name": "Ames"`))
       == CommandResult { exit_code: 2, stderr: "close-chain: the household Ames is listed twice\n" }
     expect run_command("").exit_code == 2
+  })
+}
+
+const friday: [u8] = embed "../examples/friday.json"
+const friday_report: [u8] = embed "../examples/friday.txt"
+
+test "the example prints its report, and exits with 1 for its postponements" with scenarios {
+  with_tool(() => {
+    expect run_command("-", input: friday.utf8_lossy())
+      == CommandResult { exit_code: 1, stdout: friday_report.utf8_lossy() }
+  })
+}
+
+test "an unresolved closing exits with 4" with scenarios {
+  silent = one_sale.replace(`"price"`, `"offices": {"closing": [{"takes": "9h"}]}, "price"`)
+  with_tool(() => { expect run_command("-", input: silent).exit_code == 4 })
+}
+
+test "a day with no sales has nothing to report" with scenarios {
+  with_tool(() => {
+    expect run_command("-", input: `{"households": [], "sales": []}`)
+      == CommandResult { stdout: "0 completed, 0 postponed, 0 unresolved\n" }
   })
 }

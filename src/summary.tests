@@ -1,0 +1,39 @@
+import ./day_file { DayFile }
+import ./runner
+import ./samples { row_file, scripted }
+
+fn summary_of(file: DayFile) -> Summary { Summary.new(runner.run(file)) }
+
+test "a postponement names the next link, the original cause and any trouble of its own" {
+  refused = scripted(row_file("rpp"), 1, `{"figures": [{"answer": "no", "reason": "lien"}]}`)
+  expect summary_of(scripted(refused, 0, `{"figures": [{"buyer_fees": 0.01}]}`)).postponed == [
+    "0\n    Why: 1 is buying 1, and hasn't agreed to a gap.\n"
+      + "    Original cause: at 1, the statement of final figures was refused (lien).\n"
+      + "    Also: 0 was $0.01 short.",
+    "1\n    Original cause: at 1, the statement of final figures was refused (lien).",
+  ]
+}
+
+test "a closing that stays uncertain is neither completed nor postponed" {
+  expect summary_of(scripted(row_file("rpp"), 0, `{"closing": [{"takes": "9h"}]}`)) == Summary {
+    postponed: [
+      "1\n    Why: 1 needed the proceeds of 0.\n"
+        + "    Original cause: at 0, the closing was still uncertain at 15:45.",
+    ],
+    unresolved: ["0: instructed at 09:05, and may have closed. Don't instruct it again."],
+    between_homes: ["1 may have sold 0, and hasn't bought 1. It did NOT agree to a gap."],
+  }
+}
+
+test "a rejection halfway up a group names the household that it strands" {
+  summary = summary_of(scripted(row_file("rppp"), 1, `{"closing": [{"answer": "no"}]}`))
+  expect summary.completed == ["0: 0 bought it for $100.00, and 1 received $100.00."]
+  expect summary.postponed.size == 2
+  expect summary.postponed.all(text => text.contains("at 1, the closing was rejected"))
+  expect summary.between_homes == ["1 has sold 0, and hasn't bought 1. It did NOT agree to a gap."]
+}
+
+test "a circle says what would start it" {
+  expect summary_of(row_file("pp", is_ring: true)).postponed[0]
+    .ends_with("0 lacked $100.00 to start it.")
+}
