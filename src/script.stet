@@ -7,14 +7,14 @@ import ./papers { Figures, Kind }
 // From its time on, a change replaces the fields that it names, and leaves the rest as they were.
 pub data Change is Json {
   from: ClockTime = ClockTime { minute: 0 },
-  answer: Answer?,
-  takes: Length?,
-  lasts: Length?,
-  reason: Label?,
-  loan: Amount?,
-  buyer_fees: Amount?,
-  seller_fees: Amount?,
-  payoff: Amount?,
+  answer: Answer? = none,
+  takes: Length? = none,
+  lasts: Length? = none,
+  reason: Label? = none,
+  loan: Amount? = none,
+  buyer_fees: Amount? = none,
+  seller_fees: Amount? = none,
+  payoff: Amount? = none,
 }
 
 pub type Answer = yes | no | not_yet | lost

@@ -1,0 +1,278 @@
+// Runs generated days, and audits them against the rules in NOTES.md. The auditor keeps its own
+// books from the log, and shares no arithmetic with the program.
+import random
+import ./day { Amount, Day, Household, Minute, Sale }
+import ./day_file { DayFile }
+import ./desk { Desk, Event }
+import ./file_values { ClockTime, Length }
+import ./papers { Confirmation, Figures, Kind }
+import ./runner
+import ./script { Answer, Change, Script }
+import ./summary { Summary }
+
+// Every home costs 100, and the other amounts are picked to land on either side of that by a cent.
+fn pick_amount(edit rng: random.Rng, amounts: [Amount]) -> Amount {
+  amounts[rng.below(amounts.size)]
+}
+
+fn pick_length(edit rng: random.Rng, minutes: [Int]) -> Length {
+  Length { minutes: minutes[rng.below(minutes.size)] }
+}
+
+// Up to six households in a row or a ring, each buying the next one's home.
+fn random_day(edit rng: random.Rng) -> Day {
+  count = 2 + rng.below(5)
+  sale_count = count - rng.below(2)
+  var households = List<Household>(), sales = List<Sale>()
+  for id in 0..count {
+    previous = (id + count - 1) % count
+    households.push(Household {
+      name: "{id}",
+      cash: pick_amount(
+        edit rng,
+        if id == 0 { [100.01, 100.01, 100, 0] } else { [0, 0.01, 50, 100.01] },
+      ),
+      agrees_to_gap: rng.below(3) == 0,
+      sale: if previous < sale_count { previous } else { none },
+      purchase: if id < sale_count { id } else { none },
+    })
+  }
+
+  for id in 0..sale_count {
+    loan = pick_amount(edit rng, [0, 50])
+    sales.push(Sale { home: "{id}", buyer: id, seller: (id + 1) % count, price: 100, loan })
+  }
+
+  Day { opens: 540, cutoff: 840, closing_time: 15, patience: 60, households, sales }
+}
+
+// An office that changes its ways up to twice. `answers` is what it may say.
+fn random_changes(edit rng: random.Rng, answers: [Answer], takes: [Int]) -> List<Change> {
+  var changes = List<Change>(), minute = 540
+  for _ in 0..rng.below(4) {
+    changes.push(Change {
+      from: ClockTime { minute },
+      answer: answers[rng.below(answers.size)],
+      takes: pick_length(edit rng, takes),
+    })
+
+    minute += 1 + rng.below(150)
+  }
+
+  changes
+}
+
+fn fickle_script(edit rng: random.Rng, closings_go_well: Bool) -> Script {
+  answers: List<Answer> = List.filled(12, Answer.yes) + [:not_yet, :not_yet, :lost, :no]
+  var offices = List.filled_by(4, _ => random_changes(edit rng, answers, [1, 5, 20, 45]))
+  for edit changes in offices {
+    for edit change in changes { change.lasts = pick_length(edit rng, [30, 60, 100, 600]) }
+  }
+
+  for edit change in offices[2] { change.loan = pick_amount(edit rng, [49.99, 50, 50, 200]) }
+  for edit change in offices[3] {
+    change.buyer_fees = pick_amount(edit rng, [0, 0, 0.01])
+    change.payoff = pick_amount(edit rng, [0, 0, 0, 0.01, 50, 100.01])
+  }
+
+  Script {
+    buyer_signature: offices[0],
+    seller_signature: offices[1],
+    approval: offices[2],
+    figures: offices[3],
+    closing: if closings_go_well {
+      random_changes(edit rng, [:yes], [1, 5, 15])
+    } else {
+      random_changes(edit rng, [:yes, :yes, :yes, :lost, :no], [5, 15, 16, 90, 600])
+    },
+  }
+}
+
+fn fickle_day(seed: u64, closings_go_well: Bool) -> DayFile {
+  var rng = random.new(seed)
+  day = random_day(edit rng)
+  DayFile {
+    scripts: List.filled_by(day.sales.size, _ => fickle_script(edit rng, closings_go_well)),
+    day,
+  }
+}
+
+type Status = open | in_doubt | closed | rejected
+
+data Auditor {
+  day: Day,
+  cents: List<Int>,  // what each household has, after every payment that may have been made
+  statuses: List<Status>,
+  held: Map<(Int, Kind), Confirmation> = Map(),
+  paid: Map<Int, (Int, Int)> = Map(),  // each instruction's cash from the buyer, and its proceeds
+}
+
+// The cash that the buyer has to bring, and the seller's proceeds, if everything is confirmed.
+fn Auditor.amounts(self, sale: Int, until: Minute) -> (Int, Int)? {
+  var cash = 10_000, proceeds = 10_000
+  for kind in Kind.all {
+    if kind == :approval and @day.sales[sale].loan == 0 { continue }
+    confirmation = try @held.get((sale, kind))
+    if confirmation.expires < until or until > @day.cutoff { return none }
+    if confirmation.terms is :approval(loan) { cash -= loan.units }
+    if confirmation.terms is :figures(figures) {
+      cash += figures.buyer_fees.units
+      proceeds -= figures.payoff.units + figures.seller_fees.units
+    }
+  }
+
+  (max(cash, 0), proceeds)
+}
+
+// Follows the seller's purchase up the chain, as far as a gap, a closing or the way back to
+// `first`.
+fn Auditor.expect_a_home(self, first: Int, now: Minute) {
+  var sale = first, until = now + 15
+  loop {
+    seller = @day.sales[sale].seller
+    purchase = @day.sales.find_where(other => other.buyer == seller) else return
+    if @day.households[seller].agrees_to_gap or @statuses[purchase] is :closed { return }
+    if purchase == first { return }
+
+    expect @statuses[purchase] is :open
+    (_, proceeds) = @amounts(sale, now) else panic("the sale isn't confirmed")
+    (cash, _) = @amounts(purchase, now) else panic("the purchase isn't confirmed")
+    expect cash <= @cents[seller] + proceeds
+    until = if cash > @cents[seller] { until + 15 } else { now + 15 }
+    expect @amounts(purchase, until) is not none
+    sale = purchase
+  }
+}
+
+fn audit(desk: Desk) {
+  day = desk.books.day
+  var auditor = Auditor {
+    day,
+    cents: day.households.map(household => household.cash.units),
+    statuses: List.filled(day.sales.size, Status.open),
+  }
+
+  for minute in desk.log.chunks_by(entry => entry.at) {
+    now = minute[0].at
+    for entry in minute { auditor.hear(entry.event) }
+
+    // A minute's instructions go out together, so each is judged by what was known before them.
+    given = minute.filter_map(entry => if entry.event is :instructed(one) { one } else { none })
+    for instruction in given { auditor.expect_a_home(instruction.sale, now) }
+    for instruction in given {
+      sale = instruction.sale
+      expect auditor.statuses[sale] is :open
+      (cash, proceeds) = auditor.amounts(sale, now + 15) else panic("the sale isn't confirmed")
+      expect (instruction.money.from_cash.units, instruction.money.proceeds.units)
+        == (cash, proceeds)
+      auditor.cents[day.sales[sale].buyer] -= cash
+      auditor.cents[day.sales[sale].seller] += min(proceeds, 0)
+      expect auditor.cents.all(balance => balance >= 0)
+      auditor.paid[sale] = (cash, proceeds)
+      auditor.statuses[sale] = :in_doubt
+    }
+  }
+
+  summary = Summary.new(desk)
+  expect summary.completed.size == auditor.statuses.count(status => status is :closed)
+  expect summary.unresolved.size == auditor.statuses.count(status => status is :in_doubt)
+  expect summary.postponed.size == auditor.statuses.count(status => status is :open | :rejected)
+}
+
+fn Auditor.hear(edit self, event: Event) {
+  if event is :heard(sale, kind, :confirmed(confirmation)) { @held[(sale, kind)] = confirmation }
+  if event is :heard(sale, kind, :refused(_)) { @held.swap_remove((sale, kind)) }
+  :settled(sale, outcome) = event else return
+  (cash, proceeds) = @paid.swap_remove(sale) else panic("the sale wasn't instructed")
+  if outcome is :closed {
+    @cents[@day.sales[sale].seller] += max(proceeds, 0)
+  } else {
+    @cents[@day.sales[sale].buyer] += cash
+    @cents[@day.sales[sale].seller] -= min(proceeds, 0)
+  }
+
+  @statuses[sale] = match outcome {
+    :closed => :closed
+    :rejected(_) => :rejected
+    :never_arrived => :open
+  }
+}
+
+test "whatever the offices do, every instruction keeps the rules" (seed: u64) {
+  audit(runner.run(fickle_day(seed, closings_go_well: false)))
+}
+
+test "if every closing succeeds on time, nobody is left without a home against their will" (
+  seed: u64,
+) {
+  desk = runner.run(fickle_day(seed, closings_go_well: true))
+  audit(desk)
+  for household in desk.books.day.households {
+    if household.sale is some(sale)
+        and household.purchase is some(purchase)
+        and not household.agrees_to_gap {
+      expect desk.books.stages[sale] is not :closed(_) or desk.books.stages[purchase] is :closed(_)
+    }
+  }
+}
+
+// Whether just these sales could all close: each paid for in some order, and every seller housed.
+fn is_possible(day: Day, fees: [Int], chosen: [Int]) -> Bool {
+  var cents = day.households.map(household => household.cash.units), left = copy chosen
+  for _ in chosen {
+    at = left.find_where(id => cents[id] + day.sales[id].loan.units >= 10_000 + fees[id])
+      else return false
+    cents[day.sales[left.remove(at)].seller] += 10_000
+  }
+
+  chosen.all(id => {
+    seller = day.sales[id].seller
+    day.households[seller].agrees_to_gap or seller >= day.sales.size or chosen.has(seller)
+  })
+}
+
+test "every sale that could close does, and the rest are blamed on a real obstacle" (seed: u64) {
+  var rng = random.new(seed)
+  day = random_day(edit rng)
+  fees = List.filled_by(day.sales.size, _ => rng.below(2))
+  is_stalled = List.filled_by(day.sales.size, _ => rng.below(6) == 0)
+  scripts = List.filled_by(day.sales.size, id => {
+    stall = [Answer.no, :not_yet, :lost][rng.below(3)]
+    Script {
+      buyer_signature: [Change { answer: if is_stalled[id] { stall } else { :yes } }],
+      seller_signature: [
+        Change {
+          takes: pick_length(edit rng, [1, 20, 60]),
+          lasts: pick_length(edit rng, [95, 120]),
+        },
+      ],
+      figures: [
+        Change {
+          buyer_fees: Amount.units(fees[id]),
+          takes: pick_length(edit rng, [1, 20, 45]),
+          lasts: pick_length(edit rng, [95, 120]),
+        },
+      ],
+    }
+  })
+
+  // The model tries every subset of the sales.
+  var best = List<Int>()
+  for mask in 0..(1 << day.sales.size) {
+    var chosen = List<Int>()
+    for id in 0..day.sales.size {
+      if (mask >> id) % 2 == 1 and not is_stalled[id] { chosen.push(id) }
+    }
+
+    if chosen.size > best.size and is_possible(day, fees, chosen) { best = chosen }
+  }
+
+  desk = runner.run(DayFile { day, scripts })
+  for id, stage in desk.books.stages {
+    expect (stage is :closed(_)) == best.has(id)
+    if best.has(id) { continue }
+    origin = desk.tracer.causes[id]?.origin else panic("a postponement has no cause")
+    expect not best.has(origin.sale)
+    if origin.trouble is not :buyer_short(_) | :circle(_) { expect is_stalled[origin.sale] }
+  }
+}
