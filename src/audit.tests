@@ -88,8 +88,7 @@ fn fickle_script(edit rng: random.Rng, closings_go_well: Bool) -> Script {
   }
 }
 
-fn fickle_day(seed: u64, closings_go_well: Bool) -> DayFile {
-  var rng = random.new(seed)
+fn fickle_day(edit rng: random.Rng, closings_go_well: Bool) -> DayFile {
   day = random_day(edit rng)
   DayFile {
     scripts: List.filled_by(day.sales.size, _ => fickle_script(edit rng, closings_go_well)),
@@ -198,20 +197,27 @@ fn Auditor.hear(edit self, event: Event) {
   }
 }
 
+// The harmful cases need several offices to misbehave at just the wrong moment, so try many days.
+const days_per_seed = 40
+
 test "whatever the offices do, every instruction keeps the rules" (seed: u64) {
-  audit(runner.run(fickle_day(seed, closings_go_well: false)))
+  var rng = random.new(seed)
+  for _ in 0..days_per_seed {
+    audit(runner.run(fickle_day(edit rng, closings_go_well: false)))
+  }
 }
 
-test "if every closing succeeds on time, nobody is left without a home against their will" (
-  seed: u64,
-) {
-  desk = runner.run(fickle_day(seed, closings_go_well: true))
-  audit(desk)
-  for household in desk.books.day.households {
-    if household.sale is some(sale)
-        and household.purchase is some(purchase)
-        and not household.agrees_to_gap {
-      expect desk.books.stages[sale] is not :closed(_) or desk.books.stages[purchase] is :closed(_)
+test "if every closing succeeds on time, nobody is left without a home unwillingly" (seed: u64) {
+  var rng = random.new(seed)
+  for _ in 0..days_per_seed {
+    desk = runner.run(fickle_day(edit rng, closings_go_well: true))
+    audit(desk)
+    for household in desk.books.day.households {
+      if household.agrees_to_gap { continue }
+      if household.sale is some(sale) and household.purchase is some(purchase) {
+        expect desk.books.stages[sale] is not :closed(_)
+          or desk.books.stages[purchase] is :closed(_)
+      }
     }
   }
 }
@@ -231,8 +237,7 @@ fn is_possible(day: Day, fees: [Int], chosen: [Int]) -> Bool {
   })
 }
 
-test "every sale that could close does, and the rest are blamed on a real obstacle" (seed: u64) {
-  var rng = random.new(seed)
+fn compare_with_the_model(edit rng: random.Rng) {
   day = random_day(edit rng)
   fees = List.filled_by(day.sales.size, _ => rng.below(2))
   is_stalled = List.filled_by(day.sales.size, _ => rng.below(6) == 0)
@@ -275,4 +280,9 @@ test "every sale that could close does, and the rest are blamed on a real obstac
     expect not best.has(origin.sale)
     if origin.trouble is not :buyer_short(_) | :circle(_) { expect is_stalled[origin.sale] }
   }
+}
+
+test "every sale that could close does, and the rest are blamed on a real obstacle" (seed: u64) {
+  var rng = random.new(seed)
+  for _ in 0..days_per_seed { compare_with_the_model(edit rng) }
 }
