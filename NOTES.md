@@ -19,3 +19,23 @@
 5. No sale is instructed again while an earlier instruction for it may have taken effect.
 6. A stall holds up only the sales that depend on it.
 7. Every sale is accounted for at the end, and every postponement names its original cause.
+
+## Other rules
+- A purchase is ready when its confirmations last until it should close, before the cutoff, when the
+  proceeds will cover it, and when its own seller's purchase is ready in turn.
+- A household that can buy without its proceeds buys first, and without a gap it sells only once
+  that has closed. In a ring of such households, they all go at once.
+- Plans allow the whole `closing_time` for each closing, however quick the offices have been.
+- A seller who owes more than the price brings the rest in cash. Once that's known, the cash is kept
+  back from its purchase, unless the sale has been refused or rejected.
+- An approval is asked for only if there's a loan, and only as much is drawn as the purchase needs.
+- A confirmation is good through the minute that it expires. The latest one replaces the earlier.
+- A refusal or a rejected closing is final for the day. A refused renewal withdraws the confirmation.
+- An office that says "not yet", or doesn't answer, is asked again five minutes later.
+- A held group renews ahead by as long as the office last took. A group of several sales doesn't
+  start while a renewal is out. Nothing is renewed for one that a refusal or the cutoff has stopped.
+- An uncertain closing is asked about until an hour after the cutoff. If the office says that the
+  instruction never arrived, it's given again, under the same rules as the first time.
+- A postponement's cause is what held the sale at its last chance to start. Of several, a refusal or
+  a rejection comes first, then a shortfall, then a wait, then a renewal, and then the nearest. If it
+  came out of a renewal, the delay that led to the renewal is given as the original cause.

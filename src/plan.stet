@@ -69,9 +69,10 @@ pub fn Plan.new(books: Ledger, now: Minute) -> Plan {
     if books.stages[Int(components.members(component)[0])] is not :open { continue }
 
     members = components.members(component).map(sale => SaleId(sale)).sorted()
-    follows = members
+    var follows = members
       .flat_map(sale => links[sale].map(link => link.sale))
       .filter(other => Int(components.labels[other]) != component)
+    follows.dedup()  // In a swap, both of a sale's links lead to the same one.
     start = follows.map(other => finishes[other]).max() else now
     ordered = order_by_funding(members, links)
     is_circle = ordered.is_empty()

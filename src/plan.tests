@@ -34,3 +34,7 @@ test "a ring in which nobody has the cash is a circle" {
   groups = Plan.new(row(each("ppp", "PPP", "pPp"), is_ring: true), 0).groups
   expect groups.size == 1 and groups[0].is_circle
 }
+
+test "a sale that needs another in both ways follows it once" {
+  expect Plan.new(row("Pr", is_ring: true), 0).groups.map(group => group.follows) == [[], [1]]
+}

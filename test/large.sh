@@ -1,0 +1,32 @@
+#!/bin/sh
+# Runs a day of 10,000 sales in chains of five, which has 30,000 calls to offices out at once. The
+# top of each chain is signed at 13:00 or not at all, so every chain has to renew its figures.
+set -eu
+
+awk 'BEGIN {
+  printf "{\"households\": ["
+  for (chain = 0; chain < 2000; chain++)
+    for (i = 0; i <= 5; i++)
+      printf "%s{\"name\": \"%d-%d\", \"cash\": %d}", (chain + i ? "," : ""), chain, i, (i ? 0 : 100)
+
+  printf "], \"sales\": ["
+  for (chain = 0; chain < 2000; chain++)
+    for (i = 0; i < 5; i++) {
+      printf "%s{\"home\": \"%d-%d\", \"price\": 100, ", (chain + i ? "," : ""), chain, i
+      printf "\"buyer\": \"%d-%d\", \"seller\": \"%d-%d\", ", chain, i, chain, i + 1
+      printf "\"offices\": {\"figures\": [{\"lasts\": \"3h\"}]"
+      if (i == 4) {
+        printf ", \"seller_signature\": [{\"answer\": \"not_yet\"}, "
+        printf "{\"from\": \"%s\", \"answer\": \"yes\"}]", (chain % 2 ? "13:00" : "17:00")
+      }
+      printf "}}"
+    }
+
+  print "]}"
+}' > day.json
+
+code=0
+"$PROGRAM" day.json > out || code=$?
+[ "$code" = 1 ]
+[ "$(tail -n 1 out)" = "5000 completed, 5000 postponed, 0 unresolved" ]
+[ "$(grep -c "Original cause: at [0-9]*-4, the seller's signature" out)" = 5000 ]
