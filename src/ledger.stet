@@ -43,6 +43,13 @@ pub type Ledger {
   }
   claim every balance in @cash { balance >= 0 }
 
+  // A closing or a rejection is final.
+  claim every method {
+    every sale in 0..@stages.size {
+      if (old @stages)[sale] is :closed(_) | :rejected(_) { @stages[sale] == (old @stages)[sale] }
+    }
+  }
+
 // Payments count from the moment they're instructed, but proceeds only once the sale has closed.
 spec fn cents_moved(stage: Stage, household: Int) -> Int {
   match stage {
@@ -72,10 +79,16 @@ pub fn Ledger.new(take day: Day) -> Ledger {
 }
 
 pub fn Ledger.confirm(edit self, sale: SaleId, confirmation: Confirmation) {
+  claim @stages == old @stages
+
   @papers[sale].add(confirmation)
 }
 
-pub fn Ledger.withdraw(edit self, sale: SaleId, kind: Kind) { @papers[sale].withdraw(kind) }
+pub fn Ledger.withdraw(edit self, sale: SaleId, kind: Kind) {
+  claim @stages == old @stages
+
+  @papers[sale].withdraw(kind)
+}
 
 pub fn Ledger.statement(self, sale: SaleId) -> Statement? {
   @papers[sale].statement(@day.sales[sale])
@@ -144,6 +157,17 @@ pub fn Ledger.instruct(edit self, turns: Turns, now: Minute) -> List<Instruction
   claim succeeds == every sale, turn in turns { may_close(old self, sale, turn, turns, now) }
   claim if fails { identical(self, old self) }
 
+  // The sales whose turn has come are instructed, and every other stays as it was.
+  claim if succeeds {
+    every sale in 0..@stages.size {
+      if turns.get(sale) == 0 {
+        @stages[sale] is :instructed(_)
+      } else {
+        @stages[sale] == (old @stages)[sale]
+      }
+    }
+  }
+
   // Each instruction is for a sale that was open, is paid from funds in hand, has the amounts that
   // the offices confirmed, and is due before any confirmation expires.
   claim if succeeds {
@@ -179,6 +203,14 @@ pub fn Ledger.instruct(edit self, turns: Turns, now: Minute) -> List<Instruction
 
   var instructions = List<Instruction>()
   for sale, turn in turns {
+    invariant every id in 0..@stages.size {
+      if turns.get(id) == 0 and not _rest.has(id) {
+        @stages[id] is :instructed(_)
+      } else {
+        @stages[id] == (old @stages)[id]
+      }
+    }
+
     if turn == 0 { instructions.push(@commit(sale, now)) }
   }
 
