@@ -69,3 +69,186 @@ test "a day with no sales has nothing to report" with scenarios {
       == CommandResult { stdout: "0 completed, 0 postponed, 0 unresolved\n" }
   })
 }
+
+fn expect_report(file: Str, exit_code: u8, report: Str) {
+  with_tool(() => {
+    expect run_command("-", input: file) == CommandResult { exit_code, stdout: report }
+  })
+}
+
+test "an approval that comes after patience has run out still counts" with scenarios {
+  file = `
+    {
+      "households": [{"name": "Ames", "cash": 20000}, {"name": "Bell"}],
+      "sales": [
+        {"home": "Alder", "buyer": "Ames", "seller": "Bell", "price": 100000, "loan": 80000, "offices": {
+          "approval": [{"takes": "90m"}]
+        }}
+      ]
+    }
+    `
+  report = `
+    Plan, before final figures
+      Alone: Alder
+
+    The day
+      09:05 Alder: got the buyer's signature
+      09:05 Alder: got the seller's signature
+      09:05 Alder: got the statement of final figures (buyer's fees $0.00, seller's fees $0.00, payoff $0.00)
+      10:00 Alder: no answer about the lender's approval
+      10:30 Alder: got the lender's approval for $80,000.00
+      10:30 Alder: goes ahead alone
+      10:30 Alder: INSTRUCTED, with $20,000.00 from Ames and a loan of $80,000.00
+      10:35 Alder: CLOSED
+
+    Completed
+      Alder: Ames bought it for $100,000.00, and Bell received $100,000.00.
+
+    1 completed, 0 postponed, 0 unresolved
+
+    `
+  expect_report(file, 0, report)
+}
+
+test "so does a refusal that comes that late" with scenarios {
+  file = `
+    {
+      "households": [{"name": "Ames", "cash": 20000}, {"name": "Bell"}],
+      "sales": [
+        {"home": "Alder", "buyer": "Ames", "seller": "Bell", "price": 100000, "loan": 80000, "offices": {
+          "approval": [{"takes": "90m", "answer": "no", "reason": "the appraisal was low"}]
+        }}
+      ]
+    }
+    `
+  report = `
+    Plan, before final figures
+      Alone: Alder
+
+    The day
+      09:05 Alder: got the buyer's signature
+      09:05 Alder: got the seller's signature
+      09:05 Alder: got the statement of final figures (buyer's fees $0.00, seller's fees $0.00, payoff $0.00)
+      10:00 Alder: no answer about the lender's approval
+      10:30 Alder: the lender's approval was refused (the appraisal was low)
+
+    Postponed
+      Alder
+        Original cause: at Alder, the lender's approval was refused (the appraisal was low).
+
+    0 completed, 1 postponed, 0 unresolved
+
+    `
+  expect_report(file, 1, report)
+}
+
+test "a late 'not yet' isn't logged, and doesn't hide a later request's yes" with scenarios {
+  file = `
+    {
+      "households": [{"name": "Ames", "cash": 20000}, {"name": "Bell"}],
+      "sales": [
+        {"home": "Alder", "buyer": "Ames", "seller": "Bell", "price": 100000, "loan": 80000, "offices": {
+          "approval": [
+            {"takes": "90m", "answer": "not_yet", "lasts": "2h"},
+            {"from": "10:00", "answer": "yes"}
+          ]
+        }}
+      ]
+    }
+    `
+  report = `
+    Plan, before final figures
+      Alone: Alder
+
+    The day
+      09:05 Alder: got the buyer's signature
+      09:05 Alder: got the seller's signature
+      09:05 Alder: got the statement of final figures (buyer's fees $0.00, seller's fees $0.00, payoff $0.00)
+      10:00 Alder: no answer about the lender's approval
+      11:35 Alder: got the lender's approval for $80,000.00, good until 13:35
+      11:35 Alder: goes ahead alone
+      11:35 Alder: INSTRUCTED, with $20,000.00 from Ames and a loan of $80,000.00
+      11:40 Alder: CLOSED
+
+    Completed
+      Alder: Ames bought it for $100,000.00, and Bell received $100,000.00.
+
+    1 completed, 0 postponed, 0 unresolved
+
+    `
+  expect_report(file, 0, report)
+}
+
+test "an older request's figures don't replace a newer one's" with scenarios {
+  file = `
+    {
+      "households": [{"name": "Ames", "cash": 100500}, {"name": "Bell"}],
+      "sales": [
+        {"home": "Alder", "buyer": "Ames", "seller": "Bell", "price": 100000, "offices": {
+          "figures": [
+            {"takes": "3h", "buyer_fees": 500},
+            {"from": "10:00", "takes": "5m", "buyer_fees": 0}
+          ],
+          "seller_signature": [{"answer": "not_yet"}, {"from": "13:00", "answer": "yes"}]
+        }}
+      ]
+    }
+    `
+  report = `
+    Plan, before final figures
+      Alone: Alder
+
+    The day
+      09:05 Alder: got the buyer's signature
+      09:05 Alder: the seller's signature isn't ready yet
+      10:00 Alder: no answer about the statement of final figures
+      10:10 Alder: got the statement of final figures (buyer's fees $0.00, seller's fees $0.00, payoff $0.00)
+      13:05 Alder: got the seller's signature
+      13:05 Alder: goes ahead alone
+      13:05 Alder: INSTRUCTED, with $100,000.00 from Ames
+      13:10 Alder: CLOSED
+
+    Completed
+      Alder: Ames bought it for $100,000.00, and Bell received $100,000.00.
+
+    1 completed, 0 postponed, 0 unresolved
+
+    `
+  expect_report(file, 0, report)
+}
+
+test "of two answers in one minute, the later request's counts" with scenarios {
+  file = `
+    {
+      "households": [{"name": "Ames", "cash": 100500}, {"name": "Bell"}],
+      "sales": [
+        {"home": "Alder", "buyer": "Ames", "seller": "Bell", "price": 100000, "offices": {
+          "figures": [
+            {"takes": "70m", "buyer_fees": 500},
+            {"from": "10:00", "takes": "5m", "buyer_fees": 200}
+          ]
+        }}
+      ]
+    }
+    `
+  report = `
+    Plan, before final figures
+      Alone: Alder
+
+    The day
+      09:05 Alder: got the buyer's signature
+      09:05 Alder: got the seller's signature
+      10:00 Alder: no answer about the statement of final figures
+      10:10 Alder: got the statement of final figures (buyer's fees $200.00, seller's fees $0.00, payoff $0.00)
+      10:10 Alder: goes ahead alone
+      10:10 Alder: INSTRUCTED, with $100,200.00 from Ames
+      10:15 Alder: CLOSED
+
+    Completed
+      Alder: Ames bought it for $100,000.00, and Bell received $100,000.00.
+
+    1 completed, 0 postponed, 0 unresolved
+
+    `
+  expect_report(file, 0, report)
+}
