@@ -15,12 +15,12 @@ fn pick_amount(edit rng: random.Rng, amounts: [Amount]) -> Amount {
   amounts[rng.below(amounts.size)]
 }
 
-fn pick_length(edit rng: random.Rng, minutes: [Int]) -> Length {
+pub fn pick_length(edit rng: random.Rng, minutes: [Int]) -> Length {
   Length { minutes: minutes[rng.below(minutes.size)] }
 }
 
 // Up to six households in a row or a ring, each buying the next one's home.
-fn random_day(edit rng: random.Rng) -> Day {
+pub fn random_day(edit rng: random.Rng) -> Day {
   count = 2 + rng.below(5)
   sale_count = count - rng.below(2)
   var households = List<Household>(), sales = List<Sale>()
@@ -47,7 +47,7 @@ fn random_day(edit rng: random.Rng) -> Day {
 }
 
 // An office that changes its ways up to twice. `answers` is what it may say.
-fn random_changes(edit rng: random.Rng, answers: [Answer], takes: [Int]) -> List<Change> {
+pub fn random_changes(edit rng: random.Rng, answers: [Answer], takes: [Int]) -> List<Change> {
   var changes = List<Change>(), minute = 540
   for _ in 0..rng.below(4) {
     changes.push(Change {
@@ -143,7 +143,7 @@ fn Auditor.expect_a_home(self, first: Int, now: Minute) {
   }
 }
 
-fn audit(desk: Desk) {
+pub fn audit(desk: Desk) {
   day = desk.books.day
   var auditor = Auditor {
     day,

@@ -2,6 +2,7 @@
 // else, and only the desk's task touches the books.
 import queue
 import tasks
+import ./day { Day }
 import ./day_file { DayFile }
 import ./desk { Desk, Errand, News }
 import ./offices { Offices }
@@ -19,20 +20,27 @@ fn Tray.take_all(edit self) -> List<News> { replace(edit @news, []) }
 // Even if a task panics, the clock mustn't go on waiting for it.
 unique type RunningTask {} cleanup Timeline.end_task()
 
-// Returns the desk as it stands at the end of the day.
+// Runs the day against its scripts.
 pub fn run(file: DayFile) -> Desk {
-  var desk = Desk.new(file.day)
-  with Timeline = DayClock.new(file.day.opens), Inbox = Tray {} {
+  with Timeline = DayClock.new(file.day.opens) {
     with Offices = (Simulation { sales: file.day.sales, scripts: file.scripts }) {
-      queue.Queue<Errand>.new(64).feed_workers(
-        max_tasks: tasks.unlimited,
-        start => work_until_done(edit desk, start),
-        errand => {
-          _running = RunningTask {}
-          Inbox.put(carry_out(errand))
-        },
-      )
+      run_day(file.day)
     }
+  }
+}
+
+// Returns the desk as it stands at the end of the day.
+pub fn run_day(day: Day) -> Desk {
+  var desk = Desk.new(day)
+  with Inbox = Tray {} {
+    queue.Queue<Errand>.new(64).feed_workers(
+      max_tasks: tasks.unlimited,
+      start => work_until_done(edit desk, start),
+      errand => {
+        _running = RunningTask {}
+        Inbox.put(carry_out(errand))
+      },
+    )
   }
 
   desk
