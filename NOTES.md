@@ -19,6 +19,8 @@
 5. No sale is instructed again while an earlier instruction for it may have taken effect.
 6. A stall holds up only the sales that depend on it.
 7. Every sale is accounted for at the end, and every postponement names its original cause.
+8. A sale is never postponed for want of an answer that the office gave in time to close.
+9. An older request's answer never replaces a newer one's.
 
 ## Other rules
 - A purchase is ready when its confirmations last until it should close, before the cutoff, when the
@@ -32,8 +34,15 @@
 - A confirmation is good through the minute that it expires. The latest one replaces the earlier.
 - A refusal or a rejected closing is final for the day. A refused renewal withdraws the confirmation.
 - An office that says "not yet", or doesn't answer, is asked again five minutes later.
-- A held group renews ahead by as long as the office last took. A group of several sales doesn't
-  start while a renewal is out. Nothing is renewed for one that a refusal or the cutoff has stopped.
+- A request that patience has run out on is overdue, and can still be answered until the cutoff. A
+  "not yet" to it changes nothing, and isn't logged.
+- The first yes or no to arrive counts from that minute, and of two in one minute, the later
+  request's. The other requests for that confirmation are dropped, and leave no further trace.
+- When a sale is instructed, its whole group's overdue requests are dropped, even if the instruction
+  turns out to be lost. A lone sale's renewal that isn't overdue yet stays out.
+- A held group renews ahead by as long as the office last took, from the request that it answered.
+  A group of several sales doesn't start while a renewal is out, unless that's overdue. Nothing is
+  renewed for one that a refusal or the cutoff has stopped.
 - An uncertain closing is asked about until an hour after the cutoff. If the office says that the
   instruction never arrived, it's given again, under the same rules as the first time.
 - A postponement's cause is what held the sale at its last chance to start. Of several, a refusal or

@@ -35,7 +35,7 @@ the two close together, once Cruz has signed.
 
 - **The day** may set `opens` (`"09:00"`), `cutoff` (`"16:00"`), `closing_time` (`"15m"`), which is
   the time allowed for each closing before it's uncertain, and `patience` (`"1h"`), which is how
-  long to wait for a confirmation before asking again.
+  long to wait for a confirmation before asking again. A later answer still counts.
 - **A household** has a `name`, and may have cleared `cash` and `"agrees_to_gap": true`. It sells at
   most one home and buys at most one.
 - **A sale** has a `home`, a `buyer`, a `seller` and a `price`, and may have the `loan` that was

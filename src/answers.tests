@@ -11,7 +11,7 @@ import ./papers { Kind }
 import ./plan { Plan }
 import ./runner
 import ./script { Answer, Script }
-import ./simulation { Simulation }
+import ./simulation { Mail, Mailbag, Simulation }
 import ./timeline { DayClock, Timeline }
 
 shared port Outbox = Sent { add, all }
@@ -25,7 +25,7 @@ fn Sent.all(self) -> Set<(SaleId, Kind, Minute)> { @requests }
 type Watcher {}
 
 Watcher is Offices {
-  forward close, inquire
+  forward late_replies, close, inquire
 
   fn confirm(self, sale: SaleId, kind: Kind, deadline: Minute) -> Offices.confirm {
     Outbox.add(sale, kind, Timeline.now())
@@ -34,7 +34,7 @@ Watcher is Offices {
 }
 
 fn run_watched(file: DayFile) -> (Desk, Set<(SaleId, Kind, Minute)>) {
-  with Timeline = DayClock.new(file.day.opens), Outbox = Sent {} {
+  with Timeline = DayClock.new(file.day.opens), Mail = Mailbag.new(), Outbox = Sent {} {
     with Offices = (Simulation { sales: file.day.sales, scripts: file.scripts }) {
       with Offices = (Watcher {}) { (runner.run_day(file.day), Outbox.all()) }
     }

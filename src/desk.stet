@@ -14,11 +14,11 @@ import ./troubles { Outlook, Review, Trouble }
 const overtime = 60
 
 pub type Errand =
-  | confirm(SaleId, Kind, deadline: Minute)
+  | confirm(SaleId, Kind, sent: Minute, deadline: Minute)
   | close(Instruction)
   | inquire(Instruction)
 
-pub type News = reply(SaleId, Kind, Reply) | outcome(SaleId, Outcome?)
+pub type News = reply(SaleId, Kind, sent: Minute, Reply) | outcome(SaleId, Outcome?)
 
 pub type Event =
   | heard(SaleId, Kind, Reply)
@@ -47,8 +47,9 @@ pub fn Desk.new(take day: Day) -> Desk {
   }
 }
 
-pub fn Desk.has_more_to_send(self, now: Minute) -> Bool {
-  (now < @books.day.cutoff and @books.stages.any(stage => stage is :open))
+pub fn Desk.has_more_to_do(self, now: Minute) -> Bool {
+  (now < @books.day.cutoff
+      and (@books.stages.any(stage => stage is :open) or @requests.has_overdue()))
     or (now < @books.day.cutoff + overtime and not @inquiries.is_empty())
 }
 
@@ -61,7 +62,7 @@ pub fn Desk.step(edit self, news: [News], now: Minute) -> List<Errand> {
   // Sorting keeps the log the same, whichever of a minute's tasks finished first.
   for item in news.sorted_by(item => item.order()) {
     match item {
-      :reply(sale, kind, reply) => @record_reply(sale, kind, reply, now)
+      :reply(sale, kind, sent, reply) => @record_reply(sale, kind, sent, reply, now)
       :outcome(sale, outcome) => @record_outcome(sale, outcome, now)
     }
   }
@@ -84,18 +85,22 @@ pub fn Desk.step(edit self, news: [News], now: Minute) -> List<Errand> {
   errands
 }
 
-fn News.order(self) -> (SaleId, Int) {
+// Of two replies about one confirmation, the later request's comes first, so that it's the one to
+// count.
+fn News.order(self) -> (SaleId, Int, Int) {
   match self {
-    :reply(sale, kind, _) => (sale, Int(kind))
-    :outcome(sale, _) => (sale, Kind.all.size)
+    :reply(sale, kind, sent, _) => (sale, Int(kind), -sent)
+    :outcome(sale, _) => (sale, Kind.all.size, 0)
   }
 }
 
 fn Desk.note(edit self, at: Minute, take event: Event) { @log.push(Entry { at, event }) }
 
-fn Desk.record_reply(edit self, sale: SaleId, kind: Kind, reply: Reply, now: Minute) {
+fn Desk.record_reply(edit self, sale: SaleId, kind: Kind, sent: Minute, reply: Reply, now: Minute) {
+  if now > @books.day.cutoff { return }
   was_stalled = @requests.get(sale, kind).is_stalled
-  @requests.receive(sale, kind, reply, now)
+  if not @requests.receive(sale, kind, sent, reply, now) { return }
+
   match reply {
     :confirmed(confirmation) => {
       if @books.papers[sale].is_revised_by(confirmation.terms) { @tracer.note_revision(sale, kind) }
@@ -146,7 +151,10 @@ fn Desk.instruct(edit self, group: Group, now: Minute) -> List<Errand> {
     panic("the ledger accepts every group in which the review found no trouble")
   }
 
+  // A late refusal or new figures, halfway up the group, would strand a household that has sold.
   members = group.turns.keys()
+  for sale in members { @requests.drop_overdue(sale) }
+
   if not members.all(sale => @started.has(sale)) {
     @started.extend(members)
     @note(now, :started(members))
@@ -166,7 +174,7 @@ fn Desk.ask(edit self, group: Group, outlook: Outlook, now: Minute) -> List<Erra
     }
 
     @requests.send(sale, kind, now)
-    errands.push(:confirm(sale, kind, deadline))
+    errands.push(:confirm(sale, kind, now, deadline))
   }
 
   errands

@@ -9,9 +9,15 @@ pub type Reply =
   | not_yet
   | no_answer
 
+pub data LateReply { sale: SaleId, kind: Kind, sent: Minute, reply: Reply }
+
 // The time limits are on the simulated clock, so each call gives up by its own deadline.
 pub port Offices {
   confirm(sale: SaleId, kind: Kind, deadline: Minute) within forever -> Reply
+
+  // Returns the replies that have come this minute, after their calls to `confirm` gave up. They're
+  // collected, since a task that waited for each would take a lot of memory on a large, slow day.
+  late_replies() -> List<LateReply>
 
   // This can't be undone. Returns none if there's no answer by the time that it's due.
   close(instruction: Instruction) within forever -> Outcome?

@@ -1,5 +1,6 @@
-// Keeps track of asking for confirmations. There's at most one request out for each, so answers
-// can't overtake each other.
+// Keeps track of asking for confirmations. A request is known by the minute that it was sent. The
+// desk waits on at most one for each confirmation, but those that are overdue can still be
+// answered.
 import ./day { Minute, SaleId }
 import ./offices { Reply }
 import ./papers { Kind }
@@ -11,9 +12,34 @@ pub type State = idle(until: Minute) | out(since: Minute) | refused(reason: Text
 
 pub data Request {
   state: State = :idle(0),
-  is_stalled: Bool = false,  // the latest request got neither a yes nor a no
-  turnaround: Int = 0,       // the minutes that the latest confirmation took to come
-  lifetime: Int = 0,         // the minutes that it was good for
+  overdue: List<Minute> = [],  // requests that patience ran out on, and that weren't dropped
+  is_stalled: Bool = false,    // the latest request got neither a yes nor a no
+  turnaround: Int = 0,         // the minutes that the latest confirmation took to come
+  lifetime: Int = 0,           // the minutes that it was good for
+}
+
+fn Request.is_awaited(self, sent: Minute) -> Bool { @state is :out(since) and since == sent }
+
+// Takes in the reply to the request that was sent at `sent`, and returns whether it counts.
+fn Request.receive(edit self, sent: Minute, reply: Reply, now: Minute) -> Bool {
+  is_answer = reply is :confirmed(_) | :refused(_)
+  if not @is_awaited(sent) and not (is_answer and @overdue.has(sent)) { return false }
+
+  if reply is :confirmed(confirmation) {
+    @turnaround = now - sent
+    @lifetime = confirmation.expires - now
+  }
+
+  if is_answer { @overdue.clear() }
+  if reply is :no_answer { @overdue.push(sent) }
+  @is_stalled = not is_answer
+  @state = match reply {
+    :confirmed(_) => :idle(now)
+    :refused(reason) => :refused(reason)
+    :not_yet | :no_answer => :idle(now + retry_pause)
+  }
+
+  true
 }
 
 pub type Requests { by_sale: List<List<Request>> }
@@ -28,6 +54,10 @@ pub fn Requests.is_refused(self, sale: SaleId) -> Bool {
   @by_sale[sale].any(request => request.state is :refused(_))
 }
 
+pub fn Requests.has_overdue(self) -> Bool {
+  @by_sale.any(requests => requests.any(request => not request.overdue.is_empty()))
+}
+
 pub fn Requests.may_ask(self, sale: SaleId, kind: Kind, now: Minute) -> Bool {
   @get(sale, kind).state is :idle(until) and until <= now and not @is_refused(sale)
 }
@@ -36,20 +66,19 @@ pub fn Requests.send(edit self, sale: SaleId, kind: Kind, now: Minute) {
   @by_sale[sale][Int(kind)].state = :out(now)
 }
 
-pub fn Requests.receive(edit self, sale: SaleId, kind: Kind, reply: Reply, now: Minute) {
-  edit request = @by_sale[sale][Int(kind)]
-  :out(since) = request.state else panic("a reply answers a request")
-  if reply is :confirmed(confirmation) {
-    request.turnaround = now - since
-    request.lifetime = confirmation.expires - now
-  }
+pub fn Requests.receive(
+  edit self,
+  sale: SaleId,
+  kind: Kind,
+  sent: Minute,
+  reply: Reply,
+  now: Minute,
+) -> Bool {
+  @by_sale[sale][Int(kind)].receive(sent, reply, now)
+}
 
-  request.is_stalled = reply is :not_yet | :no_answer
-  request.state = match reply {
-    :confirmed(_) => :idle(now)
-    :refused(reason) => :refused(reason)
-    :not_yet | :no_answer => :idle(now + retry_pause)
-  }
+pub fn Requests.drop_overdue(edit self, sale: SaleId) {
+  for edit request in @by_sale[sale] { request.overdue.clear() }
 }
 
 test "an office is asked again after a pause, but not while it's answering" {
@@ -57,13 +86,13 @@ test "an office is asked again after a pause, but not while it's answering" {
   requests.send(0, :figures, 0)
   expect not requests.may_ask(0, :figures, 99) and requests.may_ask(0, :approval, 0)
 
-  requests.receive(0, :figures, each(Reply.not_yet, :no_answer), 10)
+  expect requests.receive(0, :figures, 0, each(Reply.not_yet, :no_answer), 10)
   expect not requests.may_ask(0, :figures, 14) and requests.may_ask(0, :figures, 15)
 }
 
 test "after a refusal, nothing more is asked about that sale" {
   var requests = Requests.new(2)
   requests.send(0, :approval, 0)
-  requests.receive(0, :approval, :refused("no"), 10)
+  expect requests.receive(0, :approval, 0, :refused("no"), 10)
   expect not requests.may_ask(0, each(Kind.all), 99) and requests.may_ask(1, :approval, 99)
 }

@@ -6,7 +6,7 @@ import ./day { Day }
 import ./day_file { DayFile }
 import ./desk { Desk, Errand, News }
 import ./offices { Offices }
-import ./simulation { Simulation }
+import ./simulation { Mail, Mailbag, Simulation }
 import ./timeline { DayClock, Timeline, next_minute }
 
 shared port Inbox = Tray { put, take_all }
@@ -22,7 +22,7 @@ unique type RunningTask {} cleanup Timeline.end_task()
 
 // Runs the day against its scripts.
 pub fn run(file: DayFile) -> Desk {
-  with Timeline = DayClock.new(file.day.opens) {
+  with Timeline = DayClock.new(file.day.opens), Mail = Mailbag.new() {
     with Offices = (Simulation { sales: file.day.sales, scripts: file.scripts }) {
       run_day(file.day)
     }
@@ -49,8 +49,13 @@ pub fn run_day(day: Day) -> Desk {
 fn work_until_done(edit desk: Desk, start: fn(take Errand) -> Bool) {
   loop {
     now = Timeline.now()
-    errands = desk.step(Inbox.take_all(), now)
-    if errands.is_empty() and Timeline.has_no_tasks() and not desk.has_more_to_send(now) { return }
+    var news = Inbox.take_all()
+    for late in Offices.late_replies() {
+      news.push(:reply(late.sale, late.kind, late.sent, late.reply))
+    }
+
+    errands = desk.step(news, now)
+    if errands.is_empty() and Timeline.has_no_tasks() and not desk.has_more_to_do(now) { return }
     for errand in errands {
       Timeline.add_task()
       if not start(errand) { panic("nothing cancels the desk during the day") }
@@ -63,9 +68,9 @@ fn work_until_done(edit desk: Desk, start: fn(take Errand) -> Bool) {
 // A call that breaks says nothing about what the office did, so it counts as no answer.
 fn carry_out(errand: Errand) -> News {
   match errand {
-    :confirm(sale, kind, deadline) => {
+    :confirm(sale, kind, sent, deadline) => {
       answer = Offices.confirm(sale, kind, deadline)
-      :reply(sale, kind, if answer is :ok(reply) { reply } else { :no_answer })
+      :reply(sale, kind, sent, if answer is :ok(reply) { reply } else { :no_answer })
     }
     :close(instruction) => {
       answer = Offices.close(instruction)

@@ -125,3 +125,27 @@ test "nothing is renewed for a group that has been refused" {
   file = scripted(row_file("rpp"), 0, `{"figures": [{"answer": "no"}]}`)
   expect renewals(scripted(file, 1, `{"figures": [{"lasts": "1h"}]}`)).is_empty()
 }
+
+test "an overdue request is answered although the office told a later one 'not yet'" {
+  slow = `{"figures": [{"takes": "90m"}, {"from": "10:00", "answer": "not_yet", "takes": "5m"}]}`
+  expect instructions(scripted(row_file("rp"), 0, slow)) == "0@10:30"
+}
+
+test "how long an office took is measured from the request that it answered" {
+  // The figures take 90 minutes, and not the 25 since they were chased. They expire at 13:30.
+  file = stalled_pair("14:00", `{"figures": [{"takes": "90m", "lasts": "3h"}]}`)
+  expect renewals(file)[0] == "11:31"
+}
+
+test "an overdue renewal doesn't hold its group, and is dropped when the group starts" {
+  // The renewal of 11:31 is overdue at 12:31, and its refusal would come between the two closings.
+  refusing = `{"figures": [{"takes": "90m", "lasts": "3h"}, {"from": "11:00", "answer": "no", "takes": "62m"}]}`
+  expect instructions(stalled_pair("11:40", refusing)) == "0@12:31 1@12:36"
+}
+
+test "an answer counts in the last minute that leaves time to close, and none after the cutoff" {
+  taking = `{"figures": [{"takes": "TIME"}]}`
+  expect instructions(scripted(row_file("rp"), 0, taking.replace("TIME", "6h45m"))) == "0@15:45"
+  expect run(scripted(row_file("rp"), 0, taking.replace("TIME", "7h"))).log.last()?.at == 16 * 60
+  expect run(scripted(row_file("rp"), 0, taking.replace("TIME", "7h1m"))).log.last()?.at == 10 * 60
+}

@@ -1,19 +1,34 @@
 // Offices that follow their scripts, and take simulated time to answer.
 import ./day { Minute, Sale, SaleId }
 import ./ledger { Instruction, Outcome }
-import ./offices { Offices, Reply }
+import ./offices { LateReply, Offices, Reply }
 import ./papers { Confirmation, Kind, Terms }
 import ./script { Behavior, Script, behavior_at }
 import ./timeline { Timeline, sleep_until }
+
+// Holds each late reply until the minute that it arrives.
+pub shared port Mail = Mailbag { post, deliver }
+
+pub type Mailbag { by_arrival: Map<Minute, List<LateReply>> }
+
+pub fn Mailbag.new() -> Mailbag { Mailbag { by_arrival: Map() } }
+
+fn Mailbag.post(edit self, arrives: Minute, take late: LateReply) {
+  @by_arrival.get_or_insert(arrives, []).push(late)
+}
+
+fn Mailbag.deliver(edit self, now: Minute) -> List<LateReply> {
+  @by_arrival.swap_remove(now) else []
+}
 
 pub data Simulation { sales: List<Sale>, scripts: List<Script> }
 
 pub Simulation is Offices {
   fn confirm(self, sale: SaleId, kind: Kind, deadline: Minute) -> Offices.confirm {
-    office = @scripts[sale].confirming(kind, Timeline.now())
-    answered = Timeline.now() + office.takes
+    sent = Timeline.now()
+    office = @scripts[sale].confirming(kind, sent)
+    answered = sent + office.takes
     reply: Reply = match office.answer {
-      _ if answered > deadline => :no_answer
       :yes => :confirmed(Confirmation {
         terms: terms(office, @sales[sale], kind),
         expires: answered + office.lasts,
@@ -23,9 +38,20 @@ pub Simulation is Offices {
       :lost => :no_answer
     }
 
-    sleep_until(if reply is :no_answer { deadline } else { answered })
-    :ok(reply)
+    if reply is not :no_answer {
+      if answered <= deadline {
+        sleep_until(answered)
+        return :ok(reply)
+      }
+
+      Mail.post(answered, LateReply { sale, kind, sent, reply })
+    }
+
+    sleep_until(deadline)
+    :ok(:no_answer)
   }
+
+  fn late_replies(self) -> List<LateReply> { Mail.deliver(Timeline.now()) }
 
   fn close(self, instruction: Instruction) -> Offices.close {
     (outcome, known) = @fate(instruction)

@@ -9,7 +9,7 @@ fn ask_lender(changes: Str) -> (Minute, Reply) {
     scripts: [json.decode_strict<Script>("\{\"approval\": [{changes}]}")],
   }
 
-  with Timeline = DayClock.new(0) {
+  with Timeline = DayClock.new(0), Mail = Mailbag.new() {
     with Offices = simulation {
       Timeline.add_task()
       tasks.all(
