@@ -18,10 +18,34 @@ pub data Request {
   lifetime: Int = 0,           // the minutes that it was good for
 }
 
+spec fn is_out(request: Request, sent: Minute) -> Bool {
+  request.state == :out(sent) or request.overdue.has(sent)
+}
+
 fn Request.is_awaited(self, sent: Minute) -> Bool { @state is :out(since) and since == sent }
 
 // Takes in the reply to the request that was sent at `sent`, and returns whether it counts.
 fn Request.receive(edit self, sent: Minute, reply: Reply, now: Minute) -> Bool {
+  // A yes or no counts just if its request is out, however long ago that was sent.
+  claim if reply is :confirmed(_) | :refused(_) { result == is_out(old self, sent) }
+  claim result or self == old self
+
+  // Once one has counted, no other request is out, so no other answer can replace it.
+  claim if result and reply is :confirmed(_) | :refused(_) {
+    every other: Minute { not is_out(self, other) }
+  }
+
+  // Silence drops no request, and "not yet" ends only the one that it answers.
+  claim if reply is :no_answer {
+    every other: Minute { is_out(self, other) == is_out(old self, other) }
+  }
+
+  claim if reply is :not_yet {
+    every other: Minute {
+      other == sent or is_out(self, other) == is_out(old self, other)
+    }
+  }
+
   is_answer = reply is :confirmed(_) | :refused(_)
   if not @is_awaited(sent) and not (is_answer and @overdue.has(sent)) { return false }
 
