@@ -252,3 +252,140 @@ test "of two answers in one minute, the later request's counts" with scenarios {
     `
   expect_report(file, 0, report)
 }
+
+test "a refused renewal is traced to the lost instruction that made it necessary" with scenarios {
+  file = `
+    {
+      "households": [{"name": "Ames", "cash": 20000}, {"name": "Bell"}],
+      "sales": [
+        {"home": "Alder", "buyer": "Ames", "seller": "Bell", "price": 100000, "loan": 80000, "offices": {
+          "approval": [
+            {"lasts": "2h"},
+            {"from": "11:00", "answer": "no", "reason": "the rate lock has ended"}
+          ],
+          "closing": [
+            {"answer": "lost", "takes": "3h"},
+            {"from": "10:00", "answer": "yes", "takes": "5m"}
+          ]
+        }}
+      ]
+    }
+    `
+  report = `
+    Plan, before final figures
+      Alone: Alder
+
+    The day
+      09:05 Alder: got the buyer's signature
+      09:05 Alder: got the seller's signature
+      09:05 Alder: got the lender's approval for $80,000.00, good until 11:05
+      09:05 Alder: got the statement of final figures (buyer's fees $0.00, seller's fees $0.00, payoff $0.00)
+      09:05 Alder: goes ahead alone
+      09:05 Alder: INSTRUCTED, with $20,000.00 from Ames and a loan of $80,000.00
+      09:20 Alder: UNCERTAIN, so whatever depends on it waits
+      12:09 Alder: the instruction never arrived, so it can be given again
+      12:09 Alder: renewing the lender's approval, which is good only until 11:05
+      12:14 Alder: the lender's approval was refused (the rate lock has ended)
+
+    Postponed
+      Alder
+        Cause: at Alder, the lender's approval was refused (the rate lock has ended).
+        Original cause, which led to that renewal: at Alder, the closing was still uncertain at 12:08.
+
+    0 completed, 1 postponed, 0 unresolved
+
+    `
+  expect_report(file, 1, report)
+}
+
+test "so is a renewal that comes back too late" with scenarios {
+  file = `
+    {
+      "households": [{"name": "Ames", "cash": 100000}, {"name": "Bell"}],
+      "sales": [
+        {"home": "Alder", "buyer": "Ames", "seller": "Bell", "price": 100000, "offices": {
+          "figures": [{"lasts": "2h", "takes": "45m"}],
+          "closing": [
+            {"answer": "lost", "takes": "5h30m"},
+            {"from": "10:00", "answer": "yes", "takes": "5m"}
+          ]
+        }}
+      ]
+    }
+    `
+  report = `
+    Plan, before final figures
+      Alone: Alder
+
+    The day
+      09:05 Alder: got the buyer's signature
+      09:05 Alder: got the seller's signature
+      09:45 Alder: got the statement of final figures (buyer's fees $0.00, seller's fees $0.00, payoff $0.00), good until 11:45
+      09:45 Alder: goes ahead alone
+      09:45 Alder: INSTRUCTED, with $100,000.00 from Ames
+      10:00 Alder: UNCERTAIN, so whatever depends on it waits
+      15:19 Alder: the instruction never arrived, so it can be given again
+      15:19 Alder: renewing the statement of final figures, which is good only until 11:45
+      16:00 Alder: no answer about the statement of final figures
+
+    Postponed
+      Alder
+        Cause: at Alder, the statement of final figures wouldn't have lasted through the closing, as of 15:45.
+        Original cause, which led to that renewal: at Alder, the closing was still uncertain at 15:18.
+
+    0 completed, 1 postponed, 0 unresolved
+
+    `
+  expect_report(file, 1, report)
+}
+
+test "so are renewed figures that leave a buyer short, for the whole chain" with scenarios {
+  file = `
+    {
+      "households": [{"name": "Ames", "cash": 100000}, {"name": "Bell"}, {"name": "Cruz"}],
+      "sales": [
+        {"home": "Alder", "buyer": "Ames", "seller": "Bell", "price": 100000, "offices": {
+          "figures": [{"lasts": "2h"}, {"from": "11:00", "buyer_fees": 25}],
+          "closing": [
+            {"answer": "lost", "takes": "3h"},
+            {"from": "10:00", "answer": "yes", "takes": "5m"}
+          ]
+        }},
+        {"home": "Birch", "buyer": "Bell", "seller": "Cruz", "price": 100000}
+      ]
+    }
+    `
+  report = `
+    Plan, before final figures
+      Together: Alder; Birch
+
+    The day
+      09:05 Alder: got the buyer's signature
+      09:05 Alder: got the seller's signature
+      09:05 Alder: got the statement of final figures (buyer's fees $0.00, seller's fees $0.00, payoff $0.00), good until 11:05
+      09:05 Birch: got the buyer's signature
+      09:05 Birch: got the seller's signature
+      09:05 Birch: got the statement of final figures (buyer's fees $0.00, seller's fees $0.00, payoff $0.00)
+      09:05 Closing together: Alder; Birch
+      09:05 Alder: INSTRUCTED, with $100,000.00 from Ames
+      09:20 Alder: UNCERTAIN, so whatever depends on it waits
+      12:09 Alder: the instruction never arrived, so it can be given again
+      12:09 Alder: renewing the statement of final figures, which is good only until 11:05
+      12:14 Alder: got the statement of final figures (buyer's fees $25.00, seller's fees $0.00, payoff $0.00), good until 14:14
+      13:55 Alder: renewing the statement of final figures, which is good only until 14:14
+      14:00 Alder: got the statement of final figures (buyer's fees $25.00, seller's fees $0.00, payoff $0.00)
+
+    Postponed
+      Alder
+        Cause: at Alder, Ames was $25.00 short.
+        Original cause, which led to that renewal: at Alder, the closing was still uncertain at 12:08.
+      Birch
+        Why: Bell needed the proceeds of Alder.
+        Cause: at Alder, Ames was $25.00 short.
+        Original cause, which led to that renewal: at Alder, the closing was still uncertain at 12:08.
+
+    0 completed, 2 postponed, 0 unresolved
+
+    `
+  expect_report(file, 1, report)
+}
