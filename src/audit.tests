@@ -11,7 +11,7 @@ import ./script { Answer, Change, Script }
 import ./summary { Summary }
 
 // Every home costs 100, and the other amounts are picked to land on either side of that by a cent.
-fn pick_amount(edit rng: random.Rng, amounts: [Amount]) -> Amount {
+pub fn pick_amount(edit rng: random.Rng, amounts: [Amount]) -> Amount {
   amounts[rng.below(amounts.size)]
 }
 
