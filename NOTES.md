@@ -1,15 +1,10 @@
 # Notes
 
 ## Open questions
-- **Can two households swap homes on each other's proceeds?** Proceeds count as confirmed funds only
-  once their sale has closed. So a circle in which every buyer needs them has no first step, and is
-  postponed. One netted settlement would close it, but the spec describes none.
-- **Can a household sell or buy two homes?** The spec speaks of "its sale" and "its purchase", so a
-  second one is refused as bad input. List a builder or an estate once for each home.
-- **What if a purchase fails after the household's sale has closed?** Closings are separate and
-  irreversible, so being ready can't rule that out. The report names the household that has no home.
-- **What if a closing's status is never learned?** It is neither completed nor postponed, and is
-  reported as unresolved.
+- **Which delay is to blame for a renewal that an ordinary wait made necessary?** It's blamed on that
+  wait, even if the sale would have gone ahead before a refusal came, but for a delay elsewhere.
+  Telling them apart would take running the day again without the delay. A rejection is always its
+  own cause, for the same reason. These are the known exceptions to rule 10.
 
 ## Rules that must always hold
 1. No purchase is instructed unless confirmed funds cover it to the cent, and no cent is spent twice.
@@ -21,8 +16,16 @@
 7. Every sale is accounted for at the end, and every postponement names its original cause.
 8. A sale is never postponed for want of an answer that the office gave in time to close.
 9. An older request's answer never replaces a newer one's.
+10. If every sale would have closed but for one delay, every postponement names that delay as its
+    original cause.
 
 ## Other rules
+- Proceeds count as confirmed funds only once their sale has closed. So a circle in which every
+  buyer needs them has no first step, and is postponed.
+- A household has one sale and one purchase at most, and a second is refused as bad input. List a
+  builder or an estate once for each home.
+- If a purchase fails after the household's sale has closed, the report names the household.
+- A closing whose status is never learned is reported as unresolved, and not as postponed.
 - A purchase is ready when its confirmations last until it should close, before the cutoff, when the
   proceeds will cover it, and when its own seller's purchase is ready in turn.
 - A household that can buy without its proceeds buys first, and without a gap it sells only once
@@ -48,3 +51,10 @@
 - A postponement's cause is what held the sale at its last chance to start. Of several, a refusal or
   a rejection comes first, then a shortfall, then a wait, then a renewal, and then the nearest. If it
   came out of a renewal, the delay that led to the renewal is given as the original cause.
+- An uncertain closing is the delay behind a renewal that's asked for once its status is known, if
+  it held that sale, and nothing but renewals has held the sale since. The time given is the last
+  minute at which it was uncertain. For a renewal that's asked for during a delay, it's the minute
+  of asking. Asking again counts as asking.
+- A shortfall or a circle that one of a delay's renewals brought is part of that delay, and so is a
+  lapse that there's no time left to renew. A lost instruction is also behind a renewal that was
+  out when it was given, unless another delay is.

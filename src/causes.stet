@@ -4,17 +4,25 @@ import ./day { Minute, SaleId }
 import ./ledger { Ledger }
 import ./papers { Kind }
 import ./plan { Link, Plan }
+import ./requests { Requests }
 import ./troubles { Review, Trouble }
 
 pub data Origin { sale: SaleId, trouble: Trouble, as_of: Minute }
+
+// Whether both are the same trouble, whenever each was seen.
+fn Origin.is_like(self, other: Origin?) -> Bool {
+  other is some(origin) and origin.sale == @sale and origin.trouble == @trouble
+}
 
 // `via` is the next step toward the origin, or none if the trouble is the sale's own.
 pub data Cause { origin: Origin, via: Link? }
 
 pub type Tracer {
   pub readonly causes: List<Cause?>,  // the latest thing to hold each sale while it still had time
+  delays: List<Origin?>,              // the last delay to hold it, if only renewals have since
   renewed_during: Map<(SaleId, Kind), Origin> = Map(),
   revised: Set<(SaleId, Kind)> = Set(),
+  behind_circle: Map<SaleId, Origin> = Map(),  // the delay that put each sale in a circle
 }
 
 // Where several troubles reach a sale, the one to blame is the first in this order.
@@ -30,10 +38,24 @@ table rank(trouble: Trouble) -> Rank {
 // Such a trouble is usually the result of a delay, and not its cause.
 pub fn is_about_renewal(trouble: Trouble) -> Bool { rank(trouble) is :renewal }
 
-pub fn Tracer.new(sale_count: Size) -> Tracer { Tracer { causes: List.filled(sale_count, none) } }
+pub fn Tracer.new(sale_count: Size) -> Tracer {
+  Tracer { causes: List.filled(sale_count, none), delays: List.filled(sale_count, none) }
+}
 
-pub fn Tracer.update(edit self, books: Ledger, plan: Plan, review: Review, now: Minute) {
-  var current = trace(plan, review, now)
+pub fn Tracer.update(
+  edit self,
+  books: Ledger,
+  requests: Requests,
+  plan: Plan,
+  review: Review,
+  now: Minute,
+) {
+  for group in plan.groups {
+    if group.is_circle { @note_circle(group.turns.keys()) }
+  }
+
+  var current = trace(plan, review.troubles, now)
+  @follow_delays(books, current, trace_uncertainty(plan, review, now))
   for group in plan.groups {
     if group.finish() <= books.day.cutoff { continue }
 
@@ -49,12 +71,14 @@ pub fn Tracer.update(edit self, books: Ledger, plan: Plan, review: Review, now: 
   }
 
   for sale, cause in take current {
-    if cause is not none { @causes[sale] = cause }
+    held = cause else continue
+    if is_about_renewal(held.origin.trouble) { @note_lapses(requests, sale, review.troubles[sale]) }
+    @causes[sale] = held
   }
 }
 
 // Blames each sale's delay on the nearest trouble of the first rank that reaches it.
-fn trace(plan: Plan, review: Review, now: Minute) -> List<Cause?> {
+fn trace(plan: Plan, by_sale: [List<Trouble>], now: Minute) -> List<Cause?> {
   var dependents = List.filled(plan.links.size, List<(SaleId, Link)>())
   for sale, links in plan.links {
     for link in links { dependents[link.sale].push((sale, link)) }
@@ -63,7 +87,7 @@ fn trace(plan: Plan, review: Review, now: Minute) -> List<Cause?> {
   var causes: List<Cause?> = List.filled(plan.links.size, none)
   for wanted in Rank.all {
     var reached = Deque<(SaleId, Origin)>()
-    for sale, troubles in review.troubles {
+    for sale, troubles in by_sale {
       if causes[sale] is not none { continue }
       trouble = troubles.first_where(own => rank(own) == wanted) else continue
       origin = Origin { sale, trouble, as_of: now }
@@ -83,39 +107,113 @@ fn trace(plan: Plan, review: Review, now: Minute) -> List<Cause?> {
   causes
 }
 
-pub fn Tracer.note_renewal(edit self, sale: SaleId, kind: Kind) {
-  cause = @causes[sale] else return
-  match rank(cause.origin.trouble) {
-    :final | :waiting => @renewed_during[(sale, kind)] = cause.origin
+// Finds the sales that an uncertain closing holds, whatever else holds them too.
+fn trace_uncertainty(plan: Plan, review: Review, now: Minute) -> List<Cause?> {
+  if not review.troubles.any(own => own.has(:uncertain)) {
+    return List.filled(plan.links.size, none)
+  }
+
+  trace(plan, review.troubles.map(own => own.filter(trouble => trouble is :uncertain)), now)
+}
+
+// Whether it's a wait that goes on being blamed once it's over, for the renewals that it leaves.
+fn Tracer.is_delay(self, origin: Origin) -> Bool { origin.trouble is :uncertain }
+
+fn Tracer.follow_delays(edit self, books: Ledger, current: [Cause?], uncertain: [Cause?]) {
+  for sale, cause in current {
+    origin = (uncertain[sale] else cause)?.origin else continue
+    if is_about_renewal(origin.trouble) { continue }
+
+    // A shortfall that one of a delay's renewals brought is part of that delay.
+    root = @delay_behind(books, origin) else origin
+    if not @is_delay(root) {
+      @delays[sale] = none
+    } else if root == origin or not root.is_like(@delays[sale]) {
+      @delays[sale] = root
+    }
+  }
+}
+
+// A delay may end so late that what lapsed during it is never asked for again.
+fn Tracer.note_lapses(edit self, requests: Requests, sale: SaleId, troubles: [Trouble]) {
+  delay = @delays[sale] else return
+  for trouble in troubles {
+    :expiring(kind) = trouble else continue
+    request = requests.get(sale, kind)
+    is_asked_for = request.state is :out(_) or request.is_stalled
+    if not is_asked_for { @blame((sale, kind), delay) }
+  }
+}
+
+pub fn Tracer.note_renewal(edit self, books: Ledger, sale: SaleId, kind: Kind, now: Minute) {
+  origin = @causes[sale]?.origin else return
+  renewal = (sale, kind)
+  match (rank(origin.trouble), @delays[sale]) {
+    (:money, some(delay)) if delay.is_like(@delay_behind(books, origin)) => @blame(renewal, delay)
 
     // An earlier renewal may have brought this shortfall, so keep the delay that was behind that.
-    :money => _ = @renewed_during.get_or_insert((sale, kind), cause.origin)
-    :renewal => {}
+    (:money, _) => _ = @renewed_during.get_or_insert(renewal, origin)
+    (_, some(delay)) if delay.as_of < now => @renewed_during[renewal] = delay
+    (:final | :waiting, _) => @renewed_during[renewal] = origin
+    (:renewal, _) => {}
   }
+}
+
+// If the same delay is already behind an earlier renewal, that one's time stands.
+fn Tracer.blame(edit self, renewal: (SaleId, Kind), delay: Origin) {
+  if not delay.is_like(@renewed_during.get(renewal)) { @renewed_during[renewal] = delay }
+}
+
+// The sale was ready, so a renewal that was already out could only stop it because of this delay.
+pub fn Tracer.note_lost_instruction(edit self, sale: SaleId) {
+  delay = @delays[sale] else return
+  for kind in Kind.all {
+    has_delay = @renewed_during.get((sale, kind)) is some(earlier) and @is_delay(earlier)
+    if not has_delay { @renewed_during[(sale, kind)] = delay }
+  }
+}
+
+// New amounts at any one of its sales can turn a ring into a circle.
+fn Tracer.note_circle(edit self, members: [SaleId]) {
+  amounts: List<(SaleId, Kind)> =
+    members.flat_map(sale => [(sale, Kind.figures), (sale, Kind.approval)])
+  delay = @behind_revision(amounts) else return
+  if not @is_delay(delay) { return }
+  for sale in members { @behind_circle[sale] = delay }
 }
 
 pub fn Tracer.note_revision(edit self, sale: SaleId, kind: Kind) { @revised.add((sale, kind)) }
 
-// If a trouble came out of a renewal, returns the delay during which that renewal fell due.
+// If a trouble came out of a renewal, returns the delay that led to that renewal.
 pub fn Tracer.delay_behind(self, books: Ledger, origin: Origin) -> Origin? {
   sale = origin.sale
-  renewal = match origin.trouble {
-    :refused(kind, _) | :expiring(kind) | :renewing(kind) => (sale, kind)
-    :seller_short(_) => try @first_revised([(sale, :figures)])
+  delay: Origin = match origin.trouble {
+    :refused(kind, _) | :expiring(kind) | :renewing(kind) => try @renewed_during.get((sale, kind))
+    :seller_short(_) => try @behind_revision([(sale, :figures)])
     :buyer_short(_) | :circle(_) => {
       var amounts: List<(SaleId, Kind)> = [(sale, :figures), (sale, :approval)]
       if books.day.buyer(sale).sale is some(own) { amounts.push((own, :figures)) }
-      try @first_revised(amounts)
+      revision = @behind_revision(amounts)
+      if origin.trouble is :circle(_)
+          and @behind_circle.get(sale) is some(common)
+          and not common.is_like(revision) {
+        return common
+      }
+
+      try revision
     }
     :missing(_) | :uncertain | :rejected(_) | :too_long(_) => return none
   }
-
-  delay = try @renewed_during.get(renewal)
 
   // A shortfall that a renewal only changed in size is its own cause.
   if delay.sale == sale and rank(delay.trouble) == rank(origin.trouble) { none } else { delay }
 }
 
-fn Tracer.first_revised(self, renewals: [(SaleId, Kind)]) -> (SaleId, Kind)? {
-  renewals.first_where(renewal => @revised.has(renewal))
+// Of several amounts that renewals changed, a change from before the latest delay did no harm.
+fn Tracer.behind_revision(self, amounts: [(SaleId, Kind)]) -> Origin? {
+  revised = amounts.filter(amount => @revised.has(amount))
+  behind: List<Origin> = revised.filter_map(amount => @renewed_during.get(amount))
+  latest = behind.filter(origin => @is_delay(origin)).max_by(origin => origin.as_of)
+    else return @renewed_during.get(try revised.first())
+  behind.first_where(origin => origin.is_like(latest))
 }

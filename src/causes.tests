@@ -1,3 +1,4 @@
+import ./day { clock_text }
 import ./day_file { DayFile }
 import ./runner
 import ./samples { row_file, scripted, signs_at }
@@ -51,4 +52,73 @@ test "a renewal that goes wrong is traced to the delay that made it necessary" {
 
 test "a chain that no day could hold is blamed on its length" {
   expect blame(row_file("r" + "p".repeat(29)), 0) == (0, :too_long(435))
+}
+
+// The delay behind a postponement's cause, as in "0 uncertain 12:08".
+fn delay_of(file: DayFile, sale: SaleId) -> Text {
+  desk = runner.run(file)
+  origin = desk.tracer.causes[sale]?.origin else panic("every sale is held until it's confirmed")
+  delay = desk.tracer.delay_behind(desk.books, origin) else return "none"
+  "{delay.sale} {if delay.trouble is :uncertain { "uncertain" } else { "other" }} {clock_text(delay.as_of)}"
+}
+
+// A script with these other offices, in which the first instruction is lost for so long.
+fn lost_for(takes: Str, offices: Str) -> Text {
+  `{"closing": [{"answer": "lost", "takes": "TAKES"}, {"from": "10:00", "answer": "yes", "takes": "5m"}], OFFICES}`
+    .replace("TAKES", takes)
+    .replace("OFFICES", offices)
+}
+
+const lapsing: Str = `"figures": [{"lasts": "2h"}, {"from": "10:00", "answer": "no"}]`
+
+test "a renewal that's asked for during an uncertainty is traced to the minute that it was asked for" {
+  file = scripted(scripted(row_file("rPp"), 0, `{"closing": [{"takes": "3h"}]}`), 1, "\{{lapsing}}")
+  expect delay_of(file, 1) == "0 uncertain 10:46"
+}
+
+test "a dependent sale's renewal is traced to an uncertainty if only renewals have held it since" {
+  // The first sale is renewed from 10:09 until 11:09, and the second's figures fall due at 10:31.
+  slow = `"figures": [{"lasts": "1h"}, {"from": "10:00", "takes": "1h"}]`
+  file = scripted(row_file("rPp"), 0, lost_for("1h", slow))
+  expect delay_of(scripted(file, 1, "\{{lapsing}}"), 1) == "0 uncertain 10:08"
+
+  unsigned = `"seller_signature": [{"answer": "not_yet"}, {"from": "SIGNED", "answer": "yes", "takes": "9m"}]`
+  signing = "\{{lapsing}, {unsigned}}"
+  expect delay_of(scripted(file, 1, signing.replace("SIGNED", "10:00")), 1) == "0 uncertain 10:08"
+  expect not delay_of(scripted(file, 1, signing.replace("SIGNED", "10:10")), 1)
+    .contains("uncertain")
+}
+
+test "an uncertain closing is blamed when its status comes too late to ask for a renewal" {
+  expect delay_of(scripted(row_file("rp"), 0, lost_for("6h40m", lapsing)), 0) == "0 uncertain 15:44"
+}
+
+test "a delay is still blamed when one renewal's shortfall leads to another that's refused" {
+  offices = `"figures": [{"lasts": "2h"}, {"from": "10:00", "buyer_fees": 1}],`
+    + `"buyer_signature": [{"lasts": "4h"}, {"from": "10:00", "answer": "no"}]`
+  file = scripted(row_file("rp"), 0, lost_for("3h", offices))
+  expect blame(file, 0).1 is :refused(:buyer_signature, _)
+  expect delay_of(file, 0) == "0 uncertain 12:08"
+}
+
+test "a shortfall isn't traced to a harmless change from before the delay" {
+  // The second sale's figures change while it waits to be signed, and the first's leave it short.
+  early = `{"figures": [{"lasts": "40m"}, {"from": "09:01", "lasts": "24h", "seller_fees": 1}],`
+    + `"buyer_signature": [{"takes": "20m"}]}`
+  late = `"figures": [{"lasts": "2h"}, {"from": "10:00", "payoff": 1}]`
+  file = scripted(scripted(row_file("rpp"), 0, lost_for("3h", late)), 1, early)
+  expect blame(file, 1) == (1, :buyer_short(1))
+  expect delay_of(file, 1) == "0 uncertain 12:23"
+}
+
+test "every sale in a circle that a renewal made is traced to the delay behind it" {
+  rising = `"figures": [{"lasts": "2h"}, {"from": "10:00", "buyer_fees": 1}]`
+  file = scripted(row_file("rppp", is_ring: true), 0, lost_for("3h", rising))
+  expect delay_of(file, each(0..4)) == "0 uncertain 12:08"
+}
+
+test "a lost instruction is blamed for the refusal of a renewal that was out when it was given" {
+  offices = `"figures": [{"takes": "20m", "lasts": "40m"}, {"from": "09:01", "answer": "no"}],`
+    + `"buyer_signature": [{"takes": "30m"}]`
+  expect delay_of(scripted(row_file("rp"), 0, lost_for("1h", offices)), 0) == "0 uncertain 10:33"
 }

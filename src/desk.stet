@@ -69,7 +69,7 @@ pub fn Desk.step(edit self, news: [News], now: Minute) -> List<Errand> {
 
   plan = Plan.new(@books, now)
   review = Review.new(@books, @requests, plan, now)
-  @tracer.update(@books, plan, review, now)
+  @tracer.update(@books, @requests, plan, review, now)
 
   var errands = @inquire(now)
   for group in plan.groups {
@@ -117,6 +117,7 @@ fn Desk.record_outcome(edit self, sale: SaleId, outcome: Outcome?, now: Minute) 
   if outcome is some(known) {
     @inquiries.swap_remove(sale)
     @books.settle(sale, known)
+    if known is :never_arrived { @tracer.note_lost_instruction(sale) }
     @note(now, :settled(sale, known))
   } else if @inquiries.has(sale) {
     @inquiries[sale] = now + retry_pause
@@ -169,7 +170,7 @@ fn Desk.ask(edit self, group: Group, outlook: Outlook, now: Minute) -> List<Erra
   var errands = List<Errand>()
   for (sale, kind) in renewals.to_ask(@books, @requests, group, outlook, now) {
     if @books.papers[sale].expiry(kind) is some(expires) {
-      @tracer.note_renewal(sale, kind)
+      @tracer.note_renewal(@books, sale, kind, now)
       if not @requests.get(sale, kind).is_stalled { @note(now, :renewing(sale, kind, expires)) }
     }
 
