@@ -122,3 +122,19 @@ test "a lost instruction is blamed for the refusal of a renewal that was out whe
     + `"buyer_signature": [{"takes": "30m"}]`
   expect delay_of(scripted(row_file("rp"), 0, lost_for("1h", offices)), 0) == "0 uncertain 10:33"
 }
+
+test "a late signature is blamed for a renewal that falls due while its other renewals drag on" {
+  // It's signed at 10:45, but a renewal holds the group until 11:31, and another is refused by
+  // then.
+  lapses = `"buyer_signature": [{"lasts": "160m"}, {"from": "10:00", "answer": "no"}]`
+  slow = `"figures": [{"takes": "20m", "lasts": "2h"}, {"from": "10:00", "takes": "1h"}]`
+  file = scripted(scripted(row_file("rpp"), 0, signs_at("10:40")), 1, "\{{lapses}, {slow}}")
+  expect blame(file, 1).1 is :refused(:buyer_signature, _)
+  expect delay_of(file, 1) == "0 other 10:44"
+}
+
+test "a confirmation that's too short-lived to use isn't blamed on its coming late" {
+  file = scripted(row_file("rp"), 0, `{"figures": [{"takes": "90m", "lasts": "10m"}]}`)
+  expect blame(file, 0) == (0, :expiring(:figures))
+  expect delay_of(file, 0) == "none"
+}
