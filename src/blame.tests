@@ -5,6 +5,7 @@ import ./audit { pick_amount, pick_length, random_day }
 import ./day_file { DayFile }
 import ./desk { Desk }
 import ./file_values { ClockTime, Length }
+import ./papers { needed_by }
 import ./runner
 import ./script { Answer, Change, Script }
 import ./summary { Summary }
@@ -85,6 +86,36 @@ test "if an uncertain closing is the only delay, every postponement is blamed on
 
     for cause in original_causes(runner.run(file)) {
       expect cause.contains(": at {sale}, the closing was still uncertain at ")
+    }
+  }
+}
+
+test "if a late confirmation is the only delay, every postponement is blamed on it" (seed: u64) {
+  var rng = random.new(seed)
+  (good, _) = good_day(edit rng)
+  for _ in 0..20 {
+    sale = rng.below(good.day.sales.size)
+    kinds = needed_by(good.day.sales[sale])
+    kind = kinds[rng.below(kinds.size)]
+    minutes = 61 + rng.below(240)
+    stall = [Answer.not_yet, :lost, :yes][rng.below(3)]
+    changes: List<Change> = if stall is :yes {
+      [Change { takes: Length { minutes } }]
+    } else {
+      [Change { answer: stall }, Change { from: ClockTime { minute: 540 + minutes }, answer: :yes }]
+    }
+
+    var file = copy good
+    edit script = file.scripts[sale]
+    match kind {
+      :buyer_signature => script.buyer_signature = changes
+      :seller_signature => script.seller_signature = changes
+      :approval => script.approval = changes
+      :figures => script.figures = changes
+    }
+
+    for cause in original_causes(runner.run(file)) {
+      expect cause.contains(": at {sale}, {kind.title} hadn't come by ")
     }
   }
 }
