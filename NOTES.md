@@ -1,10 +1,11 @@
 # Notes
 
 ## Open questions
-- **Which delay is to blame for a renewal that an ordinary wait made necessary?** It's blamed on that
-  wait, even if the sale would have gone ahead before a refusal came, but for a delay elsewhere.
-  Telling them apart would take running the day again without the delay. A rejection is always its
-  own cause, for the same reason. These are the known exceptions to rule 10.
+- **How far does rule 10 go?** The tracer knows what held each sale, and not how the day would have
+  gone otherwise. So a renewal that's asked for during an ordinary wait can be blamed on that wait,
+  though the sale would have gone ahead before the refusal came, but for a delay elsewhere. An office
+  that answers within `patience` isn't blamed for renewals that follow its answer. A rejection is
+  always its own cause. These are the known exceptions to the rule.
 
 ## Rules that must always hold
 1. No purchase is instructed unless confirmed funds cover it to the cent, and no cent is spent twice.
@@ -55,6 +56,9 @@
   it held that sale, and nothing but renewals has held the sale since. The time given is the last
   minute at which it was uncertain. For a renewal that's asked for during a delay, it's the minute
   of asking. Asking again counts as asking.
+- A first confirmation that had to be chased is likewise behind the renewals that follow it, unless
+  it was too short-lived to use when it came. One that wasn't chased is an ordinary wait, and is
+  behind only the renewals that are asked for during it, unless a chased one outlasts it.
 - A shortfall or a circle that one of a delay's renewals brought is part of that delay, and so is a
   lapse that there's no time left to renew. A lost instruction is also behind a renewal that was
   out when it was given, unless another delay is.

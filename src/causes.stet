@@ -22,6 +22,7 @@ pub type Tracer {
   delays: List<Origin?>,              // the last delay to hold it, if only renewals have since
   renewed_during: Map<(SaleId, Kind), Origin> = Map(),
   revised: Set<(SaleId, Kind)> = Set(),
+  late: Set<(SaleId, Kind)> = Set(),           // first confirmations that the desk had to chase
   behind_circle: Map<SaleId, Origin> = Map(),  // the delay that put each sale in a circle
 }
 
@@ -55,7 +56,16 @@ pub fn Tracer.update(
   }
 
   var current = trace(plan, review.troubles, now)
-  @follow_delays(books, current, trace_uncertainty(plan, review, now))
+  @follow_delays(
+    books,
+    current,
+    trace_only(plan, review, now, (_, trouble) => trouble is :uncertain),
+  )
+  @excuse_short_lived(review, now)
+
+  // After this, every first confirmation has either come or been chased.
+  if now <= books.day.opens + books.day.patience { @excuse_ordinary_waits(plan, review, now) }
+
   for group in plan.groups {
     if group.finish() <= books.day.cutoff { continue }
 
@@ -107,17 +117,26 @@ fn trace(plan: Plan, by_sale: [List<Trouble>], now: Minute) -> List<Cause?> {
   causes
 }
 
-// Finds the sales that an uncertain closing holds, whatever else holds them too.
-fn trace_uncertainty(plan: Plan, review: Review, now: Minute) -> List<Cause?> {
-  if not review.troubles.any(own => own.has(:uncertain)) {
-    return List.filled(plan.links.size, none)
-  }
-
-  trace(plan, review.troubles.map(own => own.filter(trouble => trouble is :uncertain)), now)
+// Finds the sales that the wanted troubles hold, whatever else holds them too.
+fn trace_only(
+  plan: Plan,
+  review: Review,
+  now: Minute,
+  is_wanted: fn(SaleId, Trouble) -> Bool,
+) -> List<Cause?> {
+  wanted = List.filled_by(
+    review.troubles.size,
+    sale => review.troubles[sale].filter(trouble => is_wanted(sale, trouble)),
+  )
+  if wanted.all(own => own.is_empty()) { return List.filled(wanted.size, none) }
+  trace(plan, wanted, now)
 }
 
 // Whether it's a wait that goes on being blamed once it's over, for the renewals that it leaves.
-fn Tracer.is_delay(self, origin: Origin) -> Bool { origin.trouble is :uncertain }
+fn Tracer.is_delay(self, origin: Origin) -> Bool {
+  origin.trouble is :uncertain
+    or (origin.trouble is :missing(kind) and @late.has((origin.sale, kind)))
+}
 
 fn Tracer.follow_delays(edit self, books: Ledger, current: [Cause?], uncertain: [Cause?]) {
   for sale, cause in current {
@@ -130,6 +149,40 @@ fn Tracer.follow_delays(edit self, books: Ledger, current: [Cause?], uncertain: 
       @delays[sale] = none
     } else if root == origin or not root.is_like(@delays[sale]) {
       @delays[sale] = root
+    }
+  }
+}
+
+// If a confirmation is too short-lived to use when it comes, coming late isn't what went wrong.
+fn Tracer.excuse_short_lived(edit self, review: Review, now: Minute) {
+  for edit delay in @delays {
+    if delay is some(Origin { sale, trouble: :missing(kind), as_of })
+        and as_of == now - 1
+        and review.troubles[sale].has(:expiring(kind)) {
+      delay = none
+    }
+  }
+}
+
+// A late confirmation has been missing since the day opened. So if it outlasts an ordinary wait, it
+// takes the blame for the renewals that were asked for during both.
+fn Tracer.excuse_ordinary_waits(edit self, plan: Plan, review: Review, now: Minute) {
+  excused = @renewed_during.filter((_, wait) => {
+    wait.trouble is :missing(_)
+      and not @is_delay(wait)
+      and not review.troubles[wait.sale].has(wait.trouble)
+  })
+
+  if excused.is_empty() { return }
+  held = trace_only(
+    plan,
+    review,
+    now,
+    (sale, trouble) => trouble is :missing(kind) and @late.has((sale, kind)),
+  )
+  for (sale, kind), wait in excused {
+    if held[sale] is some(cause) {
+      @renewed_during[(sale, kind)] = Origin { ..cause.origin, as_of: wait.as_of }
     }
   }
 }
@@ -149,14 +202,28 @@ pub fn Tracer.note_renewal(edit self, books: Ledger, sale: SaleId, kind: Kind, n
   origin = @causes[sale]?.origin else return
   renewal = (sale, kind)
   match (rank(origin.trouble), @delays[sale]) {
-    (:money, some(delay)) if delay.is_like(@delay_behind(books, origin)) => @blame(renewal, delay)
-
-    // An earlier renewal may have brought this shortfall, so keep the delay that was behind that.
-    (:money, _) => _ = @renewed_during.get_or_insert(renewal, origin)
-    (_, some(delay)) if delay.as_of < now => @renewed_during[renewal] = delay
+    (:money, _) => @note_renewal_while_short(books, renewal, origin)
+    (_, some(delay)) if delay.trouble is :uncertain and delay.as_of < now =>
+      @renewed_during[renewal] = delay
     (:final | :waiting, _) => @renewed_during[renewal] = origin
-    (:renewal, _) => {}
+    (:renewal, some(delay)) => @blame(renewal, delay)
+    (:renewal, none) => {}
   }
+}
+
+// An earlier renewal may have brought the shortfall, so look to the delay that was behind that.
+fn Tracer.note_renewal_while_short(
+  edit self,
+  books: Ledger,
+  renewal: (SaleId, Kind),
+  shortfall: Origin,
+) {
+  wait = @delay_behind(books, shortfall) else shortfall
+  if @is_delay(wait) { return @blame(renewal, wait) }
+
+  // A confirmation that still hasn't come may yet turn out to be late.
+  is_unfinished = wait.trouble is :missing(kind) and books.papers[wait.sale].expiry(kind) is none
+  _ = @renewed_during.get_or_insert(renewal, if is_unfinished { wait } else { shortfall })
 }
 
 // If the same delay is already behind an earlier renewal, that one's time stands.
@@ -181,6 +248,8 @@ fn Tracer.note_circle(edit self, members: [SaleId]) {
   if not @is_delay(delay) { return }
   for sale in members { @behind_circle[sale] = delay }
 }
+
+pub fn Tracer.note_late(edit self, sale: SaleId, kind: Kind) { @late.add((sale, kind)) }
 
 pub fn Tracer.note_revision(edit self, sale: SaleId, kind: Kind) { @revised.add((sale, kind)) }
 

@@ -138,3 +138,22 @@ test "a confirmation that's too short-lived to use isn't blamed on its coming la
   expect blame(file, 0) == (0, :expiring(:figures))
   expect delay_of(file, 0) == "none"
 }
+
+test "of two waits during which a renewal was asked for, a late one is blamed if it lasted longer" {
+  // The second sale's figures are renewed at 09:16, while its own buyer takes until 09:40 to sign.
+  second = `{"buyer_signature": [{"takes": "40m"}], "figures": [{"lasts": "40m"}, {"from": "09:01", "answer": "no", "takes": "30m"}]}`
+  file = scripted(row_file("rPp"), 1, second)
+  expect delay_of(scripted(file, 0, signs_at("12:00")), 1) == "0 other 09:16"
+  expect delay_of(scripted(file, 0, signs_at("09:20")), 1) == "1 other 09:16"
+}
+
+test "a slow office is blamed for what its wait led to before patience ran out" {
+  // The figures are renewed at 09:11 and leave the buyer short, and its signature falls due at
+  // 09:46.
+  offices = `{"seller_signature": [{"takes": "3h"}],`
+    + `"figures": [{"lasts": "25m"}, {"from": "09:01", "lasts": "24h", "buyer_fees": 1}],`
+    + `"buyer_signature": [{"lasts": "1h"}, {"from": "09:01", "answer": "no"}]}`
+  file = scripted(row_file("rp"), 0, offices)
+  expect blame(file, 0).1 is :refused(:buyer_signature, _)
+  expect delay_of(file, 0) == "0 other 09:11"
+}

@@ -107,7 +107,10 @@ fn Desk.record_reply(edit self, sale: SaleId, kind: Kind, sent: Minute, reply: R
       @books.confirm(sale, confirmation)
     }
     :refused(_) => @books.withdraw(sale, kind)
-    :not_yet | :no_answer => if was_stalled { return }  // Once in the log is enough.
+    :not_yet | :no_answer => {
+      if was_stalled { return }  // Once in the log is enough.
+      if @books.papers[sale].expiry(kind) is none { @tracer.note_late(sale, kind) }
+    }
   }
 
   @note(now, :heard(sale, kind, reply))
