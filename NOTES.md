@@ -54,8 +54,8 @@
   came out of a renewal, the delay that led to the renewal is given as the original cause.
 - An uncertain closing is the delay behind a renewal that's asked for once its status is known, if
   it held that sale, and nothing but renewals has held the sale since. The time given is the last
-  minute at which it was uncertain. For a renewal that's asked for during a delay, it's the minute
-  of asking. Asking again counts as asking.
+  minute at which it was uncertain. For a renewal that's asked for during a delay, it's the last
+  minute in the delay at which it was asked for, even if it's chased afterwards.
 - A first confirmation that had to be chased is likewise behind the renewals that follow it, unless
   it was too short-lived to use when it came. One that wasn't chased is an ordinary wait, and is
   behind only the renewals that are asked for during it, unless a chased one outlasts it.

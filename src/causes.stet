@@ -198,12 +198,20 @@ fn Tracer.note_lapses(edit self, requests: Requests, sale: SaleId, troubles: [Tr
   }
 }
 
-pub fn Tracer.note_renewal(edit self, books: Ledger, sale: SaleId, kind: Kind, now: Minute) {
+// Call this for each request. A chase is one that asks again for a renewal that has had no answer.
+pub fn Tracer.note_renewal(
+  edit self,
+  books: Ledger,
+  sale: SaleId,
+  kind: Kind,
+  is_chase: Bool,
+  now: Minute,
+) {
   origin = @causes[sale]?.origin else return
   renewal = (sale, kind)
   match (rank(origin.trouble), @delays[sale]) {
     (:money, _) => @note_renewal_while_short(books, renewal, origin)
-    (_, some(delay)) if delay.trouble is :uncertain and delay.as_of < now =>
+    (_, some(delay)) if delay.trouble is :uncertain and delay.as_of < now and not is_chase =>
       @renewed_during[renewal] = delay
     (:final | :waiting, _) => @renewed_during[renewal] = origin
     (:renewal, some(delay)) => @blame(renewal, delay)

@@ -157,3 +157,10 @@ test "a slow office is blamed for what its wait led to before patience ran out" 
   expect blame(file, 0).1 is :refused(:buyer_signature, _)
   expect delay_of(file, 0) == "0 other 09:11"
 }
+
+test "chasing a renewal after an uncertainty doesn't make it a new one" {
+  // It's asked for at 10:46 and chased at 11:51, during the uncertainty, and then hourly.
+  silent = `{"figures": [{"lasts": "2h"}, {"from": "10:00", "answer": "lost"}]}`
+  file = scripted(scripted(row_file("rPp"), 0, `{"closing": [{"takes": "3h"}]}`), 1, silent)
+  expect delay_of(file, 1) == "0 uncertain 11:51"
+}

@@ -173,8 +173,9 @@ fn Desk.ask(edit self, group: Group, outlook: Outlook, now: Minute) -> List<Erra
   var errands = List<Errand>()
   for (sale, kind) in renewals.to_ask(@books, @requests, group, outlook, now) {
     if @books.papers[sale].expiry(kind) is some(expires) {
-      @tracer.note_renewal(@books, sale, kind, now)
-      if not @requests.get(sale, kind).is_stalled { @note(now, :renewing(sale, kind, expires)) }
+      is_chase = @requests.get(sale, kind).is_stalled
+      @tracer.note_renewal(@books, sale, kind, is_chase, now)
+      if not is_chase { @note(now, :renewing(sale, kind, expires)) }
     }
 
     @requests.send(sale, kind, now)
