@@ -51,20 +51,8 @@ pub fn Tracer.update(
   review: Review,
   now: Minute,
 ) {
-  for group in plan.groups {
-    if group.is_circle { @note_circle(group.turns.keys()) }
-  }
-
   var current = trace(plan, review.troubles, now)
-  @follow_delays(
-    books,
-    current,
-    trace_only(plan, review, now, (_, trouble) => trouble is :uncertain),
-  )
-  @excuse_short_lived(review, now)
-
-  // After this, every first confirmation has either come or been chased.
-  if now <= books.day.opens + books.day.patience { @excuse_ordinary_waits(plan, review, now) }
+  @follow_delays(books, plan, review, current, now)
 
   for group in plan.groups {
     if group.finish() <= books.day.cutoff { continue }
@@ -138,7 +126,20 @@ fn Tracer.is_delay(self, origin: Origin) -> Bool {
     or (origin.trouble is :missing(kind) and @late.has((origin.sale, kind)))
 }
 
-fn Tracer.follow_delays(edit self, books: Ledger, current: [Cause?], uncertain: [Cause?]) {
+// Remembers the delay that holds each sale, until something other than a renewal holds it instead.
+fn Tracer.follow_delays(
+  edit self,
+  books: Ledger,
+  plan: Plan,
+  review: Review,
+  current: [Cause?],
+  now: Minute,
+) {
+  for group in plan.groups {
+    if group.is_circle { @note_circle(group.turns.keys()) }
+  }
+
+  uncertain = trace_only(plan, review, now, (_, trouble) => trouble is :uncertain)
   for sale, cause in current {
     origin = (uncertain[sale] else cause)?.origin else continue
     if is_about_renewal(origin.trouble) { continue }
@@ -151,6 +152,11 @@ fn Tracer.follow_delays(edit self, books: Ledger, current: [Cause?], uncertain: 
       @delays[sale] = root
     }
   }
+
+  @excuse_short_lived(review, now)
+
+  // After this, every first confirmation has either come or been chased.
+  if now <= books.day.opens + books.day.patience { @excuse_ordinary_waits(plan, review, now) }
 }
 
 // If a confirmation is too short-lived to use when it comes, coming late isn't what went wrong.
