@@ -6,6 +6,8 @@
   though the sale would have gone ahead before the refusal came, but for a delay elsewhere. An office
   that answers within `patience` isn't blamed for renewals that follow its answer. A rejection is
   always its own cause. These are the known exceptions to the rule.
+- **Should a lost instruction bring back the requests that it dropped?** They stay dropped, as the
+  ticket says, so an answer to one is never heard. That's the known exception to rule 8.
 
 ## Rules that must always hold
 1. No purchase is instructed unless confirmed funds cover it to the cent, and no cent is spent twice.

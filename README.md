@@ -76,9 +76,17 @@ Only the ledger (src/ledger.stet) can make an instruction, and these are proved 
 That no balance goes below zero, when several sales are instructed together, is checked on every
 call.
 
+For each confirmation (src/requests.stet), a yes or no is accepted just if its request is still out,
+however long ago it was sent, and then no other request is left out. Silence drops no request, and
+"not yet" drops no other.
+
 ## What's only tested
 Reading the file, finding the groups, timing renewals, passing the offices' answers to the ledger,
-sending each instruction once, tracing causes and the report. Besides examples, an independent
-auditor replays thousands of generated days, a model that tries every subset of sales checks that
-all that could close did, and a day is run with its tasks in many orders. A script runs 10,000
-sales, which takes about a second and 130 MB.
+choosing between two answers in one minute, dropping overdue requests at an instruction or the
+cutoff, sending each instruction once, tracing causes and the report. Besides examples:
+- An independent auditor replays thousands of generated days.
+- A model that tries every subset of sales checks that all that could close did.
+- Another works out all that the desk should hear from slow offices.
+- One delay is added to days that would have closed without a renewal, and has to get all the blame.
+- A day is run with its tasks in many orders.
+- A script runs 10,000 sales, which takes about a second and 130 MB.

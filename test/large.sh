@@ -30,3 +30,9 @@ code=0
 [ "$code" = 1 ]
 [ "$(tail -n 1 out)" = "5000 completed, 5000 postponed, 0 unresolved" ]
 [ "$(grep -c "Original cause: at [0-9]*-4, the seller's signature" out)" = 5000 ]
+
+# The same day, with figures that take three hours and are chased every quarter of an hour.
+sed 's/"lasts": "3h"/"takes": "3h"/g; s/^{/{"patience": "10m", /' day.json > slow.json
+"$PROGRAM" slow.json > out || [ $? = 1 ]
+[ "$(tail -n 1 out)" = "5000 completed, 5000 postponed, 0 unresolved" ]
+[ "$(grep -c "got the statement of final figures" out)" = 10000 ]
