@@ -149,3 +149,10 @@ test "an answer counts in the last minute that leaves time to close, and none af
   expect run(scripted(row_file("rp"), 0, taking.replace("TIME", "7h"))).log.last()?.at == 16 * 60
   expect run(scripted(row_file("rp"), 0, taking.replace("TIME", "7h1m"))).log.last()?.at == 10 * 60
 }
+
+test "two slow, short-lived confirmations don't take turns expiring all day" {
+  // Each is good for a start within five minutes of its coming.
+  first = scripted(row_file("rpp"), 0, `{"figures": [{"takes": "45m", "lasts": "20m"}]}`)
+  file = scripted(first, 1, `{"figures": [{"takes": "50m", "lasts": "35m"}]}`)
+  expect run(file).books.stages is [:closed(_), :closed(_)]
+}
