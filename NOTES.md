@@ -49,6 +49,8 @@
 - A held group renews ahead by as long as the office last took, from the request that it answered.
   A group of several sales doesn't start while a renewal is out, unless that's overdue. Nothing is
   renewed for one that a refusal or the cutoff has stopped.
+- If only renewals hold a group, and two of its confirmations go stale sooner than they can be
+  renewed, its last round before the cutoff is timed so that all of them are good at once.
 - An uncertain closing is asked about until an hour after the cutoff. If the office says that the
   instruction never arrived, it's given again, under the same rules as the first time.
 - A postponement's cause is what held the sale at its last chance to start. Of several, a refusal or

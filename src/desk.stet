@@ -2,13 +2,14 @@
 // send next. It does no waiting of its own.
 import ./causes { Tracer }
 import ./day { Day, Minute, SaleId }
+import ./last_round
 import ./ledger { Instruction, Ledger, Outcome }
 import ./offices { Reply }
 import ./papers { Kind }
 import ./plan { Group, Plan }
 import ./renewals
 import ./requests { Requests, retry_pause }
-import ./troubles { Outlook, Review, Trouble }
+import ./troubles { Review, Trouble }
 
 // How long after the cutoff the desk goes on asking about an uncertain closing.
 const overtime = 60
@@ -78,7 +79,7 @@ pub fn Desk.step(edit self, news: [News], now: Minute) -> List<Errand> {
     if group.follows.is_empty() and outlook is :on_track and is_in_time {
       errands.append(@instruct(group, now))
     } else if now < @books.day.cutoff {
-      errands.append(@ask(group, outlook, now))
+      errands.append(@ask(group, review, now))
     }
   }
 
@@ -168,10 +169,12 @@ fn Desk.instruct(edit self, group: Group, now: Minute) -> List<Errand> {
   instructions.map(instruction => Errand.close(instruction))
 }
 
-fn Desk.ask(edit self, group: Group, outlook: Outlook, now: Minute) -> List<Errand> {
+fn Desk.ask(edit self, group: Group, review: Review, now: Minute) -> List<Errand> {
   deadline = min(now + @books.day.patience, @books.day.cutoff)
   var errands = List<Errand>()
-  for (sale, kind) in renewals.to_ask(@books, @requests, group, outlook, now) {
+  wanted = last_round.to_ask(@books, @requests, review, group, now)
+    else renewals.to_ask(@books, @requests, group, review.outlook(group), now)
+  for (sale, kind) in wanted {
     if @books.papers[sale].expiry(kind) is some(expires) {
       is_chase = @requests.get(sale, kind).is_stalled
       @tracer.note_renewal(@books, sale, kind, is_chase, now)

@@ -1,0 +1,81 @@
+// When two of a group's confirmations each go stale sooner than they can be renewed, renewing each
+// as it falls due can have them take turns all day. So before time runs out, one round is planned
+// in which they all meet.
+import ./causes { is_about_renewal }
+import ./day { Minute, SaleId }
+import ./ledger { Ledger }
+import ./papers { Kind, needed_by }
+import ./plan { Group }
+import ./requests { Requests }
+import ./troubles { Review }
+
+// A confirmation, and the starts of its group that it can be good for if its office keeps its pace.
+data Prospect {
+  sale: SaleId,
+  kind: Kind,
+  ready: Minute,  // the one that's held, or that's out, is good for a start from then
+  until: Minute,  // up to then
+  turnaround: Int,
+  slack: Int,  // how long after a new one comes the group may still start
+}
+
+fn Prospect.can_meet(self, start: Minute) -> Bool {
+  @ready <= start <= @until or start >= @ready + @turnaround
+}
+
+// Returns what to ask for now, or none if the group has no need of such a round, or no time for
+// one.
+pub fn to_ask(
+  books: Ledger,
+  requests: Requests,
+  review: Review,
+  group: Group,
+  now: Minute,
+) -> List<(SaleId, Kind)>? {
+  is_held_by_renewals = group.follows.is_empty()
+    and group.turns.all(
+      (sale, _) => review.troubles[sale].all(trouble => is_about_renewal(trouble))
+    )
+  if not is_held_by_renewals { return none }
+
+  prospects = try prospects_of(books, requests, group, now)
+  if prospects.count(one => one.slack < one.turnaround) < 2 { return none }
+
+  // At worst, the round has to wait for a renewal that's out, and then ask for it again.
+  last_start = books.day.cutoff - group.length
+  if prospects.all(one => now + 2 * one.turnaround < last_start) { return none }
+
+  for start in now..=last_start {
+    if not prospects.all(one => one.can_meet(start)) { continue }
+    return prospects
+      .filter(one => one.until < start <= now + one.turnaround + one.slack)
+      .filter(one => requests.may_ask(one.sale, one.kind, now))
+      .map(one => (one.sale, one.kind))
+  }
+
+  none
+}
+
+// Returns none if an office can't be counted on to send one that lasts through its sale's turn.
+fn prospects_of(books: Ledger, requests: Requests, group: Group, now: Minute) -> List<Prospect>? {
+  var prospects = List<Prospect>()
+  for sale, turn in group.turns {
+    wait = (turn + 1) * books.day.closing_time
+    for kind in needed_by(books.day.sales[sale]) {
+      request = requests.get(sale, kind)
+      slack = request.lifetime - wait
+      if request.is_stalled or slack < 0 { return none }
+
+      (ready, until) = if request.state is :out(since) {
+        back = max(since + request.turnaround, now + 1)
+        (back, back + slack)
+      } else {
+        (now, (try books.papers[sale].expiry(kind)) - wait)
+      }
+
+      prospects.push(Prospect { sale, kind, ready, until, turnaround: request.turnaround, slack })
+    }
+  }
+
+  prospects
+}
