@@ -72,9 +72,7 @@ Only the ledger (src/ledger.stet) can make an instruction, and these are proved 
 - Without a gap, a sale is instructed only if the seller's purchase has closed, or is ready in the
   same group, and never while that purchase is uncertain or rejected.
 - A group is refused only if one of its sales isn't ready.
-
-That no balance goes below zero, when several sales are instructed together, is checked on every
-call.
+- No balance goes below zero, even when several sales are instructed together.
 
 For each confirmation (src/requests.stet), a yes or no is accepted just if its request is still out,
 however long ago it was sent, and then no other request is left out. Silence drops no request, and

@@ -211,22 +211,54 @@ pub fn Ledger.instruct(edit self, turns: Turns, now: Minute) -> List<Instruction
       }
     }
 
+    // A household has one purchase and one sale at most, and its cash was checked against both. So
+    // paying for one sale leaves the rest covered.
+    invariant every id in 0..@stages.size {
+      if turns.get(id) == 0 and _rest.has(id) {
+        is_covered(
+          self,
+          id,
+          kept_back: if @day.buyer(id).sale is some(own)
+              and turns.get(own) == 0
+              and _rest.has(own) {
+            cents_owed(self, own)
+          } else {
+            0
+          },
+        )
+      }
+    }
+
     if turn == 0 { instructions.push(@commit(sale, now)) }
   }
 
   instructions
 }
 
+// What the sale's seller has to bring.
+spec fn cents_owed(books: Ledger, sale: SaleId) -> Int {
+  deal = books.day.sales.get(sale) else return 0
+  money = books.papers[sale].statement(deal) else return 0
+  max(-money.proceeds.units, 0)
+}
+
+// Whether the sale is open, and both sides have their part in hand, with some of the buyer's cents
+// kept back.
+spec fn is_covered(books: Ledger, sale: SaleId, kept_back: Int) -> Bool {
+  deal = books.day.sales.get(sale) else return false
+  books.stages[sale] is :open
+    and books.papers[sale].statement(deal) is some(money)
+    and money.from_cash.units + kept_back <= books.cash[deal.buyer].units
+    and cents_owed(books, sale) <= books.cash[deal.seller].units
+}
+
 fn Ledger.commit(edit self, sale: SaleId, now: Minute) -> Instruction {
-  money = @statement(sale) else panic("a sale that's ready has a statement")
+  proved require is_covered(self, sale, kept_back: 0), now + @day.closing_time <= @day.cutoff
+  claim never panics
+
+  money = @statement(sale) else panic("a sale that's covered has a statement")
   buyer = @day.sales[sale].buyer
   seller = @day.sales[sale].seller
-  if @stages[sale] is not :open
-      or @cash[buyer] < money.from_cash
-      or @cash[seller] < deficit(money) {
-    panic("a sale that's ready is open and covered")
-  }
-
   instruction = Instruction { sale, buyer, seller, money, sent: now, due: now + @day.closing_time }
   @cash[buyer] -= money.from_cash
   @cash[seller] -= deficit(money)

@@ -91,3 +91,23 @@ test "a seller who owes more than the price brings the rest in cash" {
   books.settle(alder, :closed)
   expect books.cash == [0, 0, 0]
 }
+
+test "a household that buys and sells at once needs the cash for both" {
+  // Each has the price of the other's home, and Bell has a cent more.
+  var books = confirmed(`
+    {
+      "households": [{"name": "Ames", "cash": 100}, {"name": "Bell", "cash": 100.01}],
+      "sales": [
+        {"home": "Alder", "seller": "Bell", "buyer": "Ames", "price": 100},
+        {"home": "Birch", "seller": "Ames", "buyer": "Bell", "price": 100}
+      ]
+    }
+    `)
+  swap: Turns = Map.of_pairs([(alder, 0), (birch, 0)])
+  books.confirm(alder, Confirmation { terms: :figures(Figures { payoff: 100.02 }), expires: 2000 })
+  expect books.instruct(swap, noon) fails NotReady {}
+
+  books.confirm(alder, Confirmation { terms: :figures(Figures { payoff: 100.01 }), expires: 2000 })
+  expect books.instruct(swap, noon).size == 2
+  expect books.cash == [0, 0]
+}
