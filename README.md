@@ -64,7 +64,8 @@ group is checked again each time. [NOTES.md](NOTES.md) has the rules and the ope
 ## What's proved
 Only the ledger (src/ledger.stet) can make an instruction, and these are proved of it:
 - The buyer's loan and cash add up to the price and the fees, to the cent. The loan is within what
-  was approved, and the cash is in hand.
+  was approved and is used first, and the cash is in hand.
+- A confirmation replaces just its own sale's of that kind, and a withdrawal removes just that one.
 - A household's balance is its opening cash, less every payment that may have been made, plus the
   proceeds of a sale that's recorded as closed. An uncertain closing adds nothing.
 - A sale is instructed only while it's open, and on confirmations that last until it's due. Once

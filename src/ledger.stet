@@ -1,7 +1,7 @@
 // The books: where each sale stands, and what each household may spend. Only this module can make
 // an Instruction, and it makes one only when the rules allow it, whatever the planner proposes.
 import ./day { Day, HouseholdId, Minute, Money, SaleId }
-import ./papers { Confirmation, Kind, Papers, Statement }
+import ./papers { Confirmation, Kind, Papers, Statement, held, kind_of }
 
 pub type Instruction {
   pub readonly sale: SaleId,
@@ -43,6 +43,9 @@ pub type Ledger {
   }
   claim every balance in @cash { balance >= 0 }
 
+  // The prices, the households and the hours never change.
+  claim every method { @day == old @day }
+
   // A closing or a rejection is final.
   claim every method {
     every sale in 0..@stages.size {
@@ -80,12 +83,28 @@ pub fn Ledger.new(take day: Day) -> Ledger {
 
 pub fn Ledger.confirm(edit self, sale: SaleId, confirmation: Confirmation) {
   claim @stages == old @stages
+  claim every id in 0..@papers.size {
+    every kind: Kind {
+      held(@papers[id], kind)
+        == if id == sale and kind == kind_of(confirmation.terms) {
+          confirmation
+        } else {
+          held((old @papers)[id], kind)
+        }
+    }
+  }
 
   @papers[sale].add(confirmation)
 }
 
 pub fn Ledger.withdraw(edit self, sale: SaleId, kind: Kind) {
   claim @stages == old @stages
+  claim every id in 0..@papers.size {
+    every other: Kind {
+      held(@papers[id], other)
+        == if id == sale and other == kind { none } else { held((old @papers)[id], other) }
+    }
+  }
 
   @papers[sale].withdraw(kind)
 }
@@ -156,6 +175,7 @@ pub fn Ledger.instruct(edit self, turns: Turns, now: Minute) -> List<Instruction
   // A group is refused only if one of its sales isn't ready, and then nothing changes.
   claim succeeds == every sale, turn in turns { may_close(old self, sale, turn, turns, now) }
   claim if fails { identical(self, old self) }
+  claim @papers == old @papers
 
   // The sales whose turn has come are instructed, and every other stays as it was.
   claim if succeeds {
@@ -271,6 +291,10 @@ pub fn Ledger.settle(edit self, sale: SaleId, outcome: Outcome) {
   claim (@stages[sale] is :open) == (outcome is :never_arrived)
   claim (@stages[sale] is :closed(_)) == (outcome is :closed)
   claim every other in 0..@stages.size { other == sale or @stages[other] == (old @stages)[other] }
+  claim @papers == old @papers
+
+  // A closing is booked with the amounts that it was instructed with.
+  claim if @stages[sale] is :closed(given) { (old @stages)[sale] == :instructed(given) }
 
   :instructed(given) = @stages[sale] else panic("only an instructed sale has an outcome")
   @cash[given.seller] += deficit(given.money)

@@ -36,7 +36,44 @@ pub fn is_needed(kind: Kind, sale: Sale) -> Bool { kind != :approval or sale.loa
 
 pub fn needed_by(sale: Sale) -> List<Kind> { Kind.all.filter(kind => is_needed(kind, sale)) }
 
+// What the papers hold of one kind, as its office gave it.
+pub spec fn held(papers: Papers, kind: Kind) -> Confirmation? {
+  match kind {
+    :buyer_signature => Confirmation {
+      terms: :buyer_signature,
+      expires: try papers.buyer_signature,
+    }
+    :seller_signature => Confirmation {
+      terms: :seller_signature,
+      expires: try papers.seller_signature,
+    }
+    :approval => {
+      approval = try papers.approval
+      Confirmation { terms: :approval(approval.value), expires: approval.expires }
+    }
+    :figures => {
+      figures = try papers.figures
+      Confirmation { terms: :figures(figures.value), expires: figures.expires }
+    }
+  }
+}
+
+pub spec fn kind_of(terms: Terms) -> Kind {
+  match terms {
+    :buyer_signature => :buyer_signature
+    :seller_signature => :seller_signature
+    :approval(_) => :approval
+    :figures(_) => :figures
+  }
+}
+
 pub fn Papers.add(edit self, confirmation: Confirmation) {
+  // It replaces the one of its own kind, even one that would have lasted longer, and no other.
+  claim every kind: Kind {
+    held(self, kind)
+      == if kind == kind_of(confirmation.terms) { confirmation } else { held(old self, kind) }
+  }
+
   expires = confirmation.expires
   match confirmation.terms {
     :buyer_signature => @buyer_signature = expires
@@ -57,6 +94,9 @@ pub fn Papers.is_revised_by(self, terms: Terms) -> Bool {
 
 pub fn Papers.withdraw(edit self, kind: Kind) {
   claim @expiry(kind) is none
+  claim every other: Kind {
+    held(self, other) == if other == kind { none } else { held(old self, other) }
+  }
 
   match kind {
     :buyer_signature => @buyer_signature = none
@@ -100,6 +140,11 @@ pub fn Papers.statement(self, sale: Sale) -> Statement? {
       and money.from_cash >= 0
       and 0 <= money.from_loan <= if sale.loan > 0 { @approval?.value else 0 } else { 0 }
       and money.proceeds + figures.value.payoff + figures.value.seller_fees == sale.price
+  }
+
+  // The buyer's cash is used only once the whole loan has been.
+  claim if result is some(money) and sale.loan > 0 and @approval is some(approval) {
+    money.from_cash == 0 or money.from_loan == approval.value
   }
 
   loan: Amount = if is_needed(:approval, sale) { (try @approval).value } else { 0 }
