@@ -75,6 +75,11 @@ Only the ledger (src/ledger.stet) can make an instruction, and these are proved 
 - A group is refused only if one of its sales isn't ready.
 - No balance goes below zero, even when several sales are instructed together.
 
+In each minute, the desk (src/desk.stet) gives a sale one instruction at most, which is the one that
+the ledger charged for. It does so only if the sale was open, or it's told that the last instruction
+never arrived. It records a closing only when it's told of one. The task that carries an instruction
+sends it just once, and passes on only an outcome that the office gave. Nothing else sends one.
+
 For each confirmation (src/requests.stet), a yes or no is accepted just if its request is still out,
 however long ago it was sent, and then no other request is left out. Silence drops no request, and
 "not yet" drops no other.
@@ -82,7 +87,7 @@ however long ago it was sent, and then no other request is left out. Silence dro
 ## What's only tested
 Reading the file, finding the groups, timing renewals, passing the offices' answers to the ledger,
 choosing between two answers in one minute, dropping overdue requests at an instruction or the
-cutoff, sending each instruction once, tracing causes and the report. Besides examples:
+cutoff, handing each instruction to one task, tracing causes and the report. Besides examples:
 - An independent auditor replays thousands of generated days.
 - A model that tries every subset of sales checks that all that could close did.
 - Another works out all that the desk should hear from slow offices.

@@ -3,7 +3,7 @@
 import ./causes { Tracer }
 import ./day { Day, Minute, SaleId }
 import ./last_round
-import ./ledger { Instruction, Ledger, Outcome }
+import ./ledger { Instruction, Ledger, Outcome, Stage }
 import ./offices { Reply }
 import ./papers { Kind }
 import ./plan { Group, Plan }
@@ -59,9 +59,62 @@ pub fn Desk.troubles_at_cutoff(self) -> List<List<Trouble>> {
   Review.new(@books, @requests, Plan.new(@books, cutoff), cutoff).troubles
 }
 
+// How many of the errands instruct this sale.
+spec fn closings(errands: [Errand], sale: Int) -> Int {
+  errands.count(errand => errand is :close(given) and given.sale == sale)
+}
+
+// Whether each sale has either no instruction and no change, or the one that took it from open.
+spec fn are_sent_once(errands: [Errand], before: [Stage], after: [Stage]) -> Bool {
+  before.size == after.size and every sale in 0..after.size {
+    if before[sale] == after[sale] {
+      closings(errands, sale) == 0
+    } else {
+      closings(errands, sale) == 1 and before[sale] is :open and after[sale] is :instructed(_)
+    }
+  }
+}
+
+// Whether each instruction is the one that the books were charged for.
+spec fn are_booked(errands: [Errand], stages: [Stage]) -> Bool {
+  every errand in errands {
+    if errand is :close(given) { stages.get(given.sale) == :instructed(given) }
+  }
+}
+
 pub fn Desk.step(edit self, news: [News], now: Minute) -> List<Errand> {
+  // A sale gets one instruction at most, and only if no earlier one may have taken effect.
+  claim every sale in 0..@books.stages.size {
+    closings(result, sale) == 0
+      or (closings(result, sale) == 1
+        and @books.stages[sale] is :instructed(_)
+        and ((old @books).stages[sale] is :open or news.has(:outcome(sale, :never_arrived))))
+  }
+
+  claim are_booked(result, @books.stages)
+
+  // A sale counts as closed only on the office's word.
+  claim every sale in 0..@books.stages.size {
+    if @books.stages[sale] is :closed(_) {
+      (old @books).stages[sale] is :closed(_) or news.has(:outcome(sale, :closed))
+    }
+  }
+
   // Sorting keeps the log the same, whichever of a minute's tasks finished first.
   for item in news.sorted_by(item => item.order()) {
+    invariant @books.stages.size == (old @books).stages.size
+    invariant every id, stage in @books.stages {
+      if stage is :open {
+        (old @books).stages[id] is :open or news.has(:outcome(id, :never_arrived))
+      }
+    }
+
+    invariant every id, stage in @books.stages {
+      if stage is :closed(_) {
+        (old @books).stages[id] is :closed(_) or news.has(:outcome(id, :closed))
+      }
+    }
+
     match item {
       :reply(sale, kind, sent, reply) => @record_reply(sale, kind, sent, reply, now)
       :outcome(sale, outcome) => @record_outcome(sale, outcome, now)
@@ -72,8 +125,12 @@ pub fn Desk.step(edit self, news: [News], now: Minute) -> List<Errand> {
   review = Review.new(@books, @requests, plan, now)
   @tracer.update(@books, @requests, plan, review, now)
 
+  spec heard = @books.stages
   var errands = @inquire(now)
   for group in plan.groups {
+    invariant are_sent_once(errands, heard, @books.stages)
+    invariant are_booked(errands, @books.stages)
+
     outlook = review.outlook(group)
     is_in_time = group.finish() <= @books.day.cutoff
     if group.follows.is_empty() and outlook is :on_track and is_in_time {
@@ -134,6 +191,8 @@ fn Desk.record_outcome(edit self, sale: SaleId, outcome: Outcome?, now: Minute) 
 // An instruction that may have taken effect is never repeated. The desk only asks what became of
 // it.
 fn Desk.inquire(edit self, now: Minute) -> List<Errand> {
+  claim every errand in result { errand is not :close(_) }
+
   if now > @books.day.cutoff + overtime { return [] }
   due = @inquiries.filter_map((sale, next) => if next is some(at) and at <= now {
     sale
@@ -152,6 +211,9 @@ fn Desk.inquire(edit self, now: Minute) -> List<Errand> {
 }
 
 fn Desk.instruct(edit self, group: Group, now: Minute) -> List<Errand> {
+  claim are_sent_once(result, (old @books).stages, @books.stages)
+  claim are_booked(result, @books.stages)
+
   instructions = @books.instruct(group.turns, now) catch _ {
     panic("the ledger accepts every group in which the review found no trouble")
   }
@@ -170,6 +232,8 @@ fn Desk.instruct(edit self, group: Group, now: Minute) -> List<Errand> {
 }
 
 fn Desk.ask(edit self, group: Group, review: Review, now: Minute) -> List<Errand> {
+  claim every errand in result { errand is not :close(_) }
+
   deadline = min(now + @books.day.patience, @books.day.cutoff)
   var errands = List<Errand>()
   wanted = last_round.to_ask(@books, @requests, review, group, now)

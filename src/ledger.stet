@@ -188,6 +188,13 @@ pub fn Ledger.instruct(edit self, turns: Turns, now: Minute) -> List<Instruction
     }
   }
 
+  // Each of them gets one instruction, and no more.
+  claim if succeeds {
+    every sale in 0..@stages.size {
+      result.count(given => given.sale == sale) == if turns.get(sale) == 0 { 1 } else { 0 }
+    }
+  }
+
   // Each instruction is for a sale that was open, is paid from funds in hand, has the amounts that
   // the offices confirmed, and is due before any confirmation expires.
   claim if succeeds {

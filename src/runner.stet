@@ -31,6 +31,8 @@ pub fn run(file: DayFile) -> Desk {
 
 // Returns the desk as it stands at the end of the day.
 pub fn run_day(day: Day) -> Desk {
+  claim never uses Offices.close except [carry_out]
+
   var desk = Desk.new(day)
   with Inbox = Tray {} {
     queue.Queue<Errand>.new(64).feed_workers(
@@ -67,6 +69,18 @@ fn work_until_done(edit desk: Desk, start: fn(take Errand) -> Bool) {
 
 // A call that breaks says nothing about what the office did, so it counts as no answer.
 fn carry_out(errand: Errand) -> News {
+  // An instruction is sent just as it was given, once, and not again if the call breaks.
+  claim before Offices.close(instruction) { errand == :close(instruction) }
+  claim Offices.close.calls.size == if errand is :close(_) { 1 } else { 0 }
+
+  // An outcome is passed on only if the office gave it.
+  claim if result is :outcome(sale, some(outcome)) {
+    (any Offices.close(given) returned answer { given.sale == sale and answer == :ok(outcome) })
+      or (any Offices.inquire(given) returned answer {
+        given.sale == sale and answer == :ok(outcome)
+      })
+  }
+
   match errand {
     :confirm(sale, kind, sent, deadline) => {
       answer = Offices.confirm(sale, kind, deadline)
