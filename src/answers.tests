@@ -4,42 +4,12 @@ import random
 import ./audit { audit, pick_length, random_changes, random_day }
 import ./day { Day, Minute, SaleId }
 import ./day_file { DayFile }
-import ./desk { Desk, Entry }
+import ./desk { Entry }
 import ./ledger { Ledger }
-import ./offices { Offices, Reply }
 import ./papers { Kind }
 import ./plan { Plan }
-import ./runner
 import ./script { Answer, Script }
-import ./simulation { Mail, Mailbag, Simulation }
-import ./timeline { DayClock, Timeline }
-
-shared port Outbox = Sent { add, all }
-
-type Sent { requests: Set<(SaleId, Kind, Minute)> = Set() }
-
-fn Sent.add(edit self, sale: SaleId, kind: Kind, at: Minute) { @requests.add((sale, kind, at)) }
-
-fn Sent.all(self) -> Set<(SaleId, Kind, Minute)> { @requests }
-
-type Watcher {}
-
-Watcher is Offices {
-  forward late_replies, close, inquire
-
-  fn confirm(self, sale: SaleId, kind: Kind, deadline: Minute) -> Offices.confirm {
-    Outbox.add(sale, kind, Timeline.now())
-    Offices.confirm(sale, kind, deadline)
-  }
-}
-
-fn run_watched(file: DayFile) -> (Desk, Set<(SaleId, Kind, Minute)>) {
-  with Timeline = DayClock.new(file.day.opens), Mail = Mailbag.new(), Outbox = Sent {} {
-    with Offices = (Simulation { sales: file.day.sales, scripts: file.scripts }) {
-      with Offices = (Watcher {}) { (runner.run_day(file.day), Outbox.all()) }
-    }
-  }
-}
+import ./watch { watch }
 
 // The lengths are picked so that answers often meet each other, or a deadline, in one minute.
 fn slow_day(edit rng: random.Rng) -> DayFile {
@@ -151,19 +121,15 @@ test "the first yes or no to any request that's out counts, however late it is" 
   var rng = random.new(seed)
   for _ in 0..10 {
     file = slow_day(edit rng)
-    (desk, sent) = run_watched(file)
-    audit(desk)
-    instructed = group_instructions(file.day, desk.log)
+    run = watch(file)
+    audit(run)
+    instructed = group_instructions(file.day, run.desk.log)
     for sale in 0..file.day.sales.size {
       for kind in Kind.all {
-        expected = model(
-          file,
-          sale,
-          kind,
-          now => sent.has((sale, kind, now)),
-          now => instructed.has((sale, now)),
-        )
-        expect heard(desk.log, sale, kind) == expected
+        requests = run.requests(sale, kind)
+        expected =
+          model(file, sale, kind, now => requests.has(now), now => instructed.has((sale, now)))
+        expect heard(run.desk.log, sale, kind) == expected
       }
     }
   }

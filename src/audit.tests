@@ -1,14 +1,16 @@
-// Runs generated days, and audits them against the rules in NOTES.md. The auditor keeps its own
-// books from the log, and shares no arithmetic with the program.
+// Runs generated days, and audits them against the rules in NOTES.md. The auditor checks the log
+// against what reached the offices and what their scripts say. Then it keeps its own books from the
+// log, and shares no arithmetic with the program.
 import random
-import ./day { Amount, Day, Household, Minute, Sale }
+import ./day { Amount, Day, Household, Minute, Sale, SaleId }
 import ./day_file { DayFile }
-import ./desk { Desk, Event }
+import ./desk { Entry, Event }
 import ./file_values { ClockTime, Length }
 import ./papers { Confirmation, Figures, Kind }
 import ./runner
 import ./script { Answer, Change, Script }
 import ./summary { Summary }
+import ./watch { Watched, scripted_outcome, scripted_reply, watch }
 
 // Every home costs 100, and the other amounts are picked to land on either side of that by a cent.
 pub fn pick_amount(edit rng: random.Rng, amounts: [Amount]) -> Amount {
@@ -143,8 +145,65 @@ fn Auditor.expect_a_home(self, first: Int, now: Minute) {
   }
 }
 
-pub fn audit(desk: Desk) {
-  day = desk.books.day
+// Each yes or no in the log is what an office said, in that minute, to a request that reached it.
+fn audit_answers(run: Watched) {
+  for entry in run.desk.log {
+    :heard(sale, kind, reply) = entry.event else continue
+    if reply is :not_yet | :no_answer { continue }
+    expect run.requests(sale, kind)
+      .any(sent => scripted_reply(run.file, sale, kind, sent) == (reply, entry.at))
+  }
+}
+
+// What the log should say of a sale's closing, given the instructions that reached its office.
+fn closing_entries(run: Watched, sale: SaleId) -> List<Entry> {
+  day = run.file.day
+  var entries = List<Entry>()
+  for (sent, instruction) in run.sent.instructions {
+    if instruction.sale != sale { continue }
+
+    // Rule 5: any earlier instruction was lost, and the office has said so.
+    if entries.last() is some(last) {
+      expect last.event == :settled(sale, :never_arrived) and last.at <= sent
+    }
+
+    entries.push(Entry { at: sent, event: :instructed(instruction) })
+    (outcome, known) = scripted_outcome(run.file, sale, sent)
+    due = sent + day.closing_time
+    if known <= due and outcome is not :never_arrived {
+      entries.push(Entry { at: known, event: :settled(sale, outcome) })
+      continue
+    }
+
+    // An inquiry takes a minute, and the next is five minutes later.
+    entries.push(Entry { at: due, event: :uncertain(sale) })
+    for asked in due..=day.cutoff + 60 by 6 {
+      if asked + 1 < known { continue }
+      entries.push(Entry { at: asked + 1, event: :settled(sale, outcome) })
+      break
+    }
+  }
+
+  entries
+}
+
+fn audit_closings(run: Watched) {
+  for sale in 0..run.file.day.sales.size {
+    logged = run.desk.log.filter(entry => match entry.event {
+      :instructed(given) => given.sale == sale
+      :uncertain(about) | :settled(about, _) => about == sale
+      :heard(_, _, _) | :renewing(_, _, _) | :started(_) => false
+    })
+
+    expect logged == closing_entries(run, sale)
+  }
+}
+
+pub fn audit(run: Watched) {
+  audit_answers(run)
+  audit_closings(run)
+  desk = run.desk
+  day = run.file.day
   var auditor = Auditor {
     day,
     cents: day.households.map(household => household.cash.units),
@@ -202,16 +261,15 @@ const days_per_seed = 40
 
 test "whatever the offices do, every instruction keeps the rules" (seed: u64) {
   var rng = random.new(seed)
-  for _ in 0..days_per_seed {
-    audit(runner.run(fickle_day(edit rng, closings_go_well: false)))
-  }
+  for _ in 0..days_per_seed { audit(watch(fickle_day(edit rng, closings_go_well: false))) }
 }
 
 test "if every closing succeeds on time, nobody is left without a home unwillingly" (seed: u64) {
   var rng = random.new(seed)
   for _ in 0..days_per_seed {
-    desk = runner.run(fickle_day(edit rng, closings_go_well: true))
-    audit(desk)
+    run = watch(fickle_day(edit rng, closings_go_well: true))
+    audit(run)
+    desk = run.desk
     for household in desk.books.day.households {
       if household.agrees_to_gap { continue }
       if household.sale is some(sale) and household.purchase is some(purchase) {
