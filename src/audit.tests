@@ -4,7 +4,7 @@
 import random
 import ./day { Amount, Day, Household, Minute, Sale, SaleId }
 import ./day_file { DayFile }
-import ./desk { Entry, Event }
+import ./desk { Desk, Entry, Event }
 import ./file_values { ClockTime, Length }
 import ./papers { Confirmation, Figures, Kind }
 import ./runner
@@ -110,7 +110,7 @@ data Auditor {
 
 // The cash that the buyer has to bring, and the seller's proceeds, if everything is confirmed.
 fn Auditor.amounts(self, sale: Int, until: Minute) -> (Int, Int)? {
-  var cash = 10_000, proceeds = 10_000
+  var cash = @day.sales[sale].price.units, proceeds = cash
   for kind in Kind.all {
     if kind == :approval and @day.sales[sale].loan == 0 { continue }
     confirmation = try @held.get((sale, kind))
@@ -128,7 +128,7 @@ fn Auditor.amounts(self, sale: Int, until: Minute) -> (Int, Int)? {
 // Follows the seller's purchase up the chain, as far as a gap, a closing or the way back to
 // `first`.
 fn Auditor.expect_a_home(self, first: Int, now: Minute) {
-  var sale = first, until = now + 15
+  var sale = first, until = now + @day.closing_time
   loop {
     seller = @day.sales[sale].seller
     purchase = @day.sales.find_where(other => other.buyer == seller) else return
@@ -139,7 +139,7 @@ fn Auditor.expect_a_home(self, first: Int, now: Minute) {
     (_, proceeds) = @amounts(sale, now) else panic("the sale isn't confirmed")
     (cash, _) = @amounts(purchase, now) else panic("the purchase isn't confirmed")
     expect cash <= @cents[seller] + proceeds
-    until = if cash > @cents[seller] { until + 15 } else { now + 15 }
+    until = @day.closing_time + if cash > @cents[seller] { until } else { now }
     expect @amounts(purchase, until) is not none
     sale = purchase
   }
@@ -220,7 +220,8 @@ pub fn audit(run: Watched) {
     for instruction in given {
       sale = instruction.sale
       expect auditor.statuses[sale] is :open
-      (cash, proceeds) = auditor.amounts(sale, now + 15) else panic("the sale isn't confirmed")
+      due = now + day.closing_time
+      (cash, proceeds) = auditor.amounts(sale, due) else panic("the sale isn't confirmed")
       expect (instruction.money.from_cash.units, instruction.money.proceeds.units)
         == (cash, proceeds)
       auditor.cents[day.sales[sale].buyer] -= cash
@@ -256,6 +257,15 @@ fn Auditor.hear(edit self, event: Event) {
   }
 }
 
+pub fn expect_nobody_stranded(desk: Desk) {
+  for household in desk.books.day.households {
+    if household.agrees_to_gap { continue }
+    if household.sale is some(sale) and household.purchase is some(purchase) {
+      expect desk.books.stages[sale] is not :closed(_) or desk.books.stages[purchase] is :closed(_)
+    }
+  }
+}
+
 // The harmful cases need several offices to misbehave at just the wrong moment, so try many days.
 const days_per_seed = 40
 
@@ -269,14 +279,7 @@ test "if every closing succeeds on time, nobody is left without a home unwilling
   for _ in 0..days_per_seed {
     run = watch(fickle_day(edit rng, closings_go_well: true))
     audit(run)
-    desk = run.desk
-    for household in desk.books.day.households {
-      if household.agrees_to_gap { continue }
-      if household.sale is some(sale) and household.purchase is some(purchase) {
-        expect desk.books.stages[sale] is not :closed(_)
-          or desk.books.stages[purchase] is :closed(_)
-      }
-    }
+    expect_nobody_stranded(run.desk)
   }
 }
 
