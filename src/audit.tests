@@ -125,6 +125,12 @@ fn Auditor.amounts(self, sale: Int, until: Minute) -> (Int, Int)? {
   (max(cash, 0), proceeds)
 }
 
+// The price and the buyer's fees.
+fn Auditor.cost(self, sale: Int) -> Int {
+  some(:figures(figures)) = @held.get((sale, :figures))?.terms else panic("there are no figures")
+  @day.sales[sale].price.units + figures.buyer_fees.units
+}
+
 // Follows the seller's purchase up the chain, as far as a gap, a closing or the way back to
 // `first`.
 fn Auditor.expect_a_home(self, first: Int, now: Minute) {
@@ -224,6 +230,7 @@ pub fn audit(run: Watched) {
       (cash, proceeds) = auditor.amounts(sale, due) else panic("the sale isn't confirmed")
       expect (instruction.money.from_cash.units, instruction.money.proceeds.units)
         == (cash, proceeds)
+      expect instruction.money.from_loan.units + cash == auditor.cost(sale)
       auditor.cents[day.sales[sale].buyer] -= cash
       auditor.cents[day.sales[sale].seller] += min(proceeds, 0)
       expect auditor.cents.all(balance => balance >= 0)

@@ -1,5 +1,10 @@
 // These tests run the real main on a simulated machine.
+import random
 import server/scenarios { CommandResult, run_command }
+import ./audit { audit }
+import ./reports { audit_report, audit_shortfalls, to_json }
+import ./varied { fickle_day, steady_day }
+import ./watch { watch }
 
 const one_sale: Str = `
   {
@@ -68,6 +73,32 @@ test "a day with no sales has nothing to report" with scenarios {
     expect run_command("-", input: `{"households": [], "sales": []}`)
       == CommandResult { stdout: "0 completed, 0 postponed, 0 unresolved\n" }
   })
+}
+
+test "a generated day's report has the right amounts, endings and exit code" (seed: u64)
+    with scenarios {
+  var rng = random.new(seed)
+  runs = List.filled_by(5, _ => watch(fickle_day(edit rng, closings_go_well: false)))
+  with_tool(
+    () => for run in runs {
+      audit(run)
+      result = run_command("-", input: to_json(run.file))
+      audit_report(run, result.stdout, result.exit_code)
+    }
+  )
+}
+
+test "a generated day's report gives each shortfall to the cent" (seed: u64) with scenarios {
+  var rng = random.new(seed)
+  runs = List.filled_by(5, _ => watch(steady_day(edit rng)))
+  with_tool(
+    () => for run in runs {
+      audit(run)
+      result = run_command("-", input: to_json(run.file))
+      audit_report(run, result.stdout, result.exit_code)
+      audit_shortfalls(run.file, result.stdout)
+    }
+  )
 }
 
 fn expect_report(file: Str, exit_code: u8, report: Str) {

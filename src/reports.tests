@@ -1,0 +1,179 @@
+// Says what a generated day's report has to print, with its own arithmetic and formatting. The
+// tests that run the command are in main.tests.
+import json
+import ./day { Day, Minute, SaleId }
+import ./day_file { DayFile }
+import ./papers { Kind }
+import ./watch { Watched, scripted_outcome, scripted_reply }
+
+fn clock(minute: Minute) -> Text { "{(minute / 60).zero_pad(2)}:{(minute % 60).zero_pad(2)}" }
+
+fn money(cents: Int) -> Text { "${(cents / 100).with_commas()}.{(cents % 100).zero_pad(2)}" }
+
+pub fn to_json(file: DayFile) -> Text {
+  day = file.day
+  households = day.households.map(household => {
+    "\{\"name\": \"{household.name}\", \"cash\": {household.cash}, "
+      + "\"agrees_to_gap\": {household.agrees_to_gap}}"
+  })
+
+  sales = List.filled_by(day.sales.size, id => {
+    sale = day.sales[id]
+    "\{\"home\": \"{sale.home}\", \"price\": {sale.price}, \"loan\": {sale.loan}, "
+      + "\"buyer\": \"{day.households[sale.buyer].name}\", "
+      + "\"seller\": \"{day.households[sale.seller].name}\", "
+      + "\"offices\": {json.encode(file.scripts[id])}}"
+  })
+
+  "\{\"opens\": \"{clock(day.opens)}\", \"cutoff\": \"{clock(day.cutoff)}\", "
+    + "\"closing_time\": \"{day.closing_time}m\", \"patience\": \"{day.patience}m\", "
+    + "\"households\": [{households.join(", ")}], \"sales\": [{sales.join(", ")}]}"
+}
+
+// The lines under a heading, without their first indent.
+fn section(report: Str, title: Str) -> List<Text> {
+  lines = report.lines()
+  at = lines.find(title) else return []
+  rest = lines[at + 1..]
+  rest[..rest.find("") else rest.size].map(line => "{line[2..]}")
+}
+
+// The day's lines that have an amount. The auditor checks the log that they're worked out from.
+fn lines_with_amounts(run: Watched) -> List<Text> {
+  day = run.file.day
+  run.desk.log.filter_map(entry => {
+    (sale, words) = match entry.event {
+      :heard(sale, _, :confirmed(confirmation)) => {
+        paper = match confirmation.terms {
+          :buyer_signature | :seller_signature => return none
+          :approval(loan) => "the lender's approval for {money(loan.units)}"
+          :figures(figures) => "the statement of final figures "
+            + "(buyer's fees {money(figures.buyer_fees.units)}, "
+            + "seller's fees {money(figures.seller_fees.units)}, "
+            + "payoff {money(figures.payoff.units)})"
+        }
+
+        lapses = confirmation.expires < day.cutoff
+        (
+          sale,
+          "got {paper}{if lapses { ", good until {clock(confirmation.expires)}" } else { "" }}",
+        )
+      }
+      :instructed(given) => {
+        buyer = day.households[day.sales[given.sale].buyer].name
+        loan = given.money.from_loan.units
+        (
+          given.sale,
+          "INSTRUCTED, with {money(given.money.from_cash.units)} from {buyer}"
+            + if loan > 0 { " and a loan of {money(loan)}" } else { "" },
+        )
+      }
+      else => return none
+    }
+
+    "{clock(entry.at)} {day.sales[sale].home}: {words}"
+  })
+}
+
+type Ending = completed(proceeds: Int) | postponed | unresolved(sent: Minute)
+
+// How a sale ended, by the script of the office that its last instruction reached.
+fn ending(run: Watched, sale: SaleId) -> Ending {
+  (sent, given) =
+    run.sent.instructions.last_where(((_, one)) => one.sale == sale) else return :postponed
+  last_word = run.desk.log.last_where(entry => entry.event is :settled(about, _) and about == sale)
+  if (last_word?.at else sent) <= sent { return :unresolved(sent) }
+  (outcome, _) = scripted_outcome(run.file, sale, sent)
+  if outcome is :closed { :completed(given.money.proceeds.units) } else { :postponed }
+}
+
+fn between_homes(day: Day, endings: [Ending], sale: SaleId) -> Text? {
+  if endings[sale] is :postponed { return none }
+  seller = day.households[day.sales[sale].seller]
+  purchase = try day.sales.find_where(other => other.buyer == day.sales[sale].seller)
+  if endings[purchase] is :completed(_) { return none }
+
+  sold = if endings[sale] is :completed(_) { "has sold" } else { "may have sold" }
+  bought = if endings[purchase] is :postponed { "hasn't bought" } else { "may not have bought" }
+  "{seller.name} {sold} {day.sales[sale].home}, and {bought} {day.sales[purchase].home}. It "
+    + if seller.agrees_to_gap { "agreed to a gap." } else { "did NOT agree to a gap." }
+}
+
+pub fn audit_report(run: Watched, report: Str, exit_code: Int) {
+  day = run.file.day
+  expect section(report, "The day").filter(line => line.has('$')) == lines_with_amounts(run)
+
+  endings = List.filled_by(day.sales.size, sale => ending(run, sale))
+  var completed = List<Text>(), postponed = List<Text>(), unresolved = List<Text>()
+  for id, sale in day.sales {
+    match endings[id] {
+      :completed(proceeds) => completed.push(
+        "{sale.home}: {day.households[sale.buyer].name} bought it for {money(sale.price.units)}, "
+          + "and {day.households[sale.seller].name} "
+          + "{if proceeds < 0 { "paid in" } else { "received" }} {money(proceeds.abs())}."
+      )
+      :postponed => postponed.push(sale.home)
+      :unresolved(sent) => unresolved.push(
+        "{sale.home}: instructed at {clock(sent)}, and may have closed. Don't instruct it again."
+      )
+    }
+  }
+
+  expect section(report, "Completed") == completed
+  expect section(report, "Unresolved") == unresolved
+  expect section(report, "Postponed").filter(line => not line.starts_with(" ")) == postponed
+  expect report.count("Original cause") == postponed.size
+  expect section(report, "Between homes")
+    == List
+      .filled_by(day.sales.size, sale => sale)
+      .filter_map(sale => between_homes(day, endings, sale))
+  expect report.ends_with(
+    "{completed.size} completed, {postponed.size} postponed, {unresolved.size} unresolved\n"
+  )
+
+  expect exit_code == if unresolved.size > 0 { 4 } else if postponed.size > 0 { 1 } else { 0 }
+}
+
+// The cash that the buyer has to bring, and the seller's proceeds, as the day opens.
+fn first_amounts(file: DayFile, sale: SaleId) -> (Int, Int) {
+  deal = file.day.sales[sale]
+  var cost = deal.price.units, proceeds = cost
+  for kind in [Kind.approval, :figures] {
+    (:confirmed(confirmation), _) = scripted_reply(file, sale, kind, file.day.opens) else continue
+    if confirmation.terms is :approval(loan) and deal.loan > 0 { cost -= loan.units }
+    if confirmation.terms is :figures(figures) {
+      cost += figures.buyer_fees.units
+      proceeds -= figures.seller_fees.units + figures.payoff.units
+    }
+  }
+
+  (max(cost, 0), proceeds)
+}
+
+// For a day whose offices never change: every shortfall is reported, and no other amount is.
+pub fn audit_shortfalls(file: DayFile, report: Str) {
+  var shortfalls = List<Text>(), circles = List<Text>()
+  for household in file.day.households {
+    cash = household.cash.units
+    proceeds = if household.sale is some(sale) { first_amounts(file, sale).1 } else { 0 }
+    if cash + proceeds < 0 {
+      owed = money(-proceeds - cash)
+      shortfalls.push("{household.name} was {owed} short of the payoff and the fees.")
+    }
+
+    (cost, _) = first_amounts(file, household.purchase else continue)
+    if cost > cash + proceeds {
+      shortfalls.push("{household.name} was {money(cost - cash - proceeds)} short.")
+    }
+
+    if cost > cash {
+      circles.push("{household.name} lacked {money(cost - cash)} to start it.")
+    }
+  }
+
+  lines = section(report, "Postponed").filter(line => line.has('$'))
+  for words in shortfalls { expect lines.any(line => line.ends_with(words)) }
+  for line in lines {
+    expect (shortfalls + circles).any(words => line.ends_with(words))
+  }
+}
