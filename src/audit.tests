@@ -132,14 +132,14 @@ fn Auditor.cost(self, sale: Int) -> Int {
 }
 
 // Follows the seller's purchase up the chain, as far as a gap, a closing or the way back to
-// `first`.
-fn Auditor.expect_a_home(self, first: Int, now: Minute) {
-  var sale = first, until = now + @day.closing_time
+// `first`. Returns the sales on the way, which have to close together.
+fn Auditor.expect_a_home(self, first: Int, now: Minute) -> List<Int> {
+  var sale = first, until = now + @day.closing_time, together: List<Int> = [first]
   loop {
     seller = @day.sales[sale].seller
-    purchase = @day.sales.find_where(other => other.buyer == seller) else return
-    if @day.households[seller].agrees_to_gap or @statuses[purchase] is :closed { return }
-    if purchase == first { return }
+    purchase = @day.sales.find_where(other => other.buyer == seller) else break
+    if @day.households[seller].agrees_to_gap or @statuses[purchase] is :closed { break }
+    if purchase == first { break }
 
     expect @statuses[purchase] is :open
     (_, proceeds) = @amounts(sale, now) else panic("the sale isn't confirmed")
@@ -148,7 +148,25 @@ fn Auditor.expect_a_home(self, first: Int, now: Minute) {
     until = @day.closing_time + if cash > @cents[seller] { until } else { now }
     expect @amounts(purchase, until) is not none
     sale = purchase
+    together.push(sale)
   }
+
+  together
+}
+
+// Whether the desk is still waiting on a request about this sale, which isn't overdue.
+fn is_awaiting_an_answer(run: Watched, sale: SaleId, now: Minute) -> Bool {
+  Kind.all.any(kind => {
+    sent = run.requests(sale, kind).last_where(at => at <= now) else return false
+    (reply, back) = scripted_reply(run.file, sale, kind, sent)
+    is_answered = run.desk.log.any(entry => {
+      sent < entry.at <= now
+        and entry.event is :heard(about, of, :confirmed(_) | :refused(_))
+        and (about, of) == (sale, kind)
+    })
+
+    now < sent + run.file.day.patience and not is_answered and (reply is not :not_yet or now < back)
+  })
 }
 
 // Each yes or no in the log is what an office said, in that minute, to a request that reached it.
@@ -222,7 +240,11 @@ pub fn audit(run: Watched) {
 
     // A minute's instructions go out together, so each is judged by what was known before them.
     given = minute.filter_map(entry => if entry.event is :instructed(one) { one } else { none })
-    for instruction in given { auditor.expect_a_home(instruction.sale, now) }
+    for instruction in given {
+      together = auditor.expect_a_home(instruction.sale, now)
+      expect together.size == 1 or not together.any(sale => is_awaiting_an_answer(run, sale, now))
+    }
+
     for instruction in given {
       sale = instruction.sale
       expect auditor.statuses[sale] is :open
