@@ -16,7 +16,8 @@ data Prospect {
   ready: Minute,  // the one that's held, or that's out, is good for a start from then
   until: Minute,  // up to then
   turnaround: Int,
-  slack: Int,  // how long after a new one comes the group may still start
+  slack: Int,        // how long after a new one comes the group may still start
+  is_overdue: Bool,  // it's chased as usual, which does no harm, since the first answer counts
 }
 
 fn Prospect.can_meet(self, start: Minute) -> Bool {
@@ -48,7 +49,7 @@ pub fn to_ask(
   for start in now..=last_start {
     if not prospects.all(one => one.can_meet(start)) { continue }
     return prospects
-      .filter(one => one.until < start <= now + one.turnaround + one.slack)
+      .filter(one => one.is_overdue or one.until < start <= now + one.turnaround + one.slack)
       .filter(one => requests.may_ask(one.sale, one.kind, now))
       .map(one => (one.sale, one.kind))
   }
@@ -64,16 +65,30 @@ fn prospects_of(books: Ledger, requests: Requests, group: Group, now: Minute) ->
     for kind in needed_by(books.day.sales[sale]) {
       request = requests.get(sale, kind)
       slack = request.lifetime - wait
-      if request.is_stalled or slack < 0 { return none }
+      if slack < 0 { return none }
 
-      (ready, until) = if request.state is :out(since) {
+      // An office that's slower than the desk's patience stalls each time, yet keeps its pace.
+      overdue = request.overdue.first()
+      is_on_pace = overdue is some(sent) and now < sent + request.turnaround
+      if request.is_stalled and not is_on_pace { return none }
+
+      first_out = overdue else if request.state is :out(since) { since } else { none }
+      (ready, until) = if first_out is some(since) {
         back = max(since + request.turnaround, now + 1)
         (back, back + slack)
       } else {
         (now, (try books.papers[sale].expiry(kind)) - wait)
       }
 
-      prospects.push(Prospect { sale, kind, ready, until, turnaround: request.turnaround, slack })
+      prospects.push(Prospect {
+        sale,
+        kind,
+        ready,
+        until,
+        turnaround: request.turnaround,
+        slack,
+        is_overdue: overdue is not none,
+      })
     }
   }
 
