@@ -154,19 +154,43 @@ fn Auditor.expect_a_home(self, first: Int, now: Minute) -> List<Int> {
   together
 }
 
-// Whether the desk is still waiting on a request about this sale, which isn't overdue.
+// When the desk stops waiting on a request: at a yes or no, or `pause` minutes after it stalls.
+fn end_of_wait(run: Watched, sale: SaleId, kind: Kind, sent: Minute, pause: Int) -> Minute {
+  (reply, back) = scripted_reply(run.file, sale, kind, sent)
+  deadline = sent + run.file.day.patience
+  stall = if reply is :not_yet { min(back, deadline) } else { deadline }
+  answer = run.desk.log.first_where(entry => {
+    sent < entry.at
+      and entry.event is :heard(about, of, :confirmed(_) | :refused(_))
+      and (about, of) == (sale, kind)
+  })
+
+  min(stall + pause, answer?.at else Int.max_value())
+}
+
 fn is_awaiting_an_answer(run: Watched, sale: SaleId, now: Minute) -> Bool {
   Kind.all.any(kind => {
-    sent = run.requests(sale, kind).last_where(at => at <= now) else return false
-    (reply, back) = scripted_reply(run.file, sale, kind, sent)
-    is_answered = run.desk.log.any(entry => {
-      sent < entry.at <= now
-        and entry.event is :heard(about, of, :confirmed(_) | :refused(_))
-        and (about, of) == (sale, kind)
-    })
-
-    now < sent + run.file.day.patience and not is_answered and (reply is not :not_yet or now < back)
+    run.requests(sale, kind).last_where(at => at <= now) is some(sent)
+      and now < end_of_wait(run, sale, kind, sent, pause: 0)
   })
+}
+
+// Each office is asked as the day opens, and never while it's still answering or after a refusal.
+fn audit_requests(run: Watched, sale: SaleId) {
+  day = run.file.day
+  refusal = run.desk.log.first_where(entry => {
+    entry.event is :heard(about, _, :refused(_)) and about == sale
+  })
+
+  for kind in Kind.all {
+    requests = run.requests(sale, kind)
+    is_needed = kind != :approval or day.sales[sale].loan > 0
+    expect requests.first() == if is_needed { day.opens } else { none }
+    expect requests.all(sent => sent < (refusal?.at else day.cutoff))
+    for at in 1..requests.size {
+      expect requests[at] >= end_of_wait(run, sale, kind, requests[at - 1], pause: 5)
+    }
+  }
 }
 
 // Each yes or no in the log is what an office said, in that minute, to a request that reached it.
@@ -226,6 +250,8 @@ fn audit_closings(run: Watched) {
 pub fn audit(run: Watched) {
   audit_answers(run)
   audit_closings(run)
+  for sale in 0..run.file.day.sales.size { audit_requests(run, sale) }
+
   desk = run.desk
   day = run.file.day
   var auditor = Auditor {

@@ -3,11 +3,115 @@ import ./audit { audit }
 import ./day { Day }
 import ./day_file { DayFile }
 import ./file_values { Length }
+import ./offices { Reply }
+import ./papers { Confirmation, Figures, Terms }
+import ./plan { Plan }
 import ./runner
-import ./samples { row_file, scripted }
+import ./samples { confirm_all, row, row_file, scripted }
 import ./script { Change }
 import ./varied { pick }
 import ./watch { watch }
+
+// Two sales that close together, which can start until minute 930.
+data Pair { books: Ledger, requests: Requests }
+
+// Every confirmation is good all day but the figures, which lapsed long ago. Each sale's took
+// `takes` minutes to come, and left `slack` minutes in which to start.
+fn lapsed_pair(takes: [Int], slack: [Int]) -> Pair {
+  var pair = Pair { books: confirm_all(row("rpp")), requests: Requests.new(2) }
+  for sale in 0..2 {
+    signatures = [
+      (Kind.buyer_signature, Terms.buyer_signature),
+      (:seller_signature, :seller_signature),
+    ]
+    for (kind, terms) in signatures {
+      pair.requests.send(sale, kind, 540)
+      pair.hear(sale, kind, 540, :confirmed(Confirmation { terms, expires: 2000 }), 545)
+    }
+
+    back = 540 + takes[sale]
+    expires = back + slack[sale] + 15 * (sale + 1)
+    pair.requests.send(sale, :figures, 540)
+    pair.hear(
+      sale,
+      :figures,
+      540,
+      :confirmed(Confirmation { terms: :figures(Figures {}), expires }),
+      back,
+    )
+  }
+
+  pair
+}
+
+fn Pair.hear(edit self, sale: SaleId, kind: Kind, sent: Minute, reply: Reply, now: Minute) {
+  expect @requests.receive(sale, kind, sent, reply, now)
+  if reply is :confirmed(confirmation) { @books.confirm(sale, confirmation) }
+}
+
+fn Pair.round(self, now: Minute) -> List<(SaleId, Kind)>? {
+  plan = Plan.new(@books, now)
+  to_ask(@books, @requests, Review.new(@books, @requests, plan, now), plan.groups[0], now)
+}
+
+test "the round begins when the slowest office has time for just two more answers" {
+  pair = lapsed_pair([45, 60], [5, 5])
+  expect pair.round(809) is none
+  expect pair.round(810) == [(1, :figures)]
+}
+
+test "a quicker office is asked only once its answer would last until the slowest is back" {
+  var pair = lapsed_pair([45, 60], [5, 5])
+  pair.requests.send(1, :figures, 810)
+  expect pair.round(819) == []
+  expect pair.round(820) == [(0, :figures)]
+}
+
+test "there's no round without the time for one" {
+  pair = lapsed_pair([45, 60], [5, 5])
+  expect pair.round(870) == [(1, :figures)]
+  expect pair.round(871) is none
+}
+
+test "a round takes two confirmations that go stale sooner than they can be renewed" {
+  expect lapsed_pair([45, 60], [44, 5]).round(810) is not none
+  expect lapsed_pair([45, 60], [45, 5]).round(810) is none
+}
+
+test "there's no round if a confirmation can't last through its turn" {
+  expect lapsed_pair([45, 60], [0, 5]).round(810) is not none
+  expect lapsed_pair([45, 60], [-1, 5]).round(810) is none
+}
+
+test "there's no round for a group that something else holds" {
+  var pair = lapsed_pair([45, 60], [5, 5])
+  figures = Figures { buyer_fees: 0.01 }
+  pair.books.confirm(1, Confirmation { terms: :figures(figures), expires: 635 })
+  expect pair.round(810) is none
+}
+
+test "a renewal that's out isn't asked for again, even if the round will need another" {
+  // It's back at 843, and stale before the other's answer comes at 890.
+  var pair = lapsed_pair([45, 50], [5, 5])
+  pair.requests.send(0, :figures, 798)
+  expect pair.round(840) == [(1, :figures)]
+}
+
+test "the round is given up while an office says 'not yet'" {
+  var pair = lapsed_pair([45, 60], [5, 5])
+  pair.requests.send(0, :figures, 760)
+  pair.hear(0, :figures, 760, :not_yet, 805)
+  expect pair.round(810) is none
+}
+
+test "an overdue request is counted on, and chased, only until its answer should have come" {
+  var pair = lapsed_pair([45, 60], [5, 5])
+  pair.requests.send(0, :figures, 770)
+  pair.hear(0, :figures, 770, :no_answer, 807)
+  expect pair.round(811) == [(1, :figures)]
+  expect pair.round(814) == [(0, :figures), (1, :figures)]
+  expect pair.round(815) is none
+}
 
 test "offices that are slower than the desk's patience get a last round too" {
   // Each is good for a start within five minutes of its coming, and each request becomes overdue.
