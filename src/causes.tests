@@ -164,3 +164,15 @@ test "chasing a renewal after an uncertainty doesn't make it a new one" {
   file = scripted(scripted(row_file("rPp"), 0, `{"closing": [{"takes": "3h"}]}`), 1, silent)
   expect delay_of(file, 1) == "0 uncertain 11:51"
 }
+
+test "a lost instruction doesn't take the blame for a renewal that another delay led to" {
+  // The figures are renewed at 10:46, for want of the signature. It comes at 10:55, the instruction
+  // is lost, and the renewal is refused at 11:06.
+  offices = `{"seller_signature": [{"answer": "not_yet"}, {"from": "10:50", "answer": "yes"}],`
+    + `"figures": [{"takes": "20m", "lasts": "2h"}, {"from": "10:00", "answer": "no"}],`
+    + `"closing": [{"answer": "lost", "takes": "1h"}]}`
+  file = scripted(row_file("rp"), 0, offices)
+  expect runner.run(file).log.any(entry => entry.event == :settled(0, :never_arrived))
+  expect blame(file, 0).1 is :refused(:figures, _)
+  expect delay_of(file, 0) == "0 other 10:46"
+}
