@@ -65,6 +65,8 @@
   it held that sale, and nothing but renewals has held the sale since. The time given is the last
   minute at which it was uncertain. For a renewal that's asked for during a delay, it's the last
   minute in the delay at which it was asked for, even if it's chased afterwards.
+- A closing that becomes uncertain is also behind the renewals that the sales it holds asked for
+  after the minute of its instruction, unless another delay is. The time given is when it was due.
 - A first confirmation that had to be chased is likewise behind the renewals that follow it, unless
   it was too short-lived to use when it came. One that wasn't chased is an ordinary wait, and is
   behind only the renewals that are asked for during it, unless a chased one outlasts it.

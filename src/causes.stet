@@ -21,6 +21,7 @@ pub type Tracer {
   pub readonly causes: List<Cause?>,  // the latest thing to hold each sale while it still had time
   delays: List<Origin?>,              // the last delay to hold it, if only renewals have since
   renewed_during: Map<(SaleId, Kind), Origin> = Map(),
+  renewed_at: Map<(SaleId, Kind), Minute> = Map(),
   revised: Set<(SaleId, Kind)> = Set(),
   late: Set<(SaleId, Kind)> = Set(),           // first confirmations that the desk had to chase
   behind_circle: Map<SaleId, Origin> = Map(),  // the delay that put each sale in a circle
@@ -140,6 +141,7 @@ fn Tracer.follow_delays(
   }
 
   uncertain = trace_only(plan, review, now, (_, trouble) => trouble is :uncertain)
+  @note_overdue_closings(books, uncertain, now)
   for sale, cause in current {
     origin = (uncertain[sale] else cause)?.origin else continue
     if is_about_renewal(origin.trouble) { continue }
@@ -157,6 +159,20 @@ fn Tracer.follow_delays(
 
   // After this, every first confirmation has either come or been chased.
   if now <= books.day.opens + books.day.patience { @excuse_ordinary_waits(plan, review, now) }
+}
+
+// A closing that has just become uncertain has been holding its sales since it was instructed. So
+// it's behind the renewals that they've asked for meanwhile, unless another delay is.
+fn Tracer.note_overdue_closings(edit self, books: Ledger, uncertain: [Cause?], now: Minute) {
+  for sale, cause in uncertain {
+    delay = cause?.origin else continue
+    :instructed(given) = books.stages[delay.sale] else panic("an uncertain closing was instructed")
+    if given.due != now { continue }
+    for kind in Kind.all {
+      is_meanwhile = @renewed_at.get((sale, kind)) is some(at) and at > given.sent
+      if is_meanwhile { @blame_unless_delayed((sale, kind), delay) }
+    }
+  }
 }
 
 // If a confirmation is too short-lived to use when it comes, coming late isn't what went wrong.
@@ -213,8 +229,9 @@ pub fn Tracer.note_renewal(
   is_chase: Bool,
   now: Minute,
 ) {
-  origin = @causes[sale]?.origin else return
   renewal = (sale, kind)
+  if not is_chase { @renewed_at[renewal] = now }
+  origin = @causes[sale]?.origin else return
   match (rank(origin.trouble), @delays[sale]) {
     (:money, _) => @note_renewal_while_short(books, renewal, origin)
     (_, some(delay)) if delay.trouble is :uncertain and delay.as_of < now and not is_chase =>
@@ -245,13 +262,15 @@ fn Tracer.blame(edit self, renewal: (SaleId, Kind), delay: Origin) {
   if not delay.is_like(@renewed_during.get(renewal)) { @renewed_during[renewal] = delay }
 }
 
+fn Tracer.blame_unless_delayed(edit self, renewal: (SaleId, Kind), delay: Origin) {
+  has_delay = @renewed_during.get(renewal) is some(earlier) and @is_delay(earlier)
+  if not has_delay { @renewed_during[renewal] = delay }
+}
+
 // The sale was ready, so a renewal that was already out could only stop it because of this delay.
 pub fn Tracer.note_lost_instruction(edit self, sale: SaleId) {
   delay = @delays[sale] else return
-  for kind in Kind.all {
-    has_delay = @renewed_during.get((sale, kind)) is some(earlier) and @is_delay(earlier)
-    if not has_delay { @renewed_during[(sale, kind)] = delay }
-  }
+  for kind in Kind.all { @blame_unless_delayed((sale, kind), delay) }
 }
 
 // New amounts at any one of its sales can turn a ring into a circle.

@@ -176,3 +176,28 @@ test "a lost instruction doesn't take the blame for a renewal that another delay
   expect blame(file, 0).1 is :refused(:figures, _)
   expect delay_of(file, 0) == "0 other 10:46"
 }
+
+test "a closing that becomes uncertain is blamed for a renewal that it led to before it was due" {
+  // The first sale is instructed at 09:05. If it hasn't closed by 09:10, the second has to renew.
+  file = scripted(
+    row_file("rPp"),
+    1,
+    `{"figures": [{"lasts": "20m"}, {"from": "09:01", "answer": "no"}]}`,
+  )
+  expect runner.run(file).books.stages is [:closed(_), :closed(_)]
+  expect delay_of(scripted(file, 0, `{"closing": [{"takes": "3h"}]}`), 1) == "0 uncertain 09:20"
+
+  // A closing that comes within its time is no delay.
+  expect not delay_of(scripted(file, 0, `{"closing": [{"takes": "15m"}]}`), 1).contains("uncertain")
+}
+
+test "an uncertain closing isn't blamed for a renewal that didn't wait to see how long it took" {
+  // This is renewed at 09:05, in the minute of the instruction.
+  file = scripted(
+    row_file("rPp"),
+    1,
+    `{"figures": [{"lasts": "25m"}, {"from": "09:01", "answer": "no"}]}`,
+  )
+  expect runner.run(file).books.stages is [:closed(_), :open]
+  expect not delay_of(scripted(file, 0, `{"closing": [{"takes": "3h"}]}`), 1).contains("uncertain")
+}
