@@ -2,10 +2,15 @@
 
 ## Open questions
 - **How far does rule 10 go?** The tracer knows what held each sale, and not how the day would have
-  gone otherwise. So a renewal that's asked for during an ordinary wait can be blamed on that wait,
-  though the sale would have gone ahead before the refusal came, but for a delay elsewhere. An office
-  that answers within `patience` isn't blamed for renewals that follow its answer. A rejection is
-  always its own cause. These are the known exceptions to the rule.
+  gone otherwise. These are the known exceptions to the rule:
+  - A renewal that's asked for before the delay, or during an ordinary wait, can take the blame or
+    pass it to that wait, though the sale would have gone ahead before its bad news came.
+  - An ordinary wait that outlasts the start of an uncertainty can take its place, or leave the
+    renewals that follow with nothing behind them.
+  - An office that answers within `patience` isn't blamed for renewals that follow its answer. Nor is
+    a slower one, if a refusal or a larger loan ends the wait for it before patience runs out.
+  - A shortfall in the first amounts is its own cause, though a timely renewal would have cured it.
+  - A rejection is always its own cause.
 - **Should a lost instruction bring back the requests that it dropped?** They stay dropped, as the
   ticket says, so an answer to one is never heard. That's the known exception to rule 8.
 - **Should a last round be planned for one short-lived confirmation, if its office is slower than

@@ -2,6 +2,7 @@
 // blames each postponement on it.
 import random
 import ./audit { pick_amount, pick_length, random_day }
+import ./day { SaleId }
 import ./day_file { DayFile }
 import ./desk { Desk }
 import ./file_values { ClockTime, Length }
@@ -9,6 +10,7 @@ import ./papers { needed_by }
 import ./runner
 import ./script { Answer, Change, Script }
 import ./summary { Summary }
+import ./watch { Watched, scripted_reply, watch }
 
 // An office that confirms promptly at first, but may do anything when it's asked to renew.
 fn wary_office(edit rng: random.Rng) -> List<Change> {
@@ -59,17 +61,48 @@ fn good_day(edit rng: random.Rng) -> (DayFile, Desk) {
   }
 }
 
+// Whether every request got a yes, with the amounts of the first. If not, the day had bad news
+// already, which it only outran, and NOTES.md has an open question about that.
+fn has_only_good_news(run: Watched) -> Bool {
+  run.sent.requests.all(((sale, kind), times) => {
+    terms = times.map(sent => {
+      (reply, _) = scripted_reply(run.file, sale, kind, sent)
+      if reply is :confirmed(confirmation) { confirmation.terms } else { none }
+    })
+
+    terms.all(later => later is not none and later == terms[0])
+  })
+}
+
+// A day on which every sale closes, though ordinary waits make some renew on the way.
+fn good_day_with_renewals(edit rng: random.Rng) -> (DayFile, Desk) {
+  loop {
+    day = random_day(edit rng)
+    var file = DayFile { scripts: List.filled_by(day.sales.size, _ => wary_script(edit rng)), day }
+    for edit script in file.scripts {
+      script.buyer_signature[0].takes = pick_length(edit rng, [1, 5, 20, 45])
+      script.figures[0].takes = pick_length(edit rng, [1, 5, 20])
+      script.figures[0].lasts = pick_length(edit rng, [30, 60, 100, 600])
+    }
+
+    run = watch(file)
+    if run.desk.books.stages.all(stage => stage is :closed(_))
+        and run.desk.log.any(entry => entry.event is :renewing(_, _, _))
+        and has_only_good_news(run) {
+      return (file, run.desk)
+    }
+  }
+}
+
 fn original_causes(desk: Desk) -> List<Text> {
   Summary.new(desk).postponed.map(text => {
     text.lines().first_where(line => line.contains("Original cause")) else panic("none is named")
   })
 }
 
-test "if an uncertain closing is the only delay, every postponement is blamed on it" (seed: u64) {
-  var rng = random.new(seed)
-  (good, on_time) = good_day(edit rng)
+fn try_uncertain_closings(edit rng: random.Rng, good: DayFile, on_time: Desk, sales: [SaleId]) {
   for _ in 0..20 {
-    sale = rng.below(good.day.sales.size)
+    sale = sales[rng.below(sales.size)]
     :closed(given) = on_time.books.stages[sale] else panic("every sale closed")
     var file = copy good
     file.scripts[sale].closing = [
@@ -90,9 +123,11 @@ test "if an uncertain closing is the only delay, every postponement is blamed on
   }
 }
 
-test "if a late confirmation is the only delay, every postponement is blamed on it" (seed: u64) {
-  var rng = random.new(seed)
-  (good, _) = good_day(edit rng)
+fn try_late_confirmations(
+  edit rng: random.Rng,
+  good: DayFile,
+  is_exception: fn(Desk, SaleId) -> Bool,
+) {
   for _ in 0..20 {
     sale = rng.below(good.day.sales.size)
     kinds = needed_by(good.day.sales[sale])
@@ -114,8 +149,66 @@ test "if a late confirmation is the only delay, every postponement is blamed on 
       :figures => script.figures = changes
     }
 
-    for cause in original_causes(runner.run(file)) {
+    desk = runner.run(file)
+    if is_exception(desk, sale) { continue }
+    for cause in original_causes(desk) {
       expect cause.contains(": at {sale}, {kind.title} hadn't come by ")
     }
   }
+}
+
+test "if an uncertain closing is the only delay, every postponement is blamed on it" (seed: u64) {
+  var rng = random.new(seed)
+  (good, on_time) = good_day(edit rng)
+  try_uncertain_closings(edit rng, good, on_time, List.filled_by(good.day.sales.size, sale => sale))
+}
+
+test "if a late confirmation is the only delay, every postponement is blamed on it" (seed: u64) {
+  var rng = random.new(seed)
+  (good, _) = good_day(edit rng)
+  try_late_confirmations(edit rng, good, (_, _) => false)
+}
+
+test "an uncertain closing gets the blame on a day that needed renewals anyway" (seed: u64) {
+  var rng = random.new(seed)
+  (good, on_time) = good_day_with_renewals(edit rng)
+
+  // An ordinary wait that's still going on may take the blame, as NOTES.md says. The last sale to
+  // be instructed never has one.
+  last_wait = good.scripts
+      .map(script => {
+        max(
+          script.buyer_signature[0].takes?.minutes else 0,
+          script.figures[0].takes?.minutes else 0,
+        )
+      })
+      .max()
+    else 0
+  sales = on_time.books.stages.filter_map(stage => {
+    if stage is :closed(given) and given.due >= 540 + last_wait { given.sale } else { none }
+  })
+
+  try_uncertain_closings(edit rng, good, on_time, sales)
+}
+
+// A confirmation isn't known to be late until patience runs out. If its sale is refused before
+// then, or a larger loan frees another sale from it, it was only an ordinary wait, as NOTES.md
+// says.
+fn has_early_news(desk: Desk, late: SaleId) -> Bool {
+  desk.log.any(entry => {
+    :heard(sale, _, reply) = entry.event else return false
+    is_news = match reply {
+      :refused(_) => sale == late
+      :confirmed(confirmation) => confirmation.terms == :approval(200)
+      :not_yet | :no_answer => false
+    }
+
+    is_news and entry.at <= 600
+  })
+}
+
+test "a late confirmation gets the blame on a day that needed renewals anyway" (seed: u64) {
+  var rng = random.new(seed)
+  (good, _) = good_day_with_renewals(edit rng)
+  try_late_confirmations(edit rng, good, has_early_news)
 }
