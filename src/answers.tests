@@ -2,14 +2,17 @@
 // model is told only when each request was sent, and works out the rest from the scripts.
 import random
 import ./audit { audit, pick_length, random_changes, random_day }
-import ./day { Day, Minute, SaleId }
+import ./day { Day, Minute, Sale, SaleId }
 import ./day_file { DayFile }
 import ./desk { Entry }
+import ./file_values { ClockTime, Length }
 import ./ledger { Ledger }
 import ./papers { Kind }
 import ./plan { Plan }
-import ./script { Answer, Script }
-import ./watch { watch }
+import ./samples { row_file }
+import ./script { Answer, Change, Script }
+import ./varied { pick }
+import ./watch { Watched, scripted_reply, watch }
 
 // The lengths are picked so that answers often meet each other, or a deadline, in one minute.
 fn slow_day(edit rng: random.Rng) -> DayFile {
@@ -131,6 +134,69 @@ test "the first yes or no to any request that's out counts, however late it is" 
           model(file, sale, kind, now => requests.has(now), now => instructed.has((sale, now)))
         expect heard(run.desk.log, sale, kind) == expected
       }
+    }
+  }
+}
+
+// An office that never says no, and may answer in the last minute that leaves time to close, or the
+// one after. Its yes lasts all day, but it may first give one that's of no use and has to be
+// renewed.
+fn slow_office(edit rng: random.Rng, minutes_to_last_start: Int) -> List<Change> {
+  if rng.below(3) > 0 { return [] }
+  takes = [5, 21, 70, 125, 300, minutes_to_last_start, minutes_to_last_start + 1]
+  var changes = random_changes(edit rng, [:yes, :yes, :yes, :not_yet, :lost], takes)
+  if not changes.is_empty() and rng.below(3) == 0 {
+    for edit change in changes { change.from = ClockTime { minute: change.from.minute + 1 } }
+    changes[0].lasts = Length { minutes: 24 * 60 }
+    changes.insert(0, Change { lasts: Length { minutes: 1 } })
+  }
+
+  changes
+}
+
+// When the offices had given every yes that the day needs, whether or not the desk took them in.
+fn last_yes(run: Watched) -> Minute? {
+  var last = run.file.day.opens
+  for (sale, kind), requests in run.sent.requests {
+    yeses = requests.filter_map(sent => {
+      (reply, at) = scripted_reply(run.file, sale, kind, sent)
+      if reply is :confirmed(given) and given.expires > run.file.day.cutoff { at } else { none }
+    })
+
+    last = max(last, try yeses.min())
+  }
+
+  last
+}
+
+test "a group starts in the minute of its last yes, if that leaves time to close" (seed: u64) {
+  var rng = random.new(seed)
+  for _ in 0..10 {
+    var file = row_file(["rp", "rpp", "rppp"][rng.below(3)])
+    file.day = Day {
+      ..file.day,
+      patience: pick(edit rng, [1, 20, 60]),
+      sales: file.day.sales.map(sale => Sale { ..sale, loan: 50 }),
+    }
+
+    last_start = file.day.cutoff - 15 * file.day.sales.size
+    for edit script in file.scripts {
+      offices = List.filled_by(4, _ => slow_office(edit rng, last_start - file.day.opens))
+      script = Script {
+        buyer_signature: offices[0],
+        seller_signature: offices[1],
+        approval: offices[2],
+        figures: offices[3],
+      }
+    }
+
+    run = watch(file)
+    audit(run)
+    if last_yes(run) is some(minute) and minute <= last_start {
+      expect run.sent.instructions.first()?.0 == minute
+      expect run.desk.books.stages.all(stage => stage is :closed(_))
+    } else {
+      expect run.sent.instructions.is_empty()
     }
   }
 }

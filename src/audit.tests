@@ -154,17 +154,16 @@ fn Auditor.expect_a_home(self, first: Int, now: Minute) -> List<Int> {
   together
 }
 
+fn is_answer(entry: Entry, sale: SaleId, kind: Kind) -> Bool {
+  entry.event is :heard(about, of, :confirmed(_) | :refused(_)) and (about, of) == (sale, kind)
+}
+
 // When the desk stops waiting on a request: at a yes or no, or `pause` minutes after it stalls.
 fn end_of_wait(run: Watched, sale: SaleId, kind: Kind, sent: Minute, pause: Int) -> Minute {
   (reply, back) = scripted_reply(run.file, sale, kind, sent)
   deadline = sent + run.file.day.patience
   stall = if reply is :not_yet { min(back, deadline) } else { deadline }
-  answer = run.desk.log.first_where(entry => {
-    sent < entry.at
-      and entry.event is :heard(about, of, :confirmed(_) | :refused(_))
-      and (about, of) == (sale, kind)
-  })
-
+  answer = run.desk.log.first_where(entry => sent < entry.at and is_answer(entry, sale, kind))
   min(stall + pause, answer?.at else Int.max_value())
 }
 
@@ -189,6 +188,14 @@ fn audit_requests(run: Watched, sale: SaleId) {
     expect requests.all(sent => sent < (refusal?.at else day.cutoff))
     for at in 1..requests.size {
       expect requests[at] >= end_of_wait(run, sale, kind, requests[at - 1], pause: 5)
+    }
+
+    // Until it first says yes or no, it's asked again after each pause.
+    answer = run.desk.log.first_where(entry => is_answer(entry, sale, kind))
+    until = min(answer?.at else day.cutoff, refusal?.at else day.cutoff)
+    for sent in requests {
+      again = end_of_wait(run, sale, kind, sent, pause: 5)
+      expect again >= until or requests.has(again)
     }
   }
 }
