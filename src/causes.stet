@@ -307,7 +307,10 @@ pub fn Tracer.delay_behind(self, books: Ledger, origin: Origin) -> Origin? {
     :missing(_) | :uncertain | :rejected(_) | :too_long(_) => return none
   }
 
-  // A shortfall that a renewal only changed in size is its own cause.
+  // A circle that was there before the renewal is its own cause, whichever sale it was seen at.
+  if delay.trouble is :circle(_) and origin.trouble is :circle(_) { return none }
+
+  // So is a shortfall that a renewal only changed in size.
   if delay.sale == sale and rank(delay.trouble) == rank(origin.trouble) { none } else { delay }
 }
 

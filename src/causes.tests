@@ -201,3 +201,56 @@ test "an uncertain closing isn't blamed for a renewal that didn't wait to see ho
   expect runner.run(file).books.stages is [:closed(_), :open]
   expect not delay_of(scripted(file, 0, `{"closing": [{"takes": "3h"}]}`), 1).contains("uncertain")
 }
+
+test "a chain that would just fit the day isn't blamed on its length" {
+  // It needs all seven hours, so it could start only if it were confirmed as the day opens.
+  expect blame(row_file("r" + "p".repeat(28)), 0) == (0, :missing(:buyer_signature))
+}
+
+test "a delay is blamed for a lapse that there's no time left to renew" {
+  // The signature comes at the last start, 15:45, and the figures are then a minute short.
+  offices =
+    `{"seller_signature": [{"takes": "6h45m"}], "figures": [{"takes": "6h", "lasts": "59m"}]}`
+  file = scripted(row_file("rp"), 0, offices)
+  expect blame(file, 0) == (0, :expiring(:figures))
+  expect delay_of(file, 0) == "0 other 15:44"
+}
+
+test "an uncertain closing isn't blamed once something else has held the sale" {
+  // It's uncertain until 09:27. The signature comes at 09:45, and is too short-lived to use.
+  useless =
+    `{"buyer_signature": [{"takes": "45m", "lasts": "10m"}, {"from": "09:01", "answer": "no"}]}`
+  file = scripted(scripted(row_file("rPp"), 0, `{"closing": [{"takes": "20m"}]}`), 1, useless)
+  expect blame(file, 1).1 is :refused(:buyer_signature, _)
+  expect delay_of(file, 1) == "none"
+}
+
+test "during an uncertainty, a renewal is traced to the sale's own wait if it has one" {
+  (lasts, renewed) = each(("1h", "09:46"), ("3h", "11:46"))
+  unsigned = `{"seller_signature": [{"answer": "lost"}],`
+    + `"figures": [{"lasts": "LASTS"}, {"from": "09:01", "answer": "no"}]}`.replace("LASTS", lasts)
+  file = scripted(scripted(row_file("rPp"), 0, `{"closing": [{"takes": "5h"}]}`), 1, unsigned)
+  expect delay_of(file, 1) == "1 other {renewed}"
+}
+
+test "a late confirmation outlasts a wait that ends just as patience runs out" {
+  first = `{"seller_signature": [{"takes": "1h"}], "figures": [{"lasts": "40m"}, {"from": "09:01", "answer": "no"}]}`
+  file = scripted(scripted(row_file("rpp"), 0, first), 1, `{"figures": [{"takes": "5h"}]}`)
+  expect delay_of(file, 0) == "1 other 09:26"
+}
+
+test "a late confirmation that has come is still blamed for what its shortfall leads to" {
+  // The figures are renewed for want of the signature, and leave the buyer short from then on.
+  offices =
+    `{"buyer_signature": [{"takes": "90m", "lasts": "1h"}, {"from": "10:31", "answer": "no"}],`
+      + `"figures": [{"lasts": "40m"}, {"from": "09:01", "buyer_fees": 1}]}`
+  file = scripted(row_file("rp"), 0, offices)
+  expect blame(file, 0).1 is :refused(:buyer_signature, _)
+  expect delay_of(file, 0) == "0 other 09:26"
+}
+
+test "a circle that was there from the start isn't traced to a renewal" {
+  rising = `{"figures": [{"lasts": "6h"}, {"from": "11:00", "buyer_fees": 1}]}`
+  file = scripted(row_file("ppp", is_ring: true), 1, rising)
+  expect delay_of(file, each(0..3)) == "none"
+}

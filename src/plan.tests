@@ -38,3 +38,8 @@ test "a ring in which nobody has the cash is a circle" {
 test "a sale that needs another in both ways follows it once" {
   expect Plan.new(row("Pr", is_ring: true), 0).groups.map(group => group.follows) == [[], [1]]
 }
+
+test "a sale that follows two others waits for the later of them" {
+  // The last sale needs the second's proceeds, and its seller's purchase is the first.
+  expect schedule(row("rpP", is_ring: true)) == "0@0 1@15 | 2@30"
+}

@@ -1,11 +1,47 @@
-// Runs generated days on which a group is often freed while one of its renewals is out.
 import random
 import ./audit { audit, expect_nobody_stranded, pick_amount, pick_length }
 import ./day_file { DayFile }
 import ./file_values { ClockTime, Length }
-import ./samples { row_file }
+import ./papers { Confirmation }
+import ./plan { Plan }
+import ./samples { confirm_all, row, row_file }
 import ./script { Answer, Change }
 import ./watch { watch }
+
+// Whether to renew now, for a group that hopes to start at its last chance, minute 100. The office
+// takes ten minutes, and the sale's closing is due 15 after the start.
+fn renews(now: Minute, expires: Minute) -> Bool {
+  timing = Timing { now, start: 100, last_start: 100, wait: 15 }
+  should_renew(Request { turnaround: 10, lifetime: 60 }, expires, timing)
+}
+
+test renews {
+  90, 115  => false  // It lasts.
+  90, 114  => true   // The new one is back just in time.
+  91, 106  => false  // The new one would be late, and this one is good for a start now.
+  91, 105  => true
+  100, 105 => false  // Not even a quicker answer could be in time.
+  44, 114  => false  // The new one would expire too early as well.
+  45, 114  => true
+}
+
+test "a group's renewals aim for the last of those that are out" {
+  books = confirm_all(row("rpp"))
+  group = Plan.new(books, 0).groups[0]
+  var requests = Requests.new(2)
+  expect last_renewal_back(books, requests, group, 0) is none
+
+  // Each office took ten minutes the first time.
+  for (sale, renewed) in [(0, 28), (1, 25)] {
+    requests.send(sale, :buyer_signature, 0)
+    signed = Confirmation { terms: :buyer_signature, expires: 2000 }
+    expect requests.receive(sale, :buyer_signature, 0, :confirmed(signed), 10)
+    requests.send(sale, :buyer_signature, renewed)
+  }
+
+  expect last_renewal_back(books, requests, group, 30) == 38
+  expect last_renewal_back(books, requests, group, 40) == 40
+}
 
 // A slow buyer holds the group for a while, and any renewal of the figures may sink it.
 // Each closing takes all of its time, so an answer has every chance to come between two of them.

@@ -156,3 +156,18 @@ test "two slow, short-lived confirmations don't take turns expiring all day" {
   file = scripted(first, 1, `{"figures": [{"takes": "50m", "lasts": "35m"}]}`)
   expect run(file).books.stages is [:closed(_), :closed(_)]
 }
+
+test "no answer counts after the cutoff, though an uncertain closing keeps the desk open" {
+  first = scripted(row_file("rRp"), 0, `{"closing": [{"takes": "9h"}]}`)
+  file = scripted(first, 1, `{"figures": [{"takes": "7h1m"}]}`)
+  expect run(file).log.last()?.at == 10 * 60
+}
+
+test "the last inquiry can be made exactly an hour after the cutoff" {
+  // It's instructed at 09:09, and asked about every six minutes from 09:24.
+  slow = `{"figures": [{"takes": "9m"}], "closing": [{"takes": "TIME"}]}`
+  expect run(scripted(row_file("rp"), 0, slow.replace("TIME", "7h52m"))).books.stages
+    is [:closed(_)]
+  expect run(scripted(row_file("rp"), 0, slow.replace("TIME", "7h53m"))).books.stages
+    is [:instructed(_)]
+}

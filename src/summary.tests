@@ -37,3 +37,18 @@ test "a circle says what would start it" {
   expect summary_of(row_file("pp", is_ring: true)).postponed[0]
     .ends_with("0 lacked $100.00 to start it.")
 }
+
+test "a second trouble of the sale's own is named too" {
+  silent = `{"buyer_signature": [{"answer": "lost"}], "figures": [{"answer": "lost"}]}`
+  expect summary_of(scripted(row_file("rp"), 0, silent)).postponed == [
+    "0\n    Original cause: at 0, the buyer's signature hadn't come by 15:45.\n"
+      + "    Also: the statement of final figures hadn't come by 16:00.",
+  ]
+}
+
+test "an office that nobody asked again after a refusal isn't named" {
+  refused =
+    `{"buyer_signature": [{"answer": "lost"}], "figures": [{"answer": "no", "reason": "lien"}]}`
+  expect summary_of(scripted(row_file("rp"), 0, refused)).postponed
+    == ["0\n    Original cause: at 0, the statement of final figures was refused (lien)."]
+}
