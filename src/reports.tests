@@ -176,4 +176,10 @@ pub fn audit_shortfalls(file: DayFile, report: Str) {
   for line in lines {
     expect (shortfalls + circles).any(words => line.ends_with(words))
   }
+
+  // With time for every closing in turn, only money can hold a sale up.
+  day = file.day
+  if day.opens + 5 + day.sales.size * day.closing_time <= day.cutoff {
+    expect report.lines().all(line => not line.contains("Original cause") or line.has('$'))
+  }
 }
