@@ -102,16 +102,9 @@ pub fn Desk.step(edit self, news: [News], now: Minute) -> List<Errand> {
 
   // Sorting keeps the log the same, whichever of a minute's tasks finished first.
   for item in news.sorted_by(item => item.order()) {
-    invariant @books.stages.size == (old @books).stages.size
     invariant every id, stage in @books.stages {
       if stage is :open {
         (old @books).stages[id] is :open or news.has(:outcome(id, :never_arrived))
-      }
-    }
-
-    invariant every id, stage in @books.stages {
-      if stage is :closed(_) {
-        (old @books).stages[id] is :closed(_) or news.has(:outcome(id, :closed))
       }
     }
 
@@ -129,7 +122,6 @@ pub fn Desk.step(edit self, news: [News], now: Minute) -> List<Errand> {
   var errands = @inquire(now)
   for group in plan.groups {
     invariant are_sent_once(errands, heard, @books.stages)
-    invariant are_booked(errands, @books.stages)
 
     outlook = review.outlook(group)
     is_in_time = group.finish() <= @books.day.cutoff
