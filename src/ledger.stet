@@ -73,6 +73,11 @@ pub fn deficit(money: Statement) -> Money {
 }
 
 pub fn Ledger.new(take day: Day) -> Ledger {
+  claim every stage in result.stages { stage is :open }
+  claim every papers in result.papers {
+    every kind: Kind { held(papers, kind) is none }
+  }
+
   Ledger {
     papers: List.filled(day.sales.size, Papers {}),
     stages: List.filled(day.sales.size, Stage.open),
