@@ -7,16 +7,16 @@
     pass it to that wait, though the sale would have gone ahead before its bad news came.
   - An ordinary wait that outlasts the start of an uncertainty can take its place, or leave the
     renewals that follow with nothing behind them.
-  - An office that answers within `patience` isn't blamed for renewals that follow its answer. Nor is
-    a slower one, if a refusal or a larger loan ends the wait for it before patience runs out.
+  - An office that answers within `patience` isn't blamed for renewals that follow its answer. Nor
+    is a slower one, if a refusal or a larger loan ends the wait for it before patience runs out.
   - A shortfall in the first amounts is its own cause, though a timely renewal would have cured it.
   - A rejection is always its own cause.
 - **Should a lost instruction bring back the requests that it dropped?** They stay dropped, as the
   ticket says, so an answer to one is never heard. That's the known exception to rule 8.
 - **Should a last round be planned for one short-lived confirmation, if its office is slower than
-  `patience`?** It isn't, and the other renewals are timed by that office's latest chase. So they can
-  miss each other all day, though every office says yes. It happens to a lone sale whose buyer signs
-  in 2h, whose seller's signature takes 90m and lasts 15m, and whose figures last 30m.
+  `patience`?** It isn't, and the other renewals are timed by that office's latest chase. So they
+  can miss each other all day, though every office says yes. It happens to a lone sale whose buyer
+  signs in 2h, whose seller's signature takes 90m and lasts 15m, and whose figures last 30m.
 
 ## Rules that must always hold
 1. No purchase is instructed unless confirmed funds cover it to the cent, and no cent is spent twice.

@@ -77,20 +77,37 @@ Only the ledger (src/ledger.stet) can make an instruction, and these are proved 
 
 In each minute, the desk (src/desk.stet) gives a sale one instruction at most, which is the one that
 the ledger charged for. It does so only if the sale was open, or it's told that the last instruction
-never arrived. It records a closing only when it's told of one. The task that carries an instruction
-sends it just once, and passes on only an outcome that the office gave. Nothing else sends one.
+never arrived. It reopens a sale, or records a closing, only when it's told so. The task that
+carries an instruction sends it just once, and passes on only an outcome that the office gave. No
+other part of the day's run sends one.
 
 For each confirmation (src/requests.stet), a yes or no is accepted just if its request is still out,
 however long ago it was sent, and then no other request is left out. Silence drops no request, and
 "not yet" drops no other.
 
+The proofs stop there. They take the time and the offices' answers as they're passed in, and a desk
+that never instructed anything would meet them.
+
+## What's checked as it runs
+The command stops with no report if the ledger refuses a group that the planner found ready, if an
+outcome comes for a sale that isn't instructed, or if a postponed sale has no cause. None of those
+is proved impossible, and no generated day has done it.
+
 ## What's only tested
-Reading the file, finding the groups, timing renewals, passing the offices' answers to the ledger,
-choosing between two answers in one minute, dropping overdue requests at an instruction or the
-cutoff, handing each instruction to one task, tracing causes and the report. Besides examples:
-- An independent auditor replays thousands of generated days.
-- A model that tries every subset of sales checks that all that could close did.
-- Another works out all that the desk should hear from slow offices.
-- One delay is added to days that would have closed without a renewal, and has to get all the blame.
+Reading the file, finding the groups, timing renewals, holding a group while a renewal is out,
+passing the offices' answers to the ledger, choosing between two answers in one minute, dropping
+overdue requests at an instruction or the cutoff, handing each instruction to one task, tracing
+causes and the report. Besides examples:
+- An independent auditor replays thousands of generated days, with varied hours, prices and fees. It
+  checks the log against the calls that reached the offices and against their scripts, and then
+  checks rules 1 to 5 of NOTES.md at each instruction.
+- Such days go through the command too, and the report's amounts, endings and exit code are checked.
+  The size of a shortfall is checked only on days whose offices never change their amounts.
+- A model that tries every subset of sales checks that all that could close did, at one price.
+- Another works out all that the desk should hear from slow offices. A group has to start in the
+  minute of its last yes, if those last all day and there's time to close.
+- Short-lived confirmations have to meet in the end, if their offices keep their pace.
+- One delay is added to days that would have closed, with or without renewals, and has to get all
+  the blame. This test and the one above leave out the open questions in NOTES.md.
 - A day is run with its tasks in many orders.
 - A script runs 10,000 sales, which takes about a second and 130 MB.
