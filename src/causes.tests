@@ -1,4 +1,4 @@
-import ./day { clock_text }
+import ./day { Day, clock_text }
 import ./day_file { DayFile }
 import ./runner
 import ./samples { row_file, scripted, signs_at }
@@ -253,4 +253,25 @@ test "a circle that was there from the start isn't traced to a renewal" {
   rising = `{"figures": [{"lasts": "6h"}, {"from": "11:00", "buyer_fees": 1}]}`
   file = scripted(row_file("ppp", is_ring: true), 1, rising)
   expect delay_of(file, each(0..3)) == "none"
+}
+
+// Eight sales that close one after another, from the last to the first. Each is allowed an hour, so
+// the plan runs past the cutoff, but each takes five minutes.
+fn quick_row() -> DayFile {
+  file = row_file("r".repeat(9))
+  DayFile { ..file, day: Day { ..file.day, closing_time: 60 } }
+}
+
+test "a stall is blamed all down a chain that quick closings would have finished" {
+  expect runner.run(quick_row()).books.stages.all(stage => stage is :closed(_))
+  expect blame(scripted(quick_row(), 7, signs_at("17:00")), each(0..8))
+    == (7, :missing(:seller_signature))
+}
+
+test "a closing is blamed for a last chance that passed before it was due" {
+  // It's instructed at 09:05 and due at 10:05, and the second sale has to start by 10:00.
+  pair = row_file("rPp")
+  file = DayFile { ..pair, day: Day { ..pair.day, cutoff: 11 * 60, closing_time: 60 } }
+  expect runner.run(file).books.stages is [:closed(_), :closed(_)]
+  expect blame(scripted(file, 0, `{"closing": [{"takes": "3h"}]}`), 1) == (0, :uncertain)
 }
