@@ -2,14 +2,17 @@
 // blames each postponement on it.
 import random
 import ./audit { pick_amount, pick_length, random_day }
-import ./day { SaleId }
+import ./day { Day, SaleId }
 import ./day_file { DayFile }
 import ./desk { Desk }
 import ./file_values { ClockTime, Length }
+import ./ledger { Ledger }
 import ./papers { needed_by }
+import ./plan { Plan }
 import ./runner
 import ./script { Answer, Change, Script }
 import ./summary { Summary }
+import ./varied { pick }
 import ./watch { Watched, scripted_reply, watch }
 
 // An office that confirms promptly at first, but may do anything when it's asked to renew.
@@ -211,4 +214,67 @@ test "a late confirmation gets the blame on a day that needed renewals anyway" (
   var rng = random.new(seed)
   (good, _) = good_day_with_renewals(edit rng)
   try_late_confirmations(edit rng, good, has_early_news)
+}
+
+// A day on which every sale closes, though the plan has little or no time to spare.
+fn tight_day(edit rng: random.Rng) -> DayFile {
+  loop {
+    allowed = pick(edit rng, [15, 40, 60])
+    cutoff = 540 + pick(edit rng, [45, 80, 125, 200])
+    day = Day { ..random_day(edit rng), closing_time: allowed, cutoff }
+    groups = Plan.new(Ledger.new(day), day.opens).groups
+    if groups.all(group => group.finish() + allowed <= cutoff) { continue }
+
+    scripts = List.filled_by(day.sales.size, _ => {
+      Script { closing: [Change { takes: pick_length(edit rng, [1, 5, 10, allowed]) }] }
+    })
+
+    file = DayFile { day, scripts }
+    if runner.run(file).books.stages.all(stage => stage is :closed(_)) { return file }
+  }
+}
+
+type Fault = late | refused | uncertain | rejected
+
+// Adds the fault to a sale's script, and returns the words that should name it.
+fn add_fault(edit script: Script, fault: Fault, takes: Length) -> Str {
+  match fault {
+    :late => {
+      script.seller_signature = [Change { takes }]
+      "the seller's signature hadn't come"
+    }
+    :refused => {
+      script.seller_signature = [Change { answer: :no }]
+      "the seller's signature was refused"
+    }
+    :uncertain => {
+      script.closing[0].takes = takes
+      "the closing was still uncertain"
+    }
+    :rejected => {
+      script.closing[0].answer = :no
+      "the closing was rejected"
+    }
+  }
+}
+
+fn try_each_fault(edit rng: random.Rng, good: DayFile) {
+  for sale in 0..good.day.sales.size {
+    for fault in Fault.all {
+      var file = copy good
+      takes = Length { minutes: good.day.closing_time + 1 + rng.below(150) }
+      words = add_fault(edit file.scripts[sale], fault, takes)
+      for cause in original_causes(runner.run(file)) {
+        expect cause.contains(": at {sale}, {words}")
+      }
+    }
+  }
+}
+
+test "however tight the hours, a day's one fault gets all the blame" (seed: u64) {
+  var rng = random.new(seed)
+  for _ in 0..3 {
+    good = tight_day(edit rng)
+    try_each_fault(edit rng, good)
+  }
 }
