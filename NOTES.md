@@ -66,6 +66,10 @@
 - A postponement's cause is what held the sale at its last chance to start. Of several, a refusal or
   a rejection comes first, then a shortfall, then a wait, then a renewal, and then the nearest. If it
   came out of a renewal, the delay that led to the renewal is given as the original cause.
+- A sale still has a chance if it could start in time were each closing that it follows to take a
+  minute. A closing that becomes uncertain has held it since the instruction.
+- A chain is blamed on its length only if it wouldn't have fitted the day with no waits at all. The
+  minutes given are the fewest that it could have needed, going by the closings that came on time.
 - An uncertain closing is the delay behind a renewal that's asked for once its status is known, if
   it held that sale, and nothing but renewals has held the sale since. The time given is the last
   minute at which it was uncertain. For a renewal that's asked for during a delay, it's the last

@@ -3,7 +3,7 @@
 import ./day { Minute, SaleId }
 import ./ledger { Ledger }
 import ./papers { Kind }
-import ./plan { Link, Plan }
+import ./plan { Link, Plan, dependents }
 import ./requests { Requests }
 import ./troubles { Review, Trouble }
 
@@ -20,6 +20,7 @@ pub data Cause { origin: Origin, via: Link? }
 pub type Tracer {
   pub readonly causes: List<Cause?>,  // the latest thing to hold each sale while it still had time
   delays: List<Origin?>,              // the last delay to hold it, if only renewals have since
+  spent_ahead: List<Int>,             // the minutes taken by the closings that it had to follow
   renewed_during: Map<(SaleId, Kind), Origin> = Map(),
   renewed_at: Map<(SaleId, Kind), Minute> = Map(),
   revised: Set<(SaleId, Kind)> = Set(),
@@ -41,7 +42,11 @@ table rank(trouble: Trouble) -> Rank {
 pub fn is_about_renewal(trouble: Trouble) -> Bool { rank(trouble) is :renewal }
 
 pub fn Tracer.new(sale_count: Size) -> Tracer {
-  Tracer { causes: List.filled(sale_count, none), delays: List.filled(sale_count, none) }
+  Tracer {
+    causes: List.filled(sale_count, none),
+    delays: List.filled(sale_count, none),
+    spent_ahead: List.filled(sale_count, 0),
+  }
 }
 
 pub fn Tracer.update(
@@ -55,17 +60,18 @@ pub fn Tracer.update(
   var current = trace(plan, review.troubles, now)
   @follow_delays(books, plan, review, current, now)
 
-  for group in plan.groups {
-    if group.finish() <= books.day.cutoff { continue }
-
-    // Whatever happens to a sale after its last chance isn't why it was postponed.
-    needed = group.finish() - now
-    for sale, _ in group.turns {
-      current[sale] = if needed > books.day.cutoff - books.day.opens {
-        Cause { origin: Origin { sale, trouble: :too_long(needed), as_of: now }, via: none }
-      } else {
-        none
+  in_all = plan.fewest_minutes(@spent_ahead)
+  from_now = plan.fewest_minutes(List.filled(current.size, 0))
+  for sale, edit cause in current {
+    if books.stages[sale] is not :open { continue }
+    if in_all[sale] > books.day.cutoff - books.day.opens {
+      cause = Cause {
+        origin: Origin { sale, trouble: :too_long(in_all[sale]), as_of: now },
+        via: none,
       }
+    } else if cause is some(held)
+        and held_since(books, held.origin) + from_now[sale] > books.day.cutoff {
+      cause = none  // Whatever happens to a sale after its last chance isn't why it was postponed.
     }
   }
 
@@ -76,11 +82,20 @@ pub fn Tracer.update(
   }
 }
 
+// A closing that has just become uncertain has been holding its sales since it was instructed.
+fn held_since(books: Ledger, origin: Origin) -> Minute {
+  if books.stages[origin.sale] is :instructed(given) and given.due == origin.as_of {
+    given.sent
+  } else {
+    origin.as_of
+  }
+}
+
 // Blames each sale's delay on the nearest trouble of the first rank that reaches it.
 fn trace(plan: Plan, by_sale: [List<Trouble>], now: Minute) -> List<Cause?> {
-  var dependents = List.filled(plan.links.size, List<(SaleId, Link)>())
+  var waiting = List.filled(plan.links.size, List<(SaleId, Link)>())
   for sale, links in plan.links {
-    for link in links { dependents[link.sale].push((sale, link)) }
+    for link in links { waiting[link.sale].push((sale, link)) }
   }
 
   var causes: List<Cause?> = List.filled(plan.links.size, none)
@@ -95,7 +110,7 @@ fn trace(plan: Plan, by_sale: [List<Trouble>], now: Minute) -> List<Cause?> {
     }
 
     while reached.pop_front() is some((sale, origin)) {
-      for (dependent, link) in dependents[sale] {
+      for (dependent, link) in waiting[sale] {
         if causes[dependent] is not none { continue }
         causes[dependent] = Cause { origin, via: link }
         reached.push_back((dependent, origin))
@@ -280,6 +295,14 @@ fn Tracer.note_circle(edit self, members: [SaleId]) {
   delay = @behind_revision(amounts) else return
   if not @is_delay(delay) { return }
   for sale in members { @behind_circle[sale] = delay }
+}
+
+// Call this before the closing is booked. One that was uncertain is a delay, and says nothing about
+// how long the chain is.
+pub fn Tracer.note_closing(edit self, books: Ledger, sale: SaleId, now: Minute) {
+  :instructed(given) = books.stages[sale] else panic("only an instructed sale closes")
+  spent = @spent_ahead[sale] + if now <= given.due { now - given.sent } else { 1 }
+  for other in dependents(books, sale) { @spent_ahead[other] = max(@spent_ahead[other], spent) }
 }
 
 pub fn Tracer.note_late(edit self, sale: SaleId, kind: Kind) { @late.add((sale, kind)) }

@@ -275,3 +275,18 @@ test "a closing is blamed for a last chance that passed before it was due" {
   expect runner.run(file).books.stages is [:closed(_), :closed(_)]
   expect blame(scripted(file, 0, `{"closing": [{"takes": "3h"}]}`), 1) == (0, :uncertain)
 }
+
+test "a chain is blamed on its length by the time that its closings took" {
+  // Six take an hour each, which leaves the seventh its hour, and the last not a minute more.
+  var file = quick_row()
+  for sale in 0..8 {
+    file = scripted(file, sale, `{"closing": [{"takes": "1h"}]}`)
+  }
+
+  expect blame(file, 0) == (0, :too_long(421))
+  expect blame(file, 1).1 is :missing(_)
+}
+
+test "a sale that follows a chain that no day could hold is blamed on that length too" {
+  expect blame(row_file("r" + "p".repeat(28) + "Pp"), 29) == (29, :too_long(435))
+}

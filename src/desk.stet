@@ -175,6 +175,7 @@ fn Desk.record_reply(edit self, sale: SaleId, kind: Kind, sent: Minute, reply: R
 fn Desk.record_outcome(edit self, sale: SaleId, outcome: Outcome?, now: Minute) {
   if outcome is some(known) {
     @inquiries.swap_remove(sale)
+    if known is :closed { @tracer.note_closing(@books, sale, now) }
     @books.settle(sale, known)
     if known is :never_arrived { @tracer.note_lost_instruction(sale) }
     @note(now, :settled(sale, known))

@@ -51,6 +51,13 @@ fn links_of(books: Ledger, sale: SaleId) -> List<Link> {
   links
 }
 
+// The sales that still depend on this one directly.
+pub fn dependents(books: Ledger, sale: SaleId) -> List<SaleId> {
+  [books.day.buyer(sale).sale, books.day.seller(sale).purchase]
+    .filter_map(other => other)
+    .filter(other => links_of(books, other).any(link => link.sale == sale))
+}
+
 pub fn Plan.new(books: Ledger, now: Minute) -> Plan {
   links = List.filled_by(books.stages.size, sale => links_of(books, sale))
   components = Graph
@@ -88,6 +95,28 @@ pub fn Plan.new(books: Ledger, now: Minute) -> Plan {
   }
 
   Plan { links, groups }
+}
+
+// The fewest minutes in which each open sale could go ahead, if each first has to wait so long. A
+// group needs its whole length, but the next can start as soon as the sales that it follows have
+// closed, which may take just a minute each.
+pub fn Plan.fewest_minutes(self, waits: [Int]) -> List<Int> {
+  var closed_after = copy waits, fewest = copy waits
+  for group in @groups {
+    var start = 0, needed = 0
+    for sale, _ in group.turns { start = max(start, waits[sale]) }
+    for other in group.follows {
+      start = max(start, closed_after[other])
+      needed = max(needed, fewest[other])
+    }
+
+    for sale, turn in group.turns {
+      closed_after[sale] = start + turn + 1
+      fewest[sale] = max(needed, start + group.length)
+    }
+  }
+
+  fewest
 }
 
 // Gives each sale the turn after the one that funds it. Returns no turns for a circle.
