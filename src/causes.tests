@@ -290,3 +290,14 @@ test "a chain is blamed on its length by the time that its closings took" {
 test "a sale that follows a chain that no day could hold is blamed on that length too" {
   expect blame(row_file("r" + "p".repeat(28) + "Pp"), 29) == (29, :too_long(435))
 }
+
+test "an office that has answered isn't blamed for a renewal that's asked for afterwards" {
+  // Everything comes at 09:05. The last figures are renewed only because the plan starts at 09:20.
+  file = scripted(
+    row_file("rPpp"),
+    2,
+    `{"figures": [{"lasts": "40m"}, {"from": "09:01", "answer": "no"}]}`,
+  )
+  expect blame(file, 2).1 is :refused(:figures, _)
+  expect delay_of(file, 2) == "none"
+}
