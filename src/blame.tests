@@ -2,7 +2,7 @@
 // blames each postponement on it.
 import random
 import ./audit { pick_amount, pick_length, random_day }
-import ./day { Day, SaleId }
+import ./day { Day, Minute, SaleId }
 import ./day_file { DayFile }
 import ./desk { Desk }
 import ./file_values { ClockTime, Length }
@@ -10,6 +10,7 @@ import ./ledger { Ledger }
 import ./papers { needed_by }
 import ./plan { Plan }
 import ./runner
+import ./samples { row_file }
 import ./script { Answer, Change, Script }
 import ./summary { Summary }
 import ./varied { pick }
@@ -276,5 +277,47 @@ test "however tight the hours, a day's one fault gets all the blame" (seed: u64)
   for _ in 0..3 {
     good = tight_day(edit rng)
     try_each_fault(edit rng, good)
+  }
+}
+
+// A row of several groups, whose first confirmations all come before they'd be chased. Some offices
+// refuse any renewal.
+fn prompt_row(edit rng: random.Rng) -> DayFile {
+  var file = row_file(["rPp", "rrp", "rPpp", "rprp", "rpPPp"][rng.below(5)])
+  file.day = Day { ..file.day, closing_time: pick(edit rng, [15, 30]) }
+  for edit script in file.scripts {
+    script.buyer_signature = [Change { takes: pick_length(edit rng, [1, 5, 5, 20, 45]) }]
+    script.figures = [
+      Change {
+        takes: pick_length(edit rng, [5, 20]),
+        lasts: Length { minutes: 15 + rng.below(90) },
+      },
+      Change { from: ClockTime { minute: 541 }, answer: [Answer.yes, :no][rng.below(2)] },
+    ]
+  }
+
+  file
+}
+
+// Whether the desk renewed any confirmation in that minute.
+fn is_renewal_sent(run: Watched, minute: Minute) -> Bool {
+  minute > run.file.day.opens and run.sent.requests.any((_, times) => times.has(minute))
+}
+
+test "an office that wasn't chased is blamed only if a renewal went out while it was awaited" (
+  seed: u64,
+) {
+  var rng = random.new(seed)
+  for _ in 0..20 {
+    file = prompt_row(edit rng)
+    run = watch(file)
+    for sale, cause in run.desk.tracer.causes {
+      if run.desk.books.stages[sale] is :closed(_) { continue }
+      origin = cause?.origin else panic("a postponement has no cause")
+      wait = run.desk.tracer.delay_behind(run.desk.books, origin) else continue
+      :missing(kind) = wait.trouble else continue
+      (_, came) = scripted_reply(file, wait.sale, kind, file.day.opens)
+      expect wait.as_of < came and is_renewal_sent(run, wait.as_of)
+    }
   }
 }
