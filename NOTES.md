@@ -78,7 +78,8 @@
   after the minute of its instruction, unless another delay is. The time given is when it was due.
 - A first confirmation that had to be chased is likewise behind the renewals that follow it, unless
   it was too short-lived to use when it came. One that wasn't chased is an ordinary wait, and is
-  behind only the renewals that are asked for during it, unless a chased one outlasts it.
+  behind only the confirmations that are renewed during it, unless a chased one outlasts it. It
+  stays behind their later renewals until another wait or delay is.
 - A shortfall or a circle that one of a delay's renewals brought is part of that delay, and so is a
   lapse that there's no time left to renew. A lost instruction is also behind a renewal that was
   out when it was given, unless another delay is.

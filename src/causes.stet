@@ -247,7 +247,10 @@ pub fn Tracer.note_renewal(
   renewal = (sale, kind)
   if not is_chase { @renewed_at[renewal] = now }
   origin = @causes[sale]?.origin else return
-  match (rank(origin.trouble), @delays[sale]) {
+
+  // A trouble that's over isn't why the desk is asking now, unless it was a delay.
+  holding: Rank = if origin.as_of == now { rank(origin.trouble) } else { :renewal }
+  match (holding, @delays[sale]) {
     (:money, _) => @note_renewal_while_short(books, renewal, origin)
     (_, some(delay)) if delay.trouble is :uncertain and delay.as_of < now and not is_chase =>
       @renewed_during[renewal] = delay
