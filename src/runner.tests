@@ -171,3 +171,10 @@ test "the last inquiry can be made exactly an hour after the cutoff" {
   expect run(scripted(row_file("rp"), 0, slow.replace("TIME", "7h53m"))).books.stages
     is [:instructed(_)]
 }
+
+test "renewals are timed to meet a slow office's answer, and not its latest chase" {
+  // The seller's signature is good for a start only in the minute that it comes.
+  offices = `{"buyer_signature": [{"takes": "2h"}], "figures": [{"lasts": "30m"}],`
+    + `"seller_signature": [{"takes": "90m", "lasts": "15m"}]}`
+  expect instructions(scripted(row_file("rp"), 0, offices)) == "0@12:00"
+}
