@@ -121,16 +121,14 @@ test "offices that are slower than the desk's patience get a last round too" {
 }
 
 // A group whose offices always say yes at the same pace. Each confirmation lasts through its sale's
-// turn, but many have little to spare. Also returns whether the notes promise that it closes.
-fn short_lived_day(edit rng: random.Rng) -> (DayFile, Bool) {
-  var file = row_file(["rp", "rpp", "rppp"][rng.below(3)]), stale_count = 0, slowest = 0
+// turn, but many have little to spare.
+fn short_lived_day(edit rng: random.Rng) -> DayFile {
+  var file = row_file(["rp", "rpp", "rppp"][rng.below(3)])
   file.day = Day { ..file.day, patience: pick(edit rng, [1, 20, 60, 600]) }
   for turn, edit script in file.scripts {
     offices: List<List<Change>> = List.filled_by(3, _ => {
       takes = 1 + rng.below(90)
       spare = pick(edit rng, [0, 1, 5, 20, 50, 600, 600, 600])
-      slowest = max(slowest, takes)
-      if spare < takes { stale_count += 1 }
       lasts = 15 * (turn + 1) + spare
       [Change { takes: Length { minutes: takes }, lasts: Length { minutes: lasts } }]
     })
@@ -140,18 +138,14 @@ fn short_lived_day(edit rng: random.Rng) -> (DayFile, Bool) {
     script.figures = offices[2]
   }
 
-  // An open question in NOTES.md covers just one that goes stale, with a slow office.
-  (file, stale_count != 1 or slowest <= file.day.patience)
+  file
 }
 
 test "if the offices keep their pace, short-lived confirmations meet in the end" (seed: u64) {
   var rng = random.new(seed)
   for _ in 0..10 {
-    (file, is_promised) = short_lived_day(edit rng)
-    run = watch(file)
+    run = watch(short_lived_day(edit rng))
     audit(run)
-    if is_promised {
-      expect run.desk.books.stages.all(stage => stage is :closed(_))
-    }
+    expect run.desk.books.stages.all(stage => stage is :closed(_))
   }
 }
