@@ -13,10 +13,6 @@
   - A rejection is always its own cause.
 - **Should a lost instruction bring back the requests that it dropped?** They stay dropped, as the
   ticket says, so an answer to one is never heard. That's the known exception to rule 8.
-- **Should a last round be planned for one short-lived confirmation, if its office is slower than
-  `patience`?** It isn't, and the other renewals are timed by that office's latest chase. So they
-  can miss each other all day, though every office says yes. It happens to a lone sale whose buyer
-  signs in 2h, whose seller's signature takes 90m and lasts 15m, and whose figures last 30m.
 
 ## Rules that must always hold
 1. No purchase is instructed unless confirmed funds cover it to the cent, and no cent is spent twice.
@@ -58,6 +54,8 @@
 - A held group renews ahead by as long as the office last took, from the request that it answered.
   A group of several sales doesn't start while a renewal is out, unless that's overdue. Nothing is
   renewed for one that a refusal or the cutoff has stopped.
+- While renewals are out, the rest of the group's aim for the last of their answers. An overdue
+  request is counted on until the office has had as long as it last took.
 - If only renewals hold a group, and two of its confirmations go stale sooner than they can be
   renewed, its last round before the cutoff is timed so that all of them are good at once. That's
   given up while an office has stalled, unless an overdue request is still within its last pace.

@@ -108,6 +108,6 @@ causes and the report. Besides examples:
   minute of its last yes, if those last all day and there's time to close.
 - Short-lived confirmations have to meet in the end, if their offices keep their pace.
 - One delay is added to days that would have closed, with or without renewals, and has to get all
-  the blame. This test and the one above leave out the open questions in NOTES.md.
+  the blame. This test leaves out the open question in NOTES.md.
 - A day is run with its tasks in many orders.
 - A script runs 10,000 sales, which takes about a second and 130 MB.

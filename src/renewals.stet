@@ -75,10 +75,9 @@ fn last_renewal_back(books: Ledger, requests: Requests, group: Group, now: Minut
   var latest: Minute? = none
   for sale, _ in group.turns {
     for kind in Kind.all {
-      request = requests.get(sale, kind)
-      if request.state is :out(since) and books.papers[sale].expiry(kind) is not none {
-        latest = max(latest else now, since + request.turnaround)
-      }
+      if books.papers[sale].expiry(kind) is none { continue }
+      back = requests.get(sale, kind).expected_back(now) else continue
+      latest = max(latest else now, back)
     }
   }
 

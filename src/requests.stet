@@ -22,6 +22,16 @@ spec fn is_out(request: Request, sent: Minute) -> Bool {
   request.state == :out(sent) or request.overdue.has(sent)
 }
 
+// When the first answer that's still to come should be here, if the office keeps its pace. Returns
+// none if no request is out, or only overdue ones that it should have answered by now.
+pub fn Request.expected_back(self, now: Minute) -> Minute? {
+  if @overdue.first_where(sent => now < sent + @turnaround) is some(sent) {
+    return sent + @turnaround
+  }
+
+  if @state is :out(since) { since + @turnaround } else { none }
+}
+
 fn Request.is_awaited(self, sent: Minute) -> Bool { @state is :out(since) and since == sent }
 
 // Takes in the reply to the request that was sent at `sent`, and returns whether it counts.
