@@ -149,3 +149,11 @@ test "if the offices keep their pace, short-lived confirmations meet in the end"
     expect run.desk.books.stages.all(stage => stage is :closed(_))
   }
 }
+
+test "the round leaves time for the sales that follow" {
+  // The first sale's two confirmations can meet at 11:15, and the four after it need an hour.
+  offices = `{"figures": [{"takes": "45m", "lasts": "15m"}],`
+    + `"seller_signature": [{"takes": "50m", "lasts": "15m"}]}`
+  file = scripted(row_file("rPpppp"), 0, offices)
+  expect runner.run(file).books.stages.all(stage => stage is :closed(_))
+}
