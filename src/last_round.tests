@@ -120,14 +120,16 @@ test "offices that are slower than the desk's patience get a last round too" {
   expect runner.run(file).books.stages is [:closed(_), :closed(_)]
 }
 
-// A group whose offices always say yes at the same pace. Each confirmation lasts through its sale's
-// turn, but many have little to spare.
-fn short_lived_day(edit rng: random.Rng) -> DayFile {
-  var file = row_file(["rp", "rpp", "rppp"][rng.below(3)])
+// A row whose offices always say yes at the same pace, of up to `slowest` minutes. Each
+// confirmation lasts through its sale's turn, but many have little to spare.
+fn short_lived_day(edit rng: random.Rng, rows: [Str], slowest: Int) -> DayFile {
+  var file = row_file(rows[rng.below(rows.size)])
   file.day = Day { ..file.day, patience: pick(edit rng, [1, 20, 60, 600]) }
-  for turn, edit script in file.scripts {
+  groups = Plan.new(Ledger.new(file.day), 0).groups
+  for (sale, turn) in groups.flat_map(group => group.turns.map((sale, turn) => (sale, turn))) {
+    edit script = file.scripts[sale]
     offices: List<List<Change>> = List.filled_by(3, _ => {
-      takes = 1 + rng.below(90)
+      takes = 1 + rng.below(slowest)
       spare = pick(edit rng, [0, 1, 5, 20, 50, 600, 600, 600])
       lasts = 15 * (turn + 1) + spare
       [Change { takes: Length { minutes: takes }, lasts: Length { minutes: lasts } }]
@@ -144,7 +146,7 @@ fn short_lived_day(edit rng: random.Rng) -> DayFile {
 test "if the offices keep their pace, short-lived confirmations meet in the end" (seed: u64) {
   var rng = random.new(seed)
   for _ in 0..10 {
-    run = watch(short_lived_day(edit rng))
+    run = watch(short_lived_day(edit rng, ["rp", "rpp", "rppp"], slowest: 90))
     audit(run)
     expect run.desk.books.stages.all(stage => stage is :closed(_))
   }
@@ -156,4 +158,14 @@ test "the round leaves time for the sales that follow" {
     + `"seller_signature": [{"takes": "50m", "lasts": "15m"}]}`
   file = scripted(row_file("rPpppp"), 0, offices)
   expect runner.run(file).books.stages.all(stage => stage is :closed(_))
+}
+
+test "they meet soon enough for every group that follows" (seed: u64) {
+  var rng = random.new(seed)
+  for _ in 0..10 {
+    // The day has time for each of three groups to wait for one answer, and then for another.
+    run = watch(short_lived_day(edit rng, ["rPp", "rrpp", "rPPp", "rPppp", "rprpPp"], slowest: 45))
+    audit(run)
+    expect run.desk.books.stages.all(stage => stage is :closed(_))
+  }
 }
