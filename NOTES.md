@@ -57,7 +57,7 @@
 - While renewals are out, the rest of the group's aim for the last of their answers. An overdue
   request is counted on until the office has had as long as it last took.
 - If only renewals hold a group, and two of its confirmations go stale sooner than they can be
-  renewed, its last round before the cutoff is timed so that all of them are good at once. That's
+  renewed, a round is timed so that all of them are good at once, as soon as they can be. That's
   given up while an office has stalled, unless an overdue request is still within its last pace.
 - An uncertain closing is asked about until an hour after the cutoff. If the office says that the
   instruction never arrived, it's given again, under the same rules as the first time.

@@ -2,13 +2,13 @@
 // send next. It does no waiting of its own.
 import ./causes { Tracer }
 import ./day { Day, Minute, SaleId }
-import ./last_round
 import ./ledger { Instruction, Ledger, Outcome, Stage }
 import ./offices { Reply }
 import ./papers { Kind }
 import ./plan { Group, Plan }
 import ./renewals
 import ./requests { Requests, retry_pause }
+import ./rounds
 import ./troubles { Review, Trouble }
 
 // How long after the cutoff the desk goes on asking about an uncertain closing.
@@ -235,7 +235,7 @@ fn Desk.ask(edit self, group: Group, review: Review, now: Minute) -> List<Errand
 
   deadline = min(now + @books.day.patience, @books.day.cutoff)
   var errands = List<Errand>()
-  wanted = last_round.to_ask(@books, @requests, review, group, now)
+  wanted = rounds.to_ask(@books, @requests, review, group, now)
     else renewals.to_ask(@books, @requests, group, review.outlook(group), now)
   for (sale, kind) in wanted {
     if @books.papers[sale].expiry(kind) is some(expires) {

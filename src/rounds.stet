@@ -1,6 +1,6 @@
 // When two of a group's confirmations each go stale sooner than they can be renewed, renewing each
-// as it falls due can have them take turns all day. So before time runs out, one round is planned
-// in which they all meet.
+// as it falls due can have them take turns all day. So one round is planned in which they all meet,
+// and as soon as they can, since other groups may have to follow.
 import ./causes { is_about_renewal }
 import ./day { Minute, SaleId }
 import ./ledger { Ledger }
@@ -42,10 +42,7 @@ pub fn to_ask(
   prospects = try prospects_of(books, requests, group, now)
   if prospects.count(one => one.slack < one.turnaround) < 2 { return none }
 
-  // At worst, the round has to wait for a renewal that's out, and then ask for it again.
   last_start = books.day.cutoff - group.length
-  if prospects.all(one => now + 2 * one.turnaround < last_start) { return none }
-
   for start in now..=last_start {
     if not prospects.all(one => one.can_meet(start)) { continue }
     return prospects

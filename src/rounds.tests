@@ -54,10 +54,8 @@ fn Pair.round(self, now: Minute) -> List<(SaleId, Kind)>? {
   to_ask(@books, @requests, Review.new(@books, @requests, plan, now), plan.groups[0], now)
 }
 
-test "the round begins when the slowest office has time for just two more answers" {
-  pair = lapsed_pair([45, 60], [5, 5])
-  expect pair.round(809) is none
-  expect pair.round(810) == [(1, :figures)]
+test "the round begins at once, with the slowest office" {
+  expect lapsed_pair([45, 60], [5, 5]).round(each(640, 809, 810)) == [(1, :figures)]
 }
 
 test "a quicker office is asked only once its answer would last until the slowest is back" {
@@ -113,7 +111,7 @@ test "an overdue request is counted on, and chased, only until its answer should
   expect pair.round(815) is none
 }
 
-test "offices that are slower than the desk's patience get a last round too" {
+test "offices that are slower than the desk's patience get a round too" {
   // Each is good for a start within five minutes of its coming, and each request becomes overdue.
   first = scripted(row_file("rpp"), 0, `{"figures": [{"takes": "65m", "lasts": "20m"}]}`)
   file = scripted(first, 1, `{"figures": [{"takes": "70m", "lasts": "35m"}]}`)
