@@ -178,3 +178,11 @@ test "renewals are timed to meet a slow office's answer, and not its latest chas
     + `"seller_signature": [{"takes": "90m", "lasts": "15m"}]}`
   expect instructions(scripted(row_file("rp"), 0, offices)) == "0@12:00"
 }
+
+test "a group that has all it needs isn't held again by another renewal" {
+  // Everything is in hand at 11:00, and good for a start until 12:00. The renewal of 10:46 is lost,
+  // and holds the group only until it's overdue.
+  lost = `{"figures": [{"takes": "90m", "lasts": "2h"}, {"from": "09:01", "answer": "lost"}]}`
+  slow = `{"figures": [{"takes": "2h", "lasts": "90m"}]}`
+  expect instructions(scripted(scripted(row_file("rpp"), 0, lost), 1, slow)) == "0@11:46 1@11:51"
+}
