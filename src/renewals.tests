@@ -1,12 +1,14 @@
 import random
 import ./audit { audit, expect_nobody_stranded, pick_amount, pick_length }
+import ./day { Day }
 import ./day_file { DayFile }
 import ./file_values { ClockTime, Length }
 import ./papers { Confirmation }
 import ./plan { Plan }
 import ./samples { confirm_all, row, row_file }
 import ./script { Answer, Change }
-import ./watch { watch }
+import ./varied { pick }
+import ./watch { Watched, watch }
 
 // Whether to renew now, for a group that hopes to start at its last chance, minute 100. The office
 // takes ten minutes, and the sale's closing is due 15 after the start.
@@ -76,5 +78,55 @@ test "a renewal that goes wrong never leaves a group half closed" (seed: u64) {
     run = watch(held_group(edit rng))
     expect_nobody_stranded(run.desk)
     audit(run)
+  }
+}
+
+// A group whose offices may be slow, and may never answer a renewal. None takes back its word.
+fn unrenewable_group(edit rng: random.Rng) -> DayFile {
+  var file = row_file(["rpp", "rppp"][rng.below(2)])
+  file.day = Day { ..file.day, patience: pick(edit rng, [20, 60]) }
+  for edit script in file.scripts {
+    offices: List<List<Change>> = List.filled_by(2, _ => [
+      Change {
+        takes: pick_length(edit rng, [45, 90, 120, 150]),
+        lasts: pick_length(edit rng, [90, 120, 150, 180]),
+      },
+      Change {
+        from: ClockTime { minute: 541 },
+        answer: [Answer.yes, :lost, :not_yet][rng.below(3)],
+      },
+    ])
+
+    script.figures = offices[0]
+    if rng.below(3) == 0 { script.buyer_signature = offices[1] }
+  }
+
+  file
+}
+
+// Once the group has all that it needs to start when patience has run out, it has to start by then.
+fn latest_start(run: Watched) -> Minute? {
+  day = run.file.day
+  var expiries = Map<(SaleId, Kind), Minute>()
+  for entry in run.desk.log {
+    :heard(sale, kind, :confirmed(confirmation)) = entry.event else continue
+    expiries[(sale, kind)] = confirmation.expires
+    start = entry.at + day.patience
+    is_ready = expiries.size == 3 * day.sales.size
+      and expiries.all(((turn, _), expires) => start + 15 * (turn + 1) <= min(expires, day.cutoff))
+    if is_ready { return start }
+  }
+
+  none
+}
+
+test "renewals hold a group that has all it needs for no longer than patience lasts" (seed: u64) {
+  var rng = random.new(seed)
+  for _ in 0..10 {
+    run = watch(unrenewable_group(edit rng))
+    audit(run)
+    start = latest_start(run) else continue
+    expect run.sent.instructions.first() is some((sent, _)) and sent <= start
+    expect run.desk.books.stages.all(stage => stage is :closed(_))
   }
 }
