@@ -56,6 +56,8 @@
   renewed for one that a refusal or the cutoff has stopped.
 - While renewals are out, the rest of the group's aim for the last of their answers. An overdue
   request is counted on until the office has had as long as it last took.
+- If only renewals that are out hold a group, and what it has will last until they're overdue, it
+  asks for nothing more and chases nothing.
 - If only renewals hold a group, and two of its confirmations go stale sooner than they can be
   renewed, a round is timed so that all of them are good at once, as soon as they can be. That's
   given up while an office has stalled, unless an overdue request is still within its last pace.

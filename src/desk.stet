@@ -233,6 +233,8 @@ fn Desk.instruct(edit self, group: Group, now: Minute) -> List<Errand> {
 fn Desk.ask(edit self, group: Group, review: Review, now: Minute) -> List<Errand> {
   claim every errand in result { errand is not :close(_) }
 
+  if renewals.can_wait_them_out(@books, @requests, review, group) { return [] }
+
   deadline = min(now + @books.day.patience, @books.day.cutoff)
   var errands = List<Errand>()
   wanted = rounds.to_ask(@books, @requests, review, group, now)

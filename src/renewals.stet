@@ -5,7 +5,29 @@ import ./ledger { Ledger }
 import ./papers { Kind, needed_by }
 import ./plan { Group }
 import ./requests { Request, Requests }
-import ./troubles { Outlook }
+import ./troubles { Outlook, Review }
+
+// Whether the group is only waiting for the renewals that are out, and has all that it needs to
+// start once they're back or overdue. Asking for more could then only hold it for longer.
+pub fn can_wait_them_out(books: Ledger, requests: Requests, review: Review, group: Group) -> Bool {
+  if not group.follows.is_empty() { return false }
+
+  var last_sent: Minute? = none
+  for sale, _ in group.turns {
+    for trouble in review.troubles[sale] {
+      :renewing(kind) = trouble else return false
+      :out(since) = requests.get(sale, kind).state else panic("a renewal that holds a group is out")
+      last_sent = max(last_sent else since, since)
+    }
+  }
+
+  day = books.day
+  sent = last_sent else return false
+  start = min(sent + day.patience, day.cutoff - group.length)
+  group.turns.all((sale, turn) => {
+    books.papers[sale].last_until(day.sales[sale], start + (turn + 1) * day.closing_time)
+  })
+}
 
 pub fn to_ask(
   books: Ledger,
