@@ -93,7 +93,7 @@ pub fn Desk.step(edit self, news: [News], now: Minute) -> List<Errand> {
 
   claim are_booked(result, @books.stages)
 
-  // A sale opens again, or counts as closed, only on the office's word.
+  // A sale opens again, or counts as closed or rejected, only on the office's word.
   claim every sale in 0..@books.stages.size {
     if @books.stages[sale] is :open {
       (old @books).stages[sale] is :open or news.has(:outcome(sale, :never_arrived))
@@ -103,6 +103,12 @@ pub fn Desk.step(edit self, news: [News], now: Minute) -> List<Errand> {
   claim every sale in 0..@books.stages.size {
     if @books.stages[sale] is :closed(_) {
       (old @books).stages[sale] is :closed(_) or news.has(:outcome(sale, :closed))
+    }
+  }
+
+  claim every sale in 0..@books.stages.size {
+    if @books.stages[sale] is :rejected(reason) {
+      (old @books).stages[sale] is :rejected(_) or news.has(:outcome(sale, :rejected(reason)))
     }
   }
 
