@@ -12,7 +12,14 @@
   - A shortfall in the first amounts is its own cause, though a timely renewal would have cured it.
   - A rejection is always its own cause.
 - **Should a lost instruction bring back the requests that it dropped?** They stay dropped, as the
-  ticket says, so an answer to one is never heard. That's the known exception to rule 8.
+  ticket says, so an answer to one is never heard, against rule 8. Figures that are renewed at 11:46
+  and given at 13:16 go unheard if an instruction is lost at 12:50, and the sale can be postponed.
+- **Should a group wait for a renewal that's out, if what it has will lapse meanwhile?** It waits,
+  so that a refusal can't come halfway up the group. If the renewal never comes, the group is
+  postponed though it could have closed, which is also against rule 8.
+- **Should cash be kept back for a sale that can't close?** A household with $100 that owes $500
+  more than its sale brings can't sell. Its $100 purchase is postponed too, as $500 short, even if
+  it has agreed to a gap. Letting that go ahead would keep rule 6, but spend cash that it owes.
 
 ## Rules that must always hold
 1. No purchase is instructed unless confirmed funds cover it to the cent, and no cent is spent twice.
@@ -43,7 +50,8 @@
   back from its purchase, unless the sale has been refused or rejected.
 - An approval is asked for only if there's a loan, and only as much is drawn as the purchase needs.
 - A confirmation is good through the minute that it expires. The latest one replaces the earlier.
-- A refusal or a rejected closing is final for the day. A refused renewal withdraws the confirmation.
+- A refusal or a rejected closing is final for the day. A refused renewal withdraws the
+  confirmation.
 - An office that says "not yet", or doesn't answer, is asked again five minutes later.
 - A request that patience has run out on is overdue, and can still be answered until the cutoff. A
   "not yet" to it changes nothing, and isn't logged.
@@ -64,8 +72,8 @@
 - An uncertain closing is asked about until an hour after the cutoff. If the office says that the
   instruction never arrived, it's given again, under the same rules as the first time.
 - A postponement's cause is what held the sale at its last chance to start. Of several, a refusal or
-  a rejection comes first, then a shortfall, then a wait, then a renewal, and then the nearest. If it
-  came out of a renewal, the delay that led to the renewal is given as the original cause.
+  a rejection comes first, then a shortfall, then a wait, then a renewal, and then the nearest. If
+  it came out of a renewal, the delay that led to the renewal is given as the original cause.
 - A sale still has a chance if it could start in time were each closing that it follows to take a
   minute. A closing that becomes uncertain has held it since the instruction.
 - A chain is blamed on its length only if it wouldn't have fitted the day with no waits at all. The

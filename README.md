@@ -77,9 +77,9 @@ Only the ledger (src/ledger.stet) can make an instruction, and these are proved 
 
 In each minute, the desk (src/desk.stet) gives a sale one instruction at most, which is the one that
 the ledger charged for. It does so only if the sale was open, or it's told that the last instruction
-never arrived. It reopens a sale, or records a closing, only when it's told so. The task that
-carries an instruction sends it just once, and passes on only an outcome that the office gave. No
-other part of the day's run sends one.
+never arrived. It reopens a sale, or records a closing or a rejection, only when it's told so. The
+task that carries an instruction sends it just once, and passes on only an outcome that the office
+gave. No other part of the day's run sends one.
 
 For each confirmation (src/requests.stet), a yes or no is accepted just if its request is still out,
 however long ago it was sent, and then no other request is left out. Silence drops no request, and
@@ -106,8 +106,10 @@ causes and the report. Besides examples:
 - A model that tries every subset of sales checks that all that could close did, at one price.
 - Another works out all that the desk should hear from slow offices. A group has to start in the
   minute of its last yes, if those last all day and there's time to close.
-- Short-lived confirmations have to meet in the end, if their offices keep their pace.
+- Short-lived confirmations have to meet if their offices keep their pace, and soon enough for the
+  groups that follow. A group whose confirmations will outlast `patience` has to start by then.
 - One delay is added to days that would have closed, with or without renewals, and has to get all
-  the blame. This test leaves out the open question in NOTES.md.
+  the blame. So does a delay, a refusal or a rejection on a day with tight hours. These tests leave
+  out the exceptions to rule 10 in NOTES.md.
 - A day is run with its tasks in many orders.
 - A script runs 10,000 sales, which takes about a second and 130 MB.
