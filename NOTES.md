@@ -1,25 +1,9 @@
 # Notes
 
 ## Open questions
-- **How far does rule 10 go?** The tracer knows what held each sale, and not how the day would have
-  gone otherwise. These are the known exceptions to the rule:
-  - A renewal that's asked for before the delay, or during an ordinary wait, can take the blame or
-    pass it to that wait, though the sale would have gone ahead before its bad news came.
-  - An ordinary wait that outlasts the start of an uncertainty can take its place, or leave the
-    renewals that follow with nothing behind them.
-  - An office that answers within `patience` isn't blamed for renewals that follow its answer. Nor
-    is a slower one, if a refusal or a larger loan ends the wait for it before patience runs out.
-  - A shortfall in the first amounts is its own cause, though a timely renewal would have cured it.
-  - A rejection is always its own cause.
-- **Should a lost instruction bring back the requests that it dropped?** They stay dropped, as the
-  ticket says, so an answer to one is never heard, against rule 8. Figures that are renewed at 11:46
-  and given at 13:16 go unheard if an instruction is lost at 12:50, and the sale can be postponed.
-- **Should a group wait for a renewal that's out, if what it has will lapse meanwhile?** It waits,
-  so that a refusal can't come halfway up the group. If the renewal never comes, the group is
-  postponed though it could have closed, which is also against rule 8.
-- **Should cash be kept back for a sale that can't close?** A household with $100 that owes $500
-  more than its sale brings can't sell. Its $100 purchase is postponed too, as $500 short, even if
-  it has agreed to a gap. Letting that go ahead would keep rule 6, but spend cash that it owes.
+- **Should a circle wait for an ordinary call that would start it anyway?** A buyer whose own sale
+  brings in nothing is short of all that it lacks, so its top-up starts the circle too. The buyer
+  that lacks least is still asked, as the ticket says, and its money may only go back.
 
 ## Rules that must always hold
 1. No purchase is instructed unless confirmed funds cover it to the cent, and no cent is spent twice.
@@ -27,16 +11,39 @@
 3. After an uncertain closing, nothing that depends on it proceeds until its status is known.
 4. No sale is instructed on a signature, an approval or figures that expire before it should close.
 5. No sale is instructed again while an earlier instruction for it may have taken effect.
-6. A stall holds up only the sales that depend on it.
+6. A stall holds up only the sales that depend on it, or on money that it ties up. Cash is kept
+   back for a household's sale even if that can't close, which can hold its purchase. Its sale and
+   its purchase also share one reserve and one call at a time, and a circle waits for the one call
+   that's to start it.
 7. Every sale is accounted for at the end, and every postponement names its original cause.
-8. A sale is never postponed for want of an answer that the office gave in time to close.
+8. A sale is never postponed for want of an answer that an office or a bank gave in time to close,
+   except in two ways:
+   - A request that an instruction dropped stays dropped, even if the instruction is lost.
+   - A group waits for a renewal that's out, even if what it has lapses meanwhile, and even if the
+     top-up that it needed has arrived.
 9. An older request's answer never replaces a newer one's.
 10. If every sale would have closed but for one delay, every postponement names that delay as its
-    original cause.
+    original cause, except in these ways:
+    - A renewal that's asked for before the delay, or during an ordinary wait, can take the blame or
+      pass it to that wait, though the sale would have gone ahead before its bad news came.
+    - An ordinary wait that outlasts the start of an uncertainty can take its place, or leave the
+      renewals that follow with nothing behind them.
+    - An office that answers within `patience` isn't blamed for renewals that follow its answer. Nor
+      is a slower one, if a refusal or a larger loan ends the wait for it before patience runs out.
+    - A shortfall in the first amounts is its own cause, though a timely renewal or top-up would
+      have cured it. So is a circle.
+    - A bank's delay is never named. A wait for a top-up is traced as the shortfall or the circle,
+      even if a delay put off the call. It can take that delay's place, or leave the renewals that
+      follow with nothing behind them.
+    - A rejection is always its own cause.
+11. What has arrived from a household's bank, plus what may still arrive, never exceeds its reserve,
+    and no shortfall is called for twice while the first call may bring it.
+12. No sale is instructed on a top-up that hasn't arrived, and every cent that arrives is spent once
+    or goes back.
 
 ## Other rules
 - Proceeds count as confirmed funds only once their sale has closed. So a circle in which every
-  buyer needs them has no first step, and is postponed.
+  buyer needs them has no first step, and is postponed unless a top-up starts it.
 - A household has one sale and one purchase at most, and a second is refused as bad input. List a
   builder or an estate once for each home.
 - If a purchase fails after the household's sale has closed, the report names the household.
@@ -91,3 +98,24 @@
 - A shortfall or a circle that one of a delay's renewals brought is part of that delay, and so is a
   lapse that there's no time left to renew. A lost instruction is also behind a renewal that was
   out when it was given, unless another delay is.
+- The desk calls for exactly what a buyer or a seller is short, in the minute that confirmed amounts
+  show it: that sale's figures and any approval, and for a buyer those of its own sale too. Expected
+  proceeds count first. Amounts that have lapsed count until they're replaced.
+- It never calls for part of a shortfall, so there's no call if too little of the reserve is left. A
+  household that's short on both its sale and its purchase calls for the larger that's covered.
+- A household has one call out at most, however long it takes, and then calls for any rest. A lost
+  call can be made again in the minute that the bank says so. A refusal ends its calls for the day.
+- No call is made for a sale that a refusal or a rejection has stopped, while an uncertain closing
+  holds it, or from the cutoff on. One is still made for a sale that has no time left to close.
+- A reserve stands in for proceeds only to start a circle. Once all the circle's amounts are
+  confirmed, one buyer calls for what it lacks to buy without its proceeds: the one that lacks
+  least, of those that can call for it, and the first listed household on a tie. No other buyer is
+  asked to start it while that call is out.
+- What a buyer lacks to start a circle includes any shortfall of its own, and any cash that's kept
+  back for its sale. The circle's other households still call for their own shortfalls.
+- A top-up is cash from the minute that it arrives. Until then the household is short, and renewals
+  go on. Banks are heard through an hour after the cutoff, and a postponement's "Also" lines leave
+  out a shortfall that has been made up by then.
+- Within a minute, the log has the offices' news, then the banks' answers, then what the desk sends,
+  with calls last. Answers and calls go in the order of households.
+- What goes back is all that arrived, or the household's balance at the end if that's less.
