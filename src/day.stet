@@ -19,6 +19,7 @@ pub data Household {
   name: Text,
   cash: Amount,         // cleared money that the brokerage already holds
   agrees_to_gap: Bool,  // it may sell before its own purchase is ready
+  reserve: Amount = 0,  // the most that it will send during the day
   sale: SaleId? = none,
   purchase: SaleId? = none,
 }

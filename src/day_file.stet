@@ -2,10 +2,10 @@
 import json { Json }
 import ./day { Amount, Day, Household, HouseholdId, Sale }
 import ./file_values { ClockTime, Label, Length }
-import ./script { Script }
+import ./script { BankScript, Script }
 
-// The day, and a script for each of its sales.
-pub data DayFile { day: Day, scripts: List<Script> }
+// The day, a script for each of its sales, and one for each bank that has any.
+pub data DayFile { day: Day, scripts: List<Script>, banks: Map<HouseholdId, BankScript> = Map() }
 
 pub data BadDay { message: Text }
 
@@ -18,7 +18,13 @@ data DayEntry is Json {
   sales: List<SaleEntry>,
 }
 
-data HouseholdEntry is Json { name: Label, cash: Amount = 0, agrees_to_gap: Bool = false }
+data HouseholdEntry is Json {
+  name: Label,
+  cash: Amount = 0,
+  agrees_to_gap: Bool = false,
+  reserve: Amount = 0,
+  bank: BankScript = [],
+}
 
 data SaleEntry is Json {
   home: Label,
@@ -46,7 +52,12 @@ pub fn parse(text: [u8]) -> DayFile {
     sales,
   }
 
-  DayFile { day: today, scripts: entry.sales.map(sale => sale.offices) }
+  var banks = Map<HouseholdId, BankScript>()
+  for id, household in entry.households {
+    if not household.bank.is_empty() { banks[id] = household.bank }
+  }
+
+  DayFile { day: today, scripts: entry.sales.map(sale => sale.offices), banks }
 }
 
 // Replaces names with ids, and tells each household which sale and purchase are its own.
@@ -59,6 +70,7 @@ fn link(listed: [HouseholdEntry], entries: [SaleEntry]) -> (List<Household>, Lis
       name: entry.name,
       cash: entry.cash,
       agrees_to_gap: entry.agrees_to_gap,
+      reserve: entry.reserve,
     })
   }
 

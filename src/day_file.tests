@@ -39,3 +39,23 @@ test "a bad value is refused with its place in the file" {
   expect complaint("Alder", each(" ", `a\nb`, `a\u001b[2J`)).contains("sales[0].home")
   expect complaint(`"loan"`, `"lone"`).starts_with(`"sales[1]": line 5: the name at column 72`)
 }
+
+test "a household may have a reserve and a bank" {
+  file = parse(two_sales.replace(`"Bell"}`, `"Bell", "reserve": 11.4, "bank": [{"answer": "no"}]}`))
+  expect file.day.households.map(household => household.reserve) == [0, 11.4, 0]
+  expect file.banks.keys() == [1]
+}
+
+test "a reserve is an amount, and a bank is scripted like a closing office" {
+  expect complaint(`"cash": 100.01`, each(`"reserve": -1`, `"reserve": 0.001`))
+    .contains("households[0].reserve")
+
+  changes = each(
+    `{"answer": "not_yet"}`,
+    `{"lasts": "1h"}`,
+    `{"loan": 1}`,
+    `{"payoff": 1}`,
+    `{"from": "10:00"}, {"from": "10:00"}`,
+  )
+  expect complaint(`"cash": 100.01`, "\"bank\": [{changes}]").contains("households[0].bank")
+}

@@ -1,4 +1,4 @@
-// How a sale's simulated offices behave as the day goes on. The brokerage never sees this.
+// How the simulated offices and banks behave as the day goes on. The brokerage never sees this.
 import json { Json }
 import ./day { Amount, Minute, Minutes }
 import ./file_values { ClockTime, Label, Length }
@@ -35,6 +35,17 @@ pub data Script is Json {
     "a closing can't have lasts, or answer not_yet"
 
 pub type Changes = List<Change> where is_in_order(it), "each change must be from a later time"
+
+pub type BankScript = Changes
+  where it.all(change => suits_a_bank(change)),
+    "a bank can't have lasts or amounts, or answer not_yet"
+
+fn suits_a_bank(change: Change) -> Bool {
+  change.lasts is none
+    and change.loan is none
+    and not has_figures(change)
+    and change.answer != :not_yet
+}
 
 fn is_in_order(changes: [Change]) -> Bool {
   every i in 1..changes.size { changes[i - 1].from.minute < changes[i].from.minute }

@@ -109,7 +109,7 @@ fn nudged(edit rng: random.Rng, amount: Amount) -> Amount? {
 }
 
 pub fn fickle_day(edit rng: random.Rng, closings_go_well: Bool) -> DayFile {
-  DayFile { day, scripts: steady } = steady_day(edit rng)
+  DayFile { day, scripts: steady, banks: _ } = steady_day(edit rng)
   allowed = day.closing_time
   answers: List<Answer> = List.filled(20, Answer.yes) + [:not_yet, :not_yet, :lost, :no]
   var scripts = List<Script>()
