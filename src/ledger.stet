@@ -2,6 +2,7 @@
 // an Instruction, and it makes one only when the rules allow it, whatever the planner proposes.
 import ./day { Day, HouseholdId, Minute, Money, SaleId }
 import ./papers { Confirmation, Kind, Papers, Statement, held, kind_of }
+import ./reserves { BankAnswer, Call, Reserve }
 
 pub type Instruction {
   pub readonly sale: SaleId,
@@ -28,18 +29,24 @@ pub type Ledger {
   pub readonly papers: List<Papers>,
   pub readonly stages: List<Stage>,
   pub readonly cash: List<Money>,
+  pub readonly reserves: List<Reserve>,
 }
   claim @papers.size == @day.sales.size and @stages.size == @day.sales.size
-  claim @cash.size == @day.households.size
+  claim @cash.size == @day.households.size and @reserves.size == @day.households.size
+  claim every id, reserve in @reserves { reserve.limit == @day.households[id].reserve }
   claim every stage in @stages {
     if stage is :instructed(given) {
       given.buyer < @cash.size and given.seller < @cash.size and given.money.from_cash >= 0
     }
   }
 
-  // No cent is made up, lost or spent twice, and nobody is overdrawn.
+  // No cent is made up, lost or spent twice, and nobody is overdrawn. A top-up counts only once it
+  // has arrived.
   claim every id in 0..@cash.size {
-    @cash[id].units == @day.households[id].cash.units + @stages.sum(stage => cents_moved(stage, id))
+    @cash[id].units
+      == @day.households[id].cash.units
+        + @reserves[id].arrived.units
+        + @stages.sum(stage => cents_moved(stage, id))
   }
   claim every balance in @cash { balance >= 0 }
 
@@ -74,6 +81,7 @@ pub fn deficit(money: Statement) -> Money {
 
 pub fn Ledger.new(take day: Day) -> Ledger {
   claim every stage in result.stages { stage is :open }
+  claim every reserve in result.reserves { reserve.arrived == 0 and reserve.standing is :idle }
   claim every papers in result.papers {
     every kind: Kind { held(papers, kind) is none }
   }
@@ -82,6 +90,7 @@ pub fn Ledger.new(take day: Day) -> Ledger {
     papers: List.filled(day.sales.size, Papers {}),
     stages: List.filled(day.sales.size, Stage.open),
     cash: day.households.map(household => Money.units(household.cash.units)),
+    reserves: day.households.map(household => Reserve.new(household.reserve)),
     day,
   }
 }
@@ -321,4 +330,29 @@ pub fn Ledger.settle(edit self, sale: SaleId, outcome: Outcome) {
     :rejected(reason) => :rejected(reason)
     :never_arrived => :open
   }
+}
+
+// Returns none if the household's reserve doesn't allow the call.
+pub fn Ledger.call(edit self, household: HouseholdId, amount: Money, now: Minute) -> Call? {
+  claim @stages == old @stages and @papers == old @papers and @cash == old @cash
+
+  @reserves[household].call(household, amount, now)
+}
+
+// Returns the call that the answer is to.
+pub fn Ledger.settle_call(edit self, household: HouseholdId, answer: BankAnswer) -> Call {
+  claim @stages == old @stages and @papers == old @papers
+
+  call = @reserves[household].settle(answer)
+  if answer is :arrived { @cash[household] += call.amount }
+  call
+}
+
+// What the household gets back of its top-ups, if the day ends now.
+pub fn Ledger.goes_back(self, household: HouseholdId) -> Money {
+  // It's no more than arrived and no more than is held, and none that's unspent is kept.
+  claim 0 <= result <= @reserves[household].arrived and result <= @cash[household]
+  claim result == @reserves[household].arrived or result == @cash[household]
+
+  min(@reserves[household].arrived, @cash[household])
 }

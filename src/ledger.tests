@@ -111,3 +111,45 @@ test "a household that buys and sells at once needs the cash for both" {
   expect books.instruct(swap, noon).size == 2
   expect books.cash == [0, 0]
 }
+
+const bell = 1
+
+// Bell has a reserve of $50 in place of its cash.
+fn short_chain() -> Ledger { confirmed(chain.replace(`"cash": 50`, `"reserve": 50`)) }
+
+test "a top-up pays for a purchase once it has arrived, and not before" {
+  var books = short_chain()
+  expect books.call(bell, 50, noon)?.amount == 50
+  expect books.instruct(both(), noon) fails NotReady {}
+
+  _ = books.settle_call(bell, :arrived)
+  expect books.cash == [100, 50, 0] and books.goes_back(bell) == 50
+
+  _ = books.instruct(both(), noon)
+  books.settle(alder, :closed)
+  expect books.goes_back(bell) == 50
+  _ = books.instruct(only(birch), noon)
+  expect books.goes_back(bell) == 0
+}
+
+test "a household has one call out at most, and none for more than is left of its reserve" {
+  var books = short_chain()
+  expect books.call(bell, each(50.01, 0), noon) is none
+  expect books.call(bell, 20, noon) is not none
+  expect books.call(bell, 20, noon) is none
+
+  _ = books.settle_call(bell, :arrived)
+  expect books.call(bell, 30.01, noon) is none
+  expect books.call(bell, 30, noon) is not none
+}
+
+test "a lost call uses none of the reserve, and a refusal ends the calls" {
+  var books = short_chain()
+  _ = books.call(bell, 50, noon)
+  _ = books.settle_call(bell, :never_reached)
+  expect books.call(bell, 50, noon) is not none
+
+  _ = books.settle_call(bell, :refused("frozen"))
+  expect books.call(bell, 0.01, noon) is none
+  expect books.cash == [100, 0, 0]
+}
