@@ -1,25 +1,32 @@
 // The brokerage's decisions. Each minute, the desk takes in the offices' answers and says what to
 // send next. It does no waiting of its own.
 import ./causes { Tracer }
-import ./day { Day, Minute, SaleId }
+import ./day { Day, HouseholdId, Minute, SaleId }
 import ./ledger { Instruction, Ledger, Outcome, Stage }
 import ./offices { Reply }
 import ./papers { Kind }
 import ./plan { Group, Plan }
 import ./renewals
 import ./requests { Requests, retry_pause }
+import ./reserves { BankAnswer, Call }
 import ./rounds
+import ./top_ups
 import ./troubles { Review, Trouble }
 
-// How long after the cutoff the desk goes on asking about an uncertain closing.
+// How long after the cutoff the desk goes on asking about an uncertain closing, and hearing from
+// banks.
 const overtime = 60
 
 pub type Errand =
   | confirm(SaleId, Kind, sent: Minute, deadline: Minute)
   | close(Instruction)
   | inquire(Instruction)
+  | call(Call, deadline: Minute)
 
-pub type News = reply(SaleId, Kind, sent: Minute, Reply) | outcome(SaleId, Outcome?)
+pub type News =
+  | reply(SaleId, Kind, sent: Minute, Reply)
+  | outcome(SaleId, Outcome?)
+  | bank(HouseholdId, BankAnswer?)
 
 pub type Event =
   | heard(SaleId, Kind, Reply)
@@ -28,6 +35,8 @@ pub type Event =
   | instructed(Instruction)
   | uncertain(SaleId)
   | settled(SaleId, Outcome)
+  | calling(Call)
+  | bank_answered(Call, BankAnswer)
 
 pub data Entry { at: Minute, event: Event }
 
@@ -123,6 +132,7 @@ pub fn Desk.step(edit self, news: [News], now: Minute) -> List<Errand> {
     match item {
       :reply(sale, kind, sent, reply) => @record_reply(sale, kind, sent, reply, now)
       :outcome(sale, outcome) => @record_outcome(sale, outcome, now)
+      :bank(household, answer) => @record_bank_answer(household, answer, now)
     }
   }
 
@@ -144,15 +154,17 @@ pub fn Desk.step(edit self, news: [News], now: Minute) -> List<Errand> {
     }
   }
 
+  if now < @books.day.cutoff { errands.append(@call_banks(review, now)) }
   errands
 }
 
-// Of two replies about one confirmation, the later request's comes first, so that it's the one to
-// count.
-fn News.order(self) -> (SaleId, Int, Int) {
+// Banks come after the offices. Of two replies about one confirmation, the later request's comes
+// first, so that it's the one to count.
+fn News.order(self) -> (Int, Size, Int, Int) {
   match self {
-    :reply(sale, kind, sent, _) => (sale, Int(kind), -sent)
-    :outcome(sale, _) => (sale, Kind.all.size, 0)
+    :reply(sale, kind, sent, _) => (0, sale, Int(kind), -sent)
+    :outcome(sale, _) => (0, sale, Kind.all.size, 0)
+    :bank(household, _) => (1, household, 0, 0)
   }
 }
 
@@ -191,6 +203,13 @@ fn Desk.record_outcome(edit self, sale: SaleId, outcome: Outcome?, now: Minute) 
     @inquiries[sale] = now
     @note(now, :uncertain(sale))
   }
+}
+
+// With no answer, the call stays out for the rest of the day.
+fn Desk.record_bank_answer(edit self, household: HouseholdId, answer: BankAnswer?, now: Minute) {
+  known = answer else return
+  call = @books.settle_call(household, known)
+  @note(now, :bank_answered(call, known))
 }
 
 // An instruction that may have taken effect is never repeated. The desk only asks what became of
@@ -254,6 +273,20 @@ fn Desk.ask(edit self, group: Group, review: Review, now: Minute) -> List<Errand
 
     @requests.send(sale, kind, now)
     errands.push(:confirm(sale, kind, now, deadline))
+  }
+
+  errands
+}
+
+fn Desk.call_banks(edit self, review: Review, now: Minute) -> List<Errand> {
+  claim every errand in result { errand is not :close(_) }
+
+  var errands = List<Errand>()
+  for lack in top_ups.to_call(@books, review) {
+    call = @books.call(lack.household, lack.amount, now)
+      else panic("only what can be called for is proposed")
+    @note(now, :calling(call))
+    errands.push(:call(call, @books.day.cutoff + overtime))
   }
 
   errands

@@ -5,6 +5,7 @@ import ./ledger { Instruction, Ledger, Outcome }
 import ./offices { Reply }
 import ./papers { Confirmation, Kind }
 import ./plan { Group, Plan }
+import ./reserves { BankAnswer, Call }
 
 pub fn opening_plan(day: Day) -> List<Text> {
   Plan.new(Ledger.new(day), day.opens).groups.map(group => describe_group(day, group))
@@ -39,6 +40,8 @@ fn describe_event(day: Day, event: Event) -> Text {
     :instructed(given) => (given.sale, describe_instruction(day, given))
     :uncertain(sale) => (sale, "UNCERTAIN, so whatever depends on it waits")
     :settled(sale, outcome) => (sale, describe_outcome(outcome))
+    :calling(call) => return describe_call(day, call, none)
+    :bank_answered(call, answer) => return describe_call(day, call, answer)
   }
 
   "{day.sales[sale].home}: {words}"
@@ -83,4 +86,16 @@ fn describe_outcome(outcome: Outcome) -> Text {
     :rejected(reason) => "REJECTED ({reason})"
     :never_arrived => "the instruction never arrived, so it can be given again"
   }
+}
+
+fn describe_call(day: Day, call: Call, answer: BankAnswer?) -> Text {
+  amount = dollars(call.amount)
+  words = match answer {
+    none => "calling for a top-up of {amount}"
+    some(:arrived) => "the top-up of {amount} ARRIVED"
+    some(:refused(reason)) => "the top-up of {amount} was refused ({reason})"
+    some(:never_reached) => "the call for {amount} never reached the bank"
+  }
+
+  "{day.households[call.household].name}: {words}"
 }

@@ -1,7 +1,8 @@
-// The offices that the brokerage deals with: signing agents, lenders and closing agents.
+// The offices that the brokerage deals with: signing agents, lenders, closing agents and banks.
 import ./day { Minute, SaleId }
 import ./ledger { Instruction, Outcome }
 import ./papers { Confirmation, Kind }
+import ./reserves { BankAnswer, Call }
 
 pub type Reply =
   | confirmed(Confirmation)
@@ -24,4 +25,7 @@ pub port Offices {
 
   // Returns none if the office can't yet say what became of the instruction.
   inquire(instruction: Instruction) within forever -> Outcome?
+
+  // Returns none if the bank hasn't answered by the deadline. The money may still come.
+  call_bank(call: Call, deadline: Minute) within forever -> BankAnswer?
 }

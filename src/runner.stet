@@ -23,7 +23,8 @@ unique type RunningTask {} cleanup Timeline.end_task()
 // Runs the day against its scripts.
 pub fn run(file: DayFile) -> Desk {
   with Timeline = DayClock.new(file.day.opens), Mail = Mailbag.new() {
-    with Offices = (Simulation { sales: file.day.sales, scripts: file.scripts }) {
+    with Offices =
+        (Simulation { sales: file.day.sales, scripts: file.scripts, banks: file.banks }) {
       run_day(file.day)
     }
   }
@@ -93,6 +94,10 @@ fn carry_out(errand: Errand) -> News {
     :inquire(instruction) => {
       answer = Offices.inquire(instruction)
       :outcome(instruction.sale, if answer is :ok(outcome) { outcome } else { none })
+    }
+    :call(call, deadline) => {
+      answer = Offices.call_bank(call, deadline)
+      :bank(call.household, if answer is :ok(word) { word } else { none })
     }
   }
 }

@@ -1,9 +1,10 @@
 // Days for the tests of several modules.
 import json
+import ./day { Amount, Day }
 import ./day_file { DayFile }
 import ./ledger { Ledger }
 import ./papers { Confirmation, Figures, Terms }
-import ./script { Script }
+import ./script { BankScript, Script }
 
 // A row of households, in which each buys the next one's home for 100. A letter says whether it has
 // the cash (rich) or needs its proceeds (poor), and a capital means that it agrees to a gap.
@@ -35,6 +36,19 @@ pub fn signs_at(time: Str) -> Text {
 
 pub fn scripted(take file: DayFile, sale: Int, offices: Str) -> DayFile {
   file.scripts[sale] = json.decode_strict<Script>(offices)
+  file
+}
+
+pub fn with_reserve(
+  take file: DayFile,
+  household: Int,
+  reserve: Amount,
+  bank: Str = "[]",
+) -> DayFile {
+  var households = copy file.day.households
+  households[household].reserve = reserve
+  file.day = Day { ..file.day, households }
+  file.banks[household] = json.decode_strict<BankScript>(bank)
   file
 }
 

@@ -1,9 +1,10 @@
 // Offices that follow their scripts, and take simulated time to answer.
-import ./day { Minute, Sale, SaleId }
+import ./day { HouseholdId, Minute, Sale, SaleId }
 import ./ledger { Instruction, Outcome }
 import ./offices { LateReply, Offices, Reply }
 import ./papers { Confirmation, Kind, Terms }
-import ./script { Behavior, Script, behavior_at }
+import ./reserves { BankAnswer, Call }
+import ./script { BankScript, Behavior, Script, behavior_at }
 import ./timeline { Timeline, sleep_until }
 
 // Holds each late reply until the minute that it arrives.
@@ -21,7 +22,11 @@ fn Mailbag.deliver(edit self, now: Minute) -> List<LateReply> {
   @by_arrival.swap_remove(now) else []
 }
 
-pub data Simulation { sales: List<Sale>, scripts: List<Script> }
+pub data Simulation {
+  sales: List<Sale>,
+  scripts: List<Script>,
+  banks: Map<HouseholdId, BankScript> = Map(),
+}
 
 pub Simulation is Offices {
   fn confirm(self, sale: SaleId, kind: Kind, deadline: Minute) -> Offices.confirm {
@@ -64,6 +69,20 @@ pub Simulation is Offices {
     (outcome, known) = @fate(instruction)
     sleep_until(Timeline.now() + 1)
     :ok(if known <= Timeline.now() { outcome } else { none })
+  }
+
+  fn call_bank(self, call: Call, deadline: Minute) -> Offices.call_bank {
+    bank = behavior_at(@banks.get(call.household) else [], call.sent)
+    answer: BankAnswer = match bank.answer {
+      :yes => :arrived
+      :no => :refused(bank.reason)
+      :lost => :never_reached
+      :not_yet => panic("a script's bank never answers not_yet")
+    }
+
+    answered = call.sent + bank.takes
+    sleep_until(min(answered, deadline))
+    :ok(if answered <= deadline { answer } else { none })
   }
 }
 

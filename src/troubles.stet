@@ -17,8 +17,9 @@ pub type Trouble =
   | rejected(reason: Text)
   | too_long(minutes: Int)  // it and the closings before it need more than the whole day
 
-// The worst of a sale's own troubles, and those of every sale that it depends on.
-pub type Outlook = on_track | held | stopped
+// The worst of a sale's own troubles, and those of every sale that it depends on. It's in doubt
+// while an uncertain closing holds it.
+pub type Outlook = on_track | held | in_doubt | stopped
 
 pub data Review { troubles: List<List<Trouble>>, outlooks: List<Outlook> }
 
@@ -58,6 +59,7 @@ pub fn Review.outlook(self, group: Group) -> Outlook { @outlooks[group.first_sal
 
 fn outlook_of(troubles: [Trouble]) -> Outlook {
   if troubles.any(trouble => trouble is :refused(_, _) | :rejected(_)) { return :stopped }
+  if troubles.has(:uncertain) { return :in_doubt }
   if troubles.is_empty() { :on_track } else { :held }
 }
 

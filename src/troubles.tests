@@ -45,7 +45,8 @@ test "an overdue closing holds those that need it, and a rejected one stops them
   var books = confirm_all(row("rpp"))
   _ = books.instruct(Plan.new(books, 0).groups[0].turns, 0)
   expect review(books, 14).outlooks == [:on_track, :on_track]
-  expect review(books, 15) == Review { troubles: [[:uncertain], []], outlooks: [:held, :held] }
+  expect review(books, 15)
+    == Review { troubles: [[:uncertain], []], outlooks: [:in_doubt, :in_doubt] }
 
   books.settle(0, :rejected("no title"))
   expect review(books, 15).outlooks == [:stopped, :stopped]

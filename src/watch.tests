@@ -34,7 +34,7 @@ fn Sent.all(self) -> Sent { self }
 type Watcher {}
 
 Watcher is Offices {
-  forward late_replies, inquire
+  forward late_replies, inquire, call_bank
 
   fn confirm(self, sale: SaleId, kind: Kind, deadline: Minute) -> Offices.confirm {
     Outbox.add_request(sale, kind, Timeline.now())
@@ -49,7 +49,8 @@ Watcher is Offices {
 
 pub fn watch(file: DayFile) -> Watched {
   with Timeline = DayClock.new(file.day.opens), Mail = Mailbag.new(), Outbox = Sent {} {
-    with Offices = (Simulation { sales: file.day.sales, scripts: file.scripts }) {
+    with Offices =
+        (Simulation { sales: file.day.sales, scripts: file.scripts, banks: file.banks }) {
       with Offices = (Watcher {}) {
         Watched { file, desk: runner.run_day(file.day), sent: Outbox.all() }
       }

@@ -1,0 +1,95 @@
+import ./day { Amount, clock_text }
+import ./day_file { DayFile }
+import ./runner
+import ./samples { row_file, scripted, with_reserve }
+
+// Each call and each instruction, as in "09:05 0 calls 0.01" and "09:10 0 goes".
+fn sent(file: DayFile) -> Text {
+  runner.run(file).log
+    .filter_map(entry => match entry.event {
+      :calling(call) => "{clock_text(entry.at)} {call.household} calls {call.amount}"
+      :instructed(given) => "{clock_text(entry.at)} {given.sale} goes"
+      else => none
+    })
+    .join(", ")
+}
+
+const dollar_fee: Str = `{"figures": [{"buyer_fees": 1}]}`
+
+// One sale, whose buyer is a dollar short.
+fn short_buyer(reserve: Amount, bank: Str = "[]") -> DayFile {
+  with_reserve(scripted(row_file("rp"), 0, dollar_fee), 0, reserve, bank)
+}
+
+test "a buyer calls for its whole shortfall or not at all, and buys once that has arrived" {
+  expect sent(short_buyer(each(1, 500))) == "09:05 0 calls 1.00, 09:10 0 goes"
+  expect sent(short_buyer(each(0, 0.99))) == ""
+}
+
+test "a call is made again only if it never reached the bank" {
+  then_yes = `[{"answer": "FIRST", "takes": "3h"}, {"from": "09:06", "answer": "yes"}]`
+  expect sent(short_buyer(9, then_yes.replace("FIRST", "yes")))
+    == "09:05 0 calls 1.00, 12:05 0 goes"
+  expect sent(short_buyer(9, then_yes.replace("FIRST", "no"))) == "09:05 0 calls 1.00"
+  expect sent(short_buyer(1, then_yes.replace("FIRST", "lost")))
+    == "09:05 0 calls 1.00, 12:05 0 calls 1.00, 15:05 0 goes"
+}
+
+test "no call is made from the cutoff on" {
+  lost = `[{"answer": "lost", "takes": "TIME"}]`
+  expect sent(short_buyer(1, lost.replace("TIME", "6h54m")))
+    == "09:05 0 calls 1.00, 15:59 0 calls 1.00"
+  expect sent(short_buyer(1, lost.replace("TIME", "6h55m"))) == "09:05 0 calls 1.00"
+}
+
+test "a bank is heard for just an hour after the cutoff, though the desk is still open" {
+  // The last inquiry about sale 1 is made at 17:00, and is back at 17:01.
+  uncertain = `{"figures": [{"takes": "9m"}], "closing": [{"takes": "9h"}]}`
+  file = scripted(scripted(row_file("rRp"), 0, dollar_fee), 1, uncertain)
+  expect runner.run(with_reserve(file, 0, 1, `[{"takes": "7h55m"}]`)).books.reserves[0].arrived == 1
+  expect runner.run(with_reserve(file, 0, 1, `[{"takes": "7h56m"}]`)).books.reserves[0].standing
+    is :out(_)
+}
+
+test "a buyer waits for its own sale's amounts, and counts the proceeds first" {
+  file = scripted(row_file("rpp"), 0, `{"figures": [{"payoff": 3, "takes": "30m"}]}`)
+  expect sent(with_reserve(file, 1, 500)) == "09:30 1 calls 3.00, 09:35 0 goes, 09:40 1 goes"
+}
+
+test "a reserve doesn't stand in for proceeds that are late or won't come" {
+  first = each(`{"buyer_signature": [{"answer": "lost"}]}`, `{"figures": [{"answer": "no"}]}`)
+  expect sent(with_reserve(scripted(row_file("rPp"), 0, first), 1, 500)) == ""
+}
+
+test "a household that's short twice calls for the larger amount that's covered" {
+  file = scripted(row_file("rPp"), 0, `{"figures": [{"payoff": 102}]}`)
+  expect sent(with_reserve(file, 1, 102)) == "09:05 1 calls 102.00, 09:10 0 goes, 09:10 1 goes"
+  expect sent(with_reserve(file, 1, 101.99)) == "09:05 1 calls 2.00, 09:10 0 goes"
+}
+
+test "no call is made for a sale that another's refusal or rejection has stopped" {
+  late_fee = `{"figures": [{"buyer_fees": 1, "takes": "30m"}]}`
+  file = with_reserve(scripted(row_file("rrp"), 0, late_fee), 0, 1)
+  expect sent(scripted(file, 1, `{"figures": [{"answer": "no"}]}`)) == ""
+  expect sent(scripted(file, 1, `{"closing": [{"answer": "no"}]}`)) == "09:05 1 goes"
+}
+
+test "a call waits while an uncertain closing holds its sale, however far along the chain" {
+  late_fee = `{"figures": [{"buyer_fees": 1, "takes": "30m"}]}`
+  first = scripted(row_file("rPPp"), 0, `{"closing": [{"takes": "2h"}]}`)
+  expect sent(with_reserve(scripted(first, 2, late_fee), 2, 1))
+    == "09:05 0 goes, 11:09 1 goes, 11:09 2 calls 1.00, 11:14 2 goes"
+}
+
+test "a purchase calls for the cash that's kept back for a sale that can't close" {
+  file = scripted(row_file("pRp"), 0, `{"figures": [{"payoff": 102}]}`)
+  expect sent(with_reserve(file, 1, 9)) == "09:05 1 calls 2.00, 09:10 1 goes"
+}
+
+test "several households call at once, and the day is the same in whatever order the tasks run" {
+  var file = row_file("rppp")
+  for id in 0..3 { file = with_reserve(scripted(file, id, dollar_fee), id, 1) }
+  expect sent(file)
+    .starts_with("09:05 0 calls 1.00, 09:05 1 calls 1.00, 09:05 2 calls 1.00, 09:10 0 goes")
+  expect simulate(only: [], () => runner.run(file).log) == runner.run(file).log
+}
