@@ -46,6 +46,7 @@ fn report(desk: Desk, summary: Summary) -> Text {
   add_section(edit text, "Postponed", summary.postponed)
   add_section(edit text, "Unresolved", summary.unresolved)
   add_section(edit text, "Between homes", summary.between_homes)
+  add_section(edit text, "Top-ups", summary.top_ups)
   text
     + "{summary.completed.size} completed, {summary.postponed.size} postponed, {summary.unresolved.size} unresolved\n"
 }

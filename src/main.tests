@@ -420,3 +420,349 @@ test "so are renewed figures that leave a buyer short, for the whole chain" with
     `
   expect_report(file, 1, report)
 }
+
+test "a buyer calls once its own sale's amounts are confirmed, and the chain closes"
+    with scenarios {
+  file = `
+    {
+      "households": [
+        {"name": "Ames", "cash": 20000},
+        {"name": "Bell", "reserve": 11.4},
+        {"name": "Cruz"}
+      ],
+      "sales": [
+        {"home": "Alder", "buyer": "Ames", "seller": "Bell", "price": 100000, "loan": 80000, "offices": {
+          "figures": [{"payoff": 40011.4}],
+          "approval": [{"takes": "20m"}]
+        }},
+        {"home": "Birch", "buyer": "Bell", "seller": "Cruz", "price": 150000, "loan": 90000}
+      ]
+    }
+    `
+  report = `
+    Plan, before final figures
+      Together: Alder; Birch
+
+    The day
+      09:05 Alder: got the buyer's signature
+      09:05 Alder: got the seller's signature
+      09:05 Alder: got the statement of final figures (buyer's fees $0.00, seller's fees $0.00, payoff $40,011.40)
+      09:05 Birch: got the buyer's signature
+      09:05 Birch: got the seller's signature
+      09:05 Birch: got the lender's approval for $90,000.00
+      09:05 Birch: got the statement of final figures (buyer's fees $0.00, seller's fees $0.00, payoff $0.00)
+      09:20 Alder: got the lender's approval for $80,000.00
+      09:20 Bell: calling for a top-up of $11.40
+      09:25 Bell: the top-up of $11.40 ARRIVED
+      09:25 Closing together: Alder; Birch
+      09:25 Alder: INSTRUCTED, with $20,000.00 from Ames and a loan of $80,000.00
+      09:30 Alder: CLOSED
+      09:30 Birch: INSTRUCTED, with $60,000.00 from Bell and a loan of $90,000.00
+      09:35 Birch: CLOSED
+
+    Completed
+      Alder: Ames bought it for $100,000.00, and Bell received $59,988.60.
+      Birch: Bell bought it for $150,000.00, and Cruz received $150,000.00.
+
+    Top-ups
+      Bell: $11.40 arrived, and $0.00 goes back.
+
+    2 completed, 0 postponed, 0 unresolved
+
+    `
+  expect_report(file, 0, report)
+}
+
+test "a reserve that's a cent too small isn't called, and a seller's lost call is made again"
+    with scenarios {
+  file = `
+    {
+      "households": [
+        {"name": "Ames", "cash": 100000, "reserve": 500},
+        {"name": "Bell"},
+        {"name": "Cruz", "cash": 100000},
+        {"name": "Dunn", "cash": 100, "reserve": 1000, "bank": [{"answer": "lost", "takes": "30m"}, {"from": "09:30", "answer": "yes", "takes": "3h"}]}
+      ],
+      "sales": [
+        {"home": "Alder", "buyer": "Ames", "seller": "Bell", "price": 100000, "offices": {
+          "figures": [{"buyer_fees": 500.01}]
+        }},
+        {"home": "Birch", "buyer": "Cruz", "seller": "Dunn", "price": 100000, "offices": {
+          "figures": [{"payoff": 100500}]
+        }}
+      ]
+    }
+    `
+  report = `
+    Plan, before final figures
+      Alone: Alder
+      Alone: Birch
+
+    The day
+      09:05 Alder: got the buyer's signature
+      09:05 Alder: got the seller's signature
+      09:05 Alder: got the statement of final figures (buyer's fees $500.01, seller's fees $0.00, payoff $0.00)
+      09:05 Birch: got the buyer's signature
+      09:05 Birch: got the seller's signature
+      09:05 Birch: got the statement of final figures (buyer's fees $0.00, seller's fees $0.00, payoff $100,500.00)
+      09:05 Dunn: calling for a top-up of $400.00
+      09:35 Dunn: the call for $400.00 never reached the bank
+      09:35 Dunn: calling for a top-up of $400.00
+      12:35 Dunn: the top-up of $400.00 ARRIVED
+      12:35 Birch: goes ahead alone
+      12:35 Birch: INSTRUCTED, with $100,000.00 from Cruz
+      12:40 Birch: CLOSED
+
+    Completed
+      Birch: Cruz bought it for $100,000.00, and Dunn paid in $500.00.
+
+    Postponed
+      Alder
+        Original cause: at Alder, Ames was $500.01 short.
+
+    Top-ups
+      Dunn: $400.00 arrived, and $0.00 goes back.
+
+    1 completed, 1 postponed, 0 unresolved
+
+    `
+  expect_report(file, 1, report)
+}
+
+test "a household that's still short after a top-up calls for the rest" with scenarios {
+  file = `
+    {
+      "households": [
+        {"name": "Ames", "cash": 100000, "reserve": 700, "bank": [{"takes": "2h30m"}, {"from": "11:00", "takes": "10m"}]},
+        {"name": "Bell"}
+      ],
+      "sales": [
+        {"home": "Alder", "buyer": "Ames", "seller": "Bell", "price": 100000, "offices": {
+          "figures": [{"buyer_fees": 500, "lasts": "2h"}, {"from": "10:00", "buyer_fees": 650, "lasts": "24h"}]
+        }}
+      ]
+    }
+    `
+  report = `
+    Plan, before final figures
+      Alone: Alder
+
+    The day
+      09:05 Alder: got the buyer's signature
+      09:05 Alder: got the seller's signature
+      09:05 Alder: got the statement of final figures (buyer's fees $500.00, seller's fees $0.00, payoff $0.00), good until 11:05
+      09:05 Ames: calling for a top-up of $500.00
+      10:46 Alder: renewing the statement of final figures, which is good only until 11:05
+      10:51 Alder: got the statement of final figures (buyer's fees $650.00, seller's fees $0.00, payoff $0.00)
+      11:35 Ames: the top-up of $500.00 ARRIVED
+      11:35 Ames: calling for a top-up of $150.00
+      11:45 Ames: the top-up of $150.00 ARRIVED
+      11:45 Alder: goes ahead alone
+      11:45 Alder: INSTRUCTED, with $100,650.00 from Ames
+      11:50 Alder: CLOSED
+
+    Completed
+      Alder: Ames bought it for $100,000.00, and Bell received $100,000.00.
+
+    Top-ups
+      Ames: $650.00 arrived, and $0.00 goes back.
+
+    1 completed, 0 postponed, 0 unresolved
+
+    `
+  expect_report(file, 0, report)
+}
+
+test "what's left of a top-up goes back" with scenarios {
+  file = `
+    {
+      "households": [
+        {"name": "Ames", "cash": 100000, "reserve": 700, "bank": [{"takes": "2h30m"}, {"from": "11:00", "takes": "10m"}]},
+        {"name": "Bell"}
+      ],
+      "sales": [
+        {"home": "Alder", "buyer": "Ames", "seller": "Bell", "price": 100000, "offices": {
+          "figures": [{"buyer_fees": 500, "lasts": "2h"}, {"from": "10:00", "buyer_fees": 300, "lasts": "24h"}]
+        }}
+      ]
+    }
+    `
+  report = `
+    Plan, before final figures
+      Alone: Alder
+
+    The day
+      09:05 Alder: got the buyer's signature
+      09:05 Alder: got the seller's signature
+      09:05 Alder: got the statement of final figures (buyer's fees $500.00, seller's fees $0.00, payoff $0.00), good until 11:05
+      09:05 Ames: calling for a top-up of $500.00
+      10:46 Alder: renewing the statement of final figures, which is good only until 11:05
+      10:51 Alder: got the statement of final figures (buyer's fees $300.00, seller's fees $0.00, payoff $0.00)
+      11:35 Ames: the top-up of $500.00 ARRIVED
+      11:35 Alder: goes ahead alone
+      11:35 Alder: INSTRUCTED, with $100,300.00 from Ames
+      11:40 Alder: CLOSED
+
+    Completed
+      Alder: Ames bought it for $100,000.00, and Bell received $100,000.00.
+
+    Top-ups
+      Ames: $500.00 arrived, and $200.00 goes back.
+
+    1 completed, 0 postponed, 0 unresolved
+
+    `
+  expect_report(file, 0, report)
+}
+
+test "a top-up for a sale that's then refused goes back, and no more is called for" with scenarios {
+  file = `
+    {
+      "households": [
+        {"name": "Ames", "cash": 100000, "reserve": 1000},
+        {"name": "Bell", "reserve": 200000},
+        {"name": "Cruz"}
+      ],
+      "sales": [
+        {"home": "Alder", "buyer": "Ames", "seller": "Bell", "price": 100000, "offices": {
+          "figures": [{"buyer_fees": 250}],
+          "seller_signature": [{"answer": "no", "takes": "20m", "reason": "a lien was found"}]
+        }},
+        {"home": "Birch", "buyer": "Bell", "seller": "Cruz", "price": 100000, "offices": {
+          "figures": [{"buyer_fees": 75, "takes": "30m"}]
+        }}
+      ]
+    }
+    `
+  report = `
+    Plan, before final figures
+      Together: Alder; Birch
+
+    The day
+      09:05 Alder: got the buyer's signature
+      09:05 Alder: got the statement of final figures (buyer's fees $250.00, seller's fees $0.00, payoff $0.00)
+      09:05 Birch: got the buyer's signature
+      09:05 Birch: got the seller's signature
+      09:05 Ames: calling for a top-up of $250.00
+      09:10 Ames: the top-up of $250.00 ARRIVED
+      09:20 Alder: the seller's signature was refused (a lien was found)
+      09:30 Birch: got the statement of final figures (buyer's fees $75.00, seller's fees $0.00, payoff $0.00)
+
+    Postponed
+      Alder
+        Original cause: at Alder, the seller's signature was refused (a lien was found).
+      Birch
+        Why: Bell needed the proceeds of Alder.
+        Original cause: at Alder, the seller's signature was refused (a lien was found).
+
+    Top-ups
+      Ames: $250.00 arrived, and $250.00 goes back.
+
+    0 completed, 2 postponed, 0 unresolved
+
+    `
+  expect_report(file, 1, report)
+}
+
+test "a bank is heard for an hour after the cutoff, and then its money may still arrive"
+    with scenarios {
+  file = `
+    {
+      "households": [
+        {"name": "Ames", "cash": 100000, "reserve": 500, "bank": [{"takes": "7h55m"}]},
+        {"name": "Bell"},
+        {"name": "Cruz", "cash": 100000, "reserve": 500, "bank": [{"takes": "7h56m"}]},
+        {"name": "Dunn"}
+      ],
+      "sales": [
+        {"home": "Alder", "buyer": "Ames", "seller": "Bell", "price": 100000, "offices": {
+          "figures": [{"buyer_fees": 40}]
+        }},
+        {"home": "Birch", "buyer": "Cruz", "seller": "Dunn", "price": 100000, "offices": {
+          "figures": [{"buyer_fees": 60}]
+        }}
+      ]
+    }
+    `
+  report = `
+    Plan, before final figures
+      Alone: Alder
+      Alone: Birch
+
+    The day
+      09:05 Alder: got the buyer's signature
+      09:05 Alder: got the seller's signature
+      09:05 Alder: got the statement of final figures (buyer's fees $40.00, seller's fees $0.00, payoff $0.00)
+      09:05 Birch: got the buyer's signature
+      09:05 Birch: got the seller's signature
+      09:05 Birch: got the statement of final figures (buyer's fees $60.00, seller's fees $0.00, payoff $0.00)
+      09:05 Ames: calling for a top-up of $40.00
+      09:05 Cruz: calling for a top-up of $60.00
+      17:00 Ames: the top-up of $40.00 ARRIVED
+
+    Postponed
+      Alder
+        Original cause: at Alder, Ames was $40.00 short.
+      Birch
+        Original cause: at Birch, Cruz was $60.00 short.
+
+    Top-ups
+      Ames: $40.00 arrived, and $40.00 goes back.
+      Cruz: $60.00 was called for at 09:05, and may still arrive. Don't call for it again.
+
+    0 completed, 2 postponed, 0 unresolved
+
+    `
+  expect_report(file, 1, report)
+}
+
+test "a household that's short on its sale and its purchase makes one call for both"
+    with scenarios {
+  file = `
+    {
+      "households": [
+        {"name": "Ames", "cash": 100000},
+        {"name": "Bell", "cash": 100, "reserve": 2000},
+        {"name": "Cruz"}
+      ],
+      "sales": [
+        {"home": "Alder", "buyer": "Ames", "seller": "Bell", "price": 100000, "offices": {
+          "figures": [{"payoff": 100500}]
+        }},
+        {"home": "Birch", "buyer": "Bell", "seller": "Cruz", "price": 90000, "loan": 89000}
+      ]
+    }
+    `
+  report = `
+    Plan, before final figures
+      Together: Alder; Birch
+
+    The day
+      09:05 Alder: got the buyer's signature
+      09:05 Alder: got the seller's signature
+      09:05 Alder: got the statement of final figures (buyer's fees $0.00, seller's fees $0.00, payoff $100,500.00)
+      09:05 Birch: got the buyer's signature
+      09:05 Birch: got the seller's signature
+      09:05 Birch: got the lender's approval for $89,000.00
+      09:05 Birch: got the statement of final figures (buyer's fees $0.00, seller's fees $0.00, payoff $0.00)
+      09:05 Bell: calling for a top-up of $1,400.00
+      09:10 Bell: the top-up of $1,400.00 ARRIVED
+      09:10 Birch: goes ahead alone
+      09:10 Birch: INSTRUCTED, with $1,000.00 from Bell and a loan of $89,000.00
+      09:15 Birch: CLOSED
+      09:15 Alder: goes ahead alone
+      09:15 Alder: INSTRUCTED, with $100,000.00 from Ames
+      09:20 Alder: CLOSED
+
+    Completed
+      Alder: Ames bought it for $100,000.00, and Bell paid in $500.00.
+      Birch: Bell bought it for $90,000.00, and Cruz received $90,000.00.
+
+    Top-ups
+      Bell: $1,400.00 arrived, and $0.00 goes back.
+
+    2 completed, 0 postponed, 0 unresolved
+
+    `
+  expect_report(file, 0, report)
+}

@@ -1,6 +1,6 @@
 // Says how each sale ended, and why.
 import ./causes { Origin, is_about_renewal }
-import ./day { Day, SaleId, clock_text, dollars }
+import ./day { Day, HouseholdId, SaleId, clock_text, dollars }
 import ./desk { Desk }
 import ./ledger { Instruction, Ledger }
 import ./plan { Link }
@@ -11,6 +11,7 @@ pub data Summary {
   postponed: List<Text> = [],
   unresolved: List<Text> = [],
   between_homes: List<Text> = [],
+  top_ups: List<Text> = [],
 }
 
 pub fn Summary.new(desk: Desk) -> Summary {
@@ -30,6 +31,7 @@ pub fn Summary.new(desk: Desk) -> Summary {
     if between_homes(desk.books, sale) is some(warning) { summary.between_homes.push(warning) }
   }
 
+  for household in 0..day.households.size { summary.top_ups.append(top_ups(desk.books, household)) }
   summary
 }
 
@@ -118,4 +120,26 @@ fn between_homes(books: Ledger, sale: SaleId) -> Text? {
 
   gap = if seller.agrees_to_gap { "It agreed to a gap" } else { "It did NOT agree to a gap" }
   "{seller.name} {sold} {books.day.sales[sale].home}, and {bought} {books.day.sales[purchase].home}. {gap}."
+}
+
+fn top_ups(books: Ledger, household: HouseholdId) -> List<Text> {
+  name = books.day.households[household].name
+  reserve = books.reserves[household]
+  var lines = List<Text>()
+  if reserve.arrived > 0 {
+    lines.push(
+      "{name}: {dollars(reserve.arrived)} arrived, and {dollars(books.goes_back(household))} goes back."
+    )
+  }
+
+  match reserve.standing {
+    :idle => {}
+    :refused(call, reason) =>
+      lines.push("{name}: its bank refused {dollars(call.amount)} ({reason}).")
+    :out(call) => lines.push(
+      "{name}: {dollars(call.amount)} was called for at {clock_text(call.sent)}, and may still arrive. Don't call for it again."
+    )
+  }
+
+  lines
 }

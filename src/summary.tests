@@ -1,6 +1,6 @@
 import ./day_file { DayFile }
 import ./runner
-import ./samples { row_file, scripted }
+import ./samples { row_file, scripted, with_reserve }
 
 fn summary_of(file: DayFile) -> Summary { Summary.new(runner.run(file)) }
 
@@ -51,4 +51,26 @@ test "an office that nobody asked again after a refusal isn't named" {
     `{"buyer_signature": [{"answer": "lost"}], "figures": [{"answer": "no", "reason": "lien"}]}`
   expect summary_of(scripted(row_file("rp"), 0, refused)).postponed
     == ["0\n    Original cause: at 0, the statement of final figures was refused (lien)."]
+}
+
+test "a household's arrivals come before its last call, if that was refused or is still out" {
+  rising = `{"figures": [{"buyer_fees": 5, "lasts": "1h"}, {"from": "09:01", "buyer_fees": 7}]}`
+  file = scripted(row_file("rp"), 0, rising)
+  bank = `[{"takes": "1h"}, {"from": "10:00", SECOND}]`
+  arrived = "0: $5.00 arrived, and $5.00 goes back."
+  expect summary_of(with_reserve(file, 0, 7, bank.replace("SECOND", `"answer": "no"`))).top_ups
+    == [arrived, "0: its bank refused $2.00 (no reason given)."]
+  expect summary_of(with_reserve(file, 0, 7, bank.replace("SECOND", `"takes": "9h"`))).top_ups
+    == [arrived, "0: $2.00 was called for at 10:05, and may still arrive. Don't call for it again."]
+}
+
+test "a top-up doesn't go back while an uncertain closing may have spent it" {
+  file =
+    scripted(row_file("rp"), 0, `{"figures": [{"buyer_fees": 5}], "closing": [{"takes": "9h"}]}`)
+  expect summary_of(with_reserve(file, 0, 5)).top_ups == ["0: $5.00 arrived, and $0.00 goes back."]
+}
+
+test "calls that never reached the bank leave nothing to report" {
+  file = scripted(row_file("rp"), 0, `{"figures": [{"buyer_fees": 5}]}`)
+  expect summary_of(with_reserve(file, 0, 5, `[{"answer": "lost"}]`)).top_ups.is_empty()
 }
