@@ -154,7 +154,7 @@ pub fn Desk.step(edit self, news: [News], now: Minute) -> List<Errand> {
     }
   }
 
-  if now < @books.day.cutoff { errands.append(@call_banks(review, now)) }
+  if now < @books.day.cutoff { errands.append(@call_banks(plan, review, now)) }
   errands
 }
 
@@ -278,13 +278,12 @@ fn Desk.ask(edit self, group: Group, review: Review, now: Minute) -> List<Errand
   errands
 }
 
-fn Desk.call_banks(edit self, review: Review, now: Minute) -> List<Errand> {
+fn Desk.call_banks(edit self, plan: Plan, review: Review, now: Minute) -> List<Errand> {
   claim every errand in result { errand is not :close(_) }
 
   var errands = List<Errand>()
-  for lack in top_ups.to_call(@books, review) {
-    call = @books.call(lack.household, lack.amount, now)
-      else panic("only what can be called for is proposed")
+  for lack in top_ups.to_call(@books, plan, review) {
+    call = @books.call(lack, now) else panic("only what can be called for is proposed")
     @note(now, :calling(call))
     errands.push(:call(call, @books.day.cutoff + overtime))
   }

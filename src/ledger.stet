@@ -2,7 +2,7 @@
 // an Instruction, and it makes one only when the rules allow it, whatever the planner proposes.
 import ./day { Day, HouseholdId, Minute, Money, SaleId }
 import ./papers { Confirmation, Kind, Papers, Statement, held, kind_of }
-import ./reserves { BankAnswer, Call, Reserve }
+import ./reserves { BankAnswer, Call, Lack, Reserve }
 
 pub type Instruction {
   pub readonly sale: SaleId,
@@ -333,10 +333,10 @@ pub fn Ledger.settle(edit self, sale: SaleId, outcome: Outcome) {
 }
 
 // Returns none if the household's reserve doesn't allow the call.
-pub fn Ledger.call(edit self, household: HouseholdId, amount: Money, now: Minute) -> Call? {
+pub fn Ledger.call(edit self, lack: Lack, now: Minute) -> Call? {
   claim @stages == old @stages and @papers == old @papers and @cash == old @cash
 
-  @reserves[household].call(household, amount, now)
+  @reserves[lack.household].call(lack, now)
 }
 
 // Returns the call that the answer is to.

@@ -114,12 +114,14 @@ test "a household that buys and sells at once needs the cash for both" {
 
 const bell = 1
 
+fn bell_lacks(amount: Money) -> Lack { Lack { household: bell, amount } }
+
 // Bell has a reserve of $50 in place of its cash.
 fn short_chain() -> Ledger { confirmed(chain.replace(`"cash": 50`, `"reserve": 50`)) }
 
 test "a top-up pays for a purchase once it has arrived, and not before" {
   var books = short_chain()
-  expect books.call(bell, 50, noon)?.amount == 50
+  expect books.call(bell_lacks(50), noon)?.amount == 50
   expect books.instruct(both(), noon) fails NotReady {}
 
   _ = books.settle_call(bell, :arrived)
@@ -134,22 +136,22 @@ test "a top-up pays for a purchase once it has arrived, and not before" {
 
 test "a household has one call out at most, and none for more than is left of its reserve" {
   var books = short_chain()
-  expect books.call(bell, each(50.01, 0), noon) is none
-  expect books.call(bell, 20, noon) is not none
-  expect books.call(bell, 20, noon) is none
+  expect books.call(bell_lacks(each(50.01, 0)), noon) is none
+  expect books.call(bell_lacks(20), noon) is not none
+  expect books.call(bell_lacks(20), noon) is none
 
   _ = books.settle_call(bell, :arrived)
-  expect books.call(bell, 30.01, noon) is none
-  expect books.call(bell, 30, noon) is not none
+  expect books.call(bell_lacks(30.01), noon) is none
+  expect books.call(bell_lacks(30), noon) is not none
 }
 
 test "a lost call uses none of the reserve, and a refusal ends the calls" {
   var books = short_chain()
-  _ = books.call(bell, 50, noon)
+  _ = books.call(bell_lacks(50), noon)
   _ = books.settle_call(bell, :never_reached)
-  expect books.call(bell, 50, noon) is not none
+  expect books.call(bell_lacks(50), noon) is not none
 
   _ = books.settle_call(bell, :refused("frozen"))
-  expect books.call(bell, 0.01, noon) is none
+  expect books.call(bell_lacks(0.01), noon) is none
   expect books.cash == [100, 0, 0]
 }

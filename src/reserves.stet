@@ -2,9 +2,13 @@
 // can make a Call, and it makes one only when the rules allow it.
 import ./day { Amount, HouseholdId, Minute, Money }
 
+// What a household needs from its reserve.
+pub data Lack { household: HouseholdId, amount: Money, starts_circle: Bool = false }
+
 pub type Call {
   pub readonly household: HouseholdId,
   pub readonly amount: Money,
+  pub readonly starts_circle: Bool,
   pub readonly sent: Minute,
 }
 
@@ -29,13 +33,13 @@ pub fn Reserve.can_call(self, amount: Money) -> Bool {
 }
 
 // Returns none if the call isn't allowed.
-pub fn Reserve.call(edit self, household: HouseholdId, amount: Money, now: Minute) -> Call? {
+pub fn Reserve.call(edit self, lack: Lack, now: Minute) -> Call? {
   // It's for the whole amount, and is made just if that's covered, no other call is out, and the
   // bank hasn't refused one.
   claim (result is not none)
-    == ((old @standing) is :idle and 0 < amount.units <= @limit.units - @arrived.units)
+    == ((old @standing) is :idle and 0 < lack.amount.units <= @limit.units - @arrived.units)
   claim if result is some(call) {
-    @standing == :out(call) and call.household == household and call.amount == amount
+    @standing == :out(call) and call.household == lack.household and call.amount == lack.amount
   } else {
     @standing == old @standing
   }
@@ -43,8 +47,9 @@ pub fn Reserve.call(edit self, household: HouseholdId, amount: Money, now: Minut
   // Calling brings no money.
   claim @arrived == old @arrived and @limit == old @limit
 
+  Lack { household, amount, starts_circle } = lack
   if not @can_call(amount) { return none }
-  call = Call { household, amount, sent: now }
+  call = Call { household, amount, starts_circle, sent: now }
   @standing = :out(call)
   call
 }

@@ -1,14 +1,20 @@
 // Decides which households to call for a top-up, and for how much.
-import ./day { HouseholdId, Money }
-import ./ledger { Ledger }
+import ./ledger { Ledger, deficit }
+import ./plan { Group, Plan, cash_gap }
+import ./reserves { Lack }
 import ./troubles { Review }
 
-pub data Lack { household: HouseholdId, amount: Money }
-
 // Returns one for each household at most, in the order of households.
-pub fn to_call(books: Ledger, review: Review) -> List<Lack> {
+pub fn to_call(books: Ledger, plan: Plan, review: Review) -> List<Lack> {
   var lacks = shortfalls(books, review).filter(lack => can_call(books, lack))
-  lacks.sort_by(lack => (lack.household, -lack.amount))
+  for group in plan.groups {
+    if group.is_circle and review.outlook(group) is :held and starter(books, group) is some(lack) {
+      lacks.push(lack)
+    }
+  }
+
+  // What a buyer lacks to start a circle includes its own shortfalls.
+  lacks.sort_by(lack => (lack.household, not lack.starts_circle, -lack.amount))
   lacks.dedup_by(lack => lack.household)
   lacks
 }
@@ -29,4 +35,21 @@ fn shortfalls(books: Ledger, review: Review) -> List<Lack> {
   }
 
   found
+}
+
+// Returns none until all the circle's amounts are confirmed, and while a call to start it is out.
+fn starter(books: Ledger, circle: Group) -> Lack? {
+  var lacks = List<Lack>()
+  for purchase, _ in circle.turns {
+    household = books.day.sales[purchase].buyer
+    if books.reserves[household].standing is :out(call) and call.starts_circle { return none }
+
+    // If it owes more than its own sale brings, it can't buy with the cash that's kept back for
+    // that.
+    own = books.day.buyer(purchase).sale else panic("every buyer in a circle has a sale in it")
+    amount = cash_gap(books, purchase) + deficit(try books.statement(own))
+    lacks.push(Lack { household, amount, starts_circle: true })
+  }
+
+  lacks.filter(lack => can_call(books, lack)).min_by(lack => (lack.amount, lack.household))
 }

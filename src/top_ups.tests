@@ -93,3 +93,49 @@ test "several households call at once, and the day is the same in whatever order
     .starts_with("09:05 0 calls 1.00, 09:05 1 calls 1.00, 09:05 2 calls 1.00, 09:10 0 goes")
   expect simulate(only: [], () => runner.run(file).log) == runner.run(file).log
 }
+
+// A circle of three, in which each lacks $100 and has a reserve of $200.
+fn circle(first_bank: Str = "[]") -> DayFile {
+  file = with_reserve(row_file("ppp", is_ring: true), 0, 200, first_bank)
+  with_reserve(with_reserve(file, 1, 200), 2, 200)
+}
+
+test "the first listed household starts a circle on a tie, once all its amounts are confirmed" {
+  expect sent(scripted(circle(), 1, `{"figures": [{"takes": "30m"}]}`))
+    == "09:30 0 calls 100.00, 09:35 0 goes, 09:40 1 goes, 09:45 2 goes"
+  expect sent(with_reserve(circle(), 0, 99.99)).starts_with("09:05 1 calls 100.00, 09:10 1 goes")
+}
+
+test "nobody else is asked to start a circle while that call is out, even if the amounts change" {
+  rising = `{"figures": [{"lasts": "1h"}, {"from": "09:01", "lasts": "9h", "buyer_fees": 1}]}`
+  expect sent(scripted(circle(`[{"takes": "2h"}, {"from": "09:06", "takes": "5m"}]`), 0, rising))
+    .starts_with("09:05 0 calls 100.00, 11:05 0 calls 1.00, 11:10 0 goes")
+}
+
+test "a circle that a refusal has stopped isn't started" {
+  expect sent(scripted(circle(), 1, `{"seller_signature": [{"answer": "no"}]}`)) == ""
+}
+
+test "the call that starts a circle covers the buyer's own shortfall, and the others call for theirs" {
+  var file = circle()
+  for sale in 0..3 { file = scripted(file, sale, dollar_fee) }
+  expect sent(file)
+    .starts_with("09:05 0 calls 101.00, 09:05 1 calls 1.00, 09:05 2 calls 1.00, 09:10 0 goes")
+}
+
+test "a buyer that has another call out isn't the one to start a circle" {
+  file = scripted(
+    scripted(circle(`[{"takes": "1h"}]`), 1, `{"figures": [{"buyer_fees": 2, "takes": "30m"}]}`),
+    0,
+    dollar_fee,
+  )
+  expect sent(with_reserve(file, 2, 0))
+    .starts_with("09:05 0 calls 1.00, 09:30 1 calls 102.00, 10:05 1 goes")
+}
+
+test "cash that's kept back for a buyer's sale is part of what it lacks to start a circle" {
+  file =
+    with_reserve(with_reserve(scripted(circle(), 2, `{"figures": [{"payoff": 102}]}`), 1, 0), 2, 0)
+  expect sent(file).starts_with("09:05 0 calls 102.00, 09:10 0 goes")
+  expect sent(with_reserve(file, 0, 101)) == "09:05 0 calls 2.00"
+}
