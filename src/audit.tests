@@ -2,7 +2,8 @@
 // against what reached the offices and what their scripts say. Then it keeps its own books from the
 // log, and shares no arithmetic with the program.
 import random
-import ./day { Amount, Day, Household, Minute, Sale, SaleId }
+import ./calls { audit_banks, expect_calls }
+import ./day { Amount, Day, Household, HouseholdId, Minute, Sale, SaleId }
 import ./day_file { DayFile }
 import ./desk { Desk, Entry, Event }
 import ./file_values { ClockTime, Length }
@@ -90,7 +91,7 @@ fn fickle_script(edit rng: random.Rng, closings_go_well: Bool) -> Script {
   }
 }
 
-fn fickle_day(edit rng: random.Rng, closings_go_well: Bool) -> DayFile {
+pub fn fickle_day(edit rng: random.Rng, closings_go_well: Bool) -> DayFile {
   day = random_day(edit rng)
   DayFile {
     scripts: List.filled_by(day.sales.size, _ => fickle_script(edit rng, closings_go_well)),
@@ -98,14 +99,16 @@ fn fickle_day(edit rng: random.Rng, closings_go_well: Bool) -> DayFile {
   }
 }
 
-type Status = open | in_doubt | closed | rejected
+pub type Status = open | in_doubt | closed | rejected
 
-data Auditor {
+pub data Auditor {
   day: Day,
   cents: List<Int>,  // what each household has, after every payment that may have been made
   statuses: List<Status>,
   held: Map<(Int, Kind), Confirmation> = Map(),
   paid: Map<Int, (Int, Int)> = Map(),  // each instruction's cash from the buyer, and its proceeds
+  refused: Set<Int> = Set(),
+  uncertain: Set<Int> = Set(),
 }
 
 // The cash that the buyer has to bring, and the seller's proceeds, if everything is confirmed.
@@ -258,6 +261,7 @@ fn audit_closings(run: Watched) {
 pub fn audit(run: Watched) {
   audit_answers(run)
   audit_closings(run)
+  audit_banks(run)
   for sale in 0..run.file.day.sales.size { audit_requests(run, sale) }
 
   desk = run.desk
@@ -268,6 +272,7 @@ pub fn audit(run: Watched) {
     statuses: List.filled(day.sales.size, Status.open),
   }
 
+  var starting = Map<HouseholdId, Minute>()
   for minute in desk.log.chunks_by(entry => entry.at) {
     now = minute[0].at
     for entry in minute { auditor.hear(entry.event) }
@@ -293,7 +298,11 @@ pub fn audit(run: Watched) {
       auditor.paid[sale] = (cash, proceeds)
       auditor.statuses[sale] = :in_doubt
     }
+
+    expect_calls(run, auditor, edit starting, now)
   }
+
+  expect desk.books.cash.map(balance => balance.units) == auditor.cents
 
   summary = Summary.new(desk)
   expect summary.completed.size == auditor.statuses.count(status => status is :closed)
@@ -303,8 +312,15 @@ pub fn audit(run: Watched) {
 
 fn Auditor.hear(edit self, event: Event) {
   if event is :heard(sale, kind, :confirmed(confirmation)) { @held[(sale, kind)] = confirmation }
-  if event is :heard(sale, kind, :refused(_)) { @held.swap_remove((sale, kind)) }
+  if event is :heard(sale, kind, :refused(_)) {
+    @held.swap_remove((sale, kind))
+    @refused.add(sale)
+  }
+
+  if event is :bank_answered(call, :arrived) { @cents[call.household] += call.amount.units }
+  if event is :uncertain(sale) { @uncertain.add(sale) }
   :settled(sale, outcome) = event else return
+  @uncertain.swap_remove(sale)
   (cash, proceeds) = @paid.swap_remove(sale) else panic("the sale wasn't instructed")
   if outcome is :closed {
     @cents[@day.sales[sale].seller] += max(proceeds, 0)

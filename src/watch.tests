@@ -1,11 +1,12 @@
 // Runs a day with a watcher between the desk and the offices, so that a test needn't take the log's
 // word for what was sent. The scripts are read here without the simulation's help.
-import ./day { Minute, SaleId }
+import ./day { HouseholdId, Minute, SaleId }
 import ./day_file { DayFile }
 import ./desk { Desk }
 import ./ledger { Instruction, Outcome }
 import ./offices { Offices, Reply }
 import ./papers { Confirmation, Figures, Kind, Terms }
+import ./reserves { BankAnswer, Call }
 import ./runner
 import ./script { Change }
 import ./simulation { Mail, Mailbag, Simulation }
@@ -15,11 +16,12 @@ import ./timeline { DayClock, Timeline }
 pub data Sent {
   requests: Map<(SaleId, Kind), List<Minute>> = Map(),
   instructions: List<(Minute, Instruction)> = [],
+  calls: List<(Minute, Call)> = [],
 }
 
 pub data Watched { file: DayFile, desk: Desk, sent: Sent }
 
-shared port Outbox = Sent { add_request, add_instruction, all }
+shared port Outbox = Sent { add_request, add_instruction, add_call, all }
 
 fn Sent.add_request(edit self, sale: SaleId, kind: Kind, at: Minute) {
   @requests.get_or_insert((sale, kind), []).push(at)
@@ -29,12 +31,14 @@ fn Sent.add_instruction(edit self, instruction: Instruction, at: Minute) {
   @instructions.push((at, instruction))
 }
 
+fn Sent.add_call(edit self, call: Call, at: Minute) { @calls.push((at, call)) }
+
 fn Sent.all(self) -> Sent { self }
 
 type Watcher {}
 
 Watcher is Offices {
-  forward late_replies, inquire, call_bank
+  forward late_replies, inquire
 
   fn confirm(self, sale: SaleId, kind: Kind, deadline: Minute) -> Offices.confirm {
     Outbox.add_request(sale, kind, Timeline.now())
@@ -44,6 +48,11 @@ Watcher is Offices {
   fn close(self, instruction: Instruction) -> Offices.close {
     Outbox.add_instruction(instruction, Timeline.now())
     Offices.close(instruction)
+  }
+
+  fn call_bank(self, call: Call, deadline: Minute) -> Offices.call_bank {
+    Outbox.add_call(call, Timeline.now())
+    Offices.call_bank(call, deadline)
   }
 }
 
@@ -119,4 +128,20 @@ pub fn scripted_outcome(file: DayFile, sale: SaleId, sent: Minute) -> (Outcome, 
   }
 
   (outcome, answered_at(changes, sent))
+}
+
+// What a household's bank says to a call that's made then, and the minute that it says so.
+pub fn scripted_bank_answer(
+  file: DayFile,
+  household: HouseholdId,
+  sent: Minute,
+) -> (BankAnswer, Minute) {
+  changes = file.banks.get(household) else []
+  answer: BankAnswer = match latest(changes, sent, change => change.answer) else :yes {
+    :yes => :arrived
+    :no => :refused(reason_at(changes, sent))
+    :lost | :not_yet => :never_reached
+  }
+
+  (answer, answered_at(changes, sent))
 }
