@@ -2,6 +2,7 @@
 import random
 import server/scenarios { CommandResult, run_command }
 import ./audit { audit }
+import ./calls { day_with_reserves }
 import ./reports { audit_report, audit_shortfalls, to_json }
 import ./varied { fickle_day, steady_day }
 import ./watch { watch }
@@ -79,6 +80,18 @@ test "a generated day's report has the right amounts, endings and exit code" (se
     with scenarios {
   var rng = random.new(seed)
   runs = List.filled_by(5, _ => watch(fickle_day(edit rng, closings_go_well: false)))
+  with_tool(
+    () => for run in runs {
+      audit(run)
+      result = run_command("-", input: to_json(run.file))
+      audit_report(run, result.stdout, result.exit_code)
+    }
+  )
+}
+
+test "a generated day's report accounts for every top-up" (seed: u64) with scenarios {
+  var rng = random.new(seed)
+  runs = List.filled_by(5, _ => watch(day_with_reserves(edit rng, closings_go_well: false)))
   with_tool(
     () => for run in runs {
       audit(run)

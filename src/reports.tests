@@ -1,10 +1,12 @@
 // Says what a generated day's report has to print, with its own arithmetic and formatting. The
 // tests that run the command are in main.tests.
 import json
-import ./day { Day, Minute, SaleId }
+import ./day { Day, HouseholdId, Minute, SaleId }
 import ./day_file { DayFile }
+import ./desk { Entry }
 import ./papers { Kind }
-import ./watch { Watched, scripted_outcome, scripted_reply }
+import ./reserves { Call }
+import ./watch { Watched, scripted_bank_answer, scripted_outcome, scripted_reply }
 
 fn clock(minute: Minute) -> Text { "{(minute / 60).zero_pad(2)}:{(minute % 60).zero_pad(2)}" }
 
@@ -12,8 +14,10 @@ fn money(cents: Int) -> Text { "${(cents / 100).with_commas()}.{(cents % 100).ze
 
 pub fn to_json(file: DayFile) -> Text {
   day = file.day
-  households = day.households.map(household => {
+  households = List.filled_by(day.households.size, id => {
+    household = day.households[id]
     "\{\"name\": \"{household.name}\", \"cash\": {household.cash}, "
+      + "\"reserve\": {household.reserve}, \"bank\": {json.encode(file.banks.get(id) else [])}, "
       + "\"agrees_to_gap\": {household.agrees_to_gap}}"
   })
 
@@ -68,11 +72,49 @@ fn lines_with_amounts(run: Watched) -> List<Text> {
             + if loan > 0 { " and a loan of {money(loan)}" } else { "" },
         )
       }
+      :calling(call) | :bank_answered(call, _) => return call_line(day, entry, call)
       else => return none
     }
 
     "{clock(entry.at)} {day.sales[sale].home}: {words}"
   })
+}
+
+fn call_line(day: Day, entry: Entry, call: Call) -> Text {
+  amount = money(call.amount.units)
+  "{clock(entry.at)} {day.households[call.household].name}: " + match entry.event {
+    :bank_answered(_, :arrived) => "the top-up of {amount} ARRIVED"
+    :bank_answered(_, :refused(reason)) => "the top-up of {amount} was refused ({reason})"
+    :bank_answered(_, :never_reached) => "the call for {amount} never reached the bank"
+    else => "calling for a top-up of {amount}"
+  }
+}
+
+// By the script of the bank that the household's calls reached. The auditor checks the balance.
+fn top_up_lines(run: Watched, id: HouseholdId) -> List<Text> {
+  name = run.file.day.households[id].name
+  var arrived = 0, lines = List<Text>()
+  for (sent, call) in run.sent.calls {
+    if call.household != id { continue }
+    amount = money(call.amount.units)
+    (answer, at) = scripted_bank_answer(run.file, id, sent)
+    if at > run.file.day.cutoff + 60 {
+      lines.push(
+        "{name}: {amount} was called for at {clock(sent)}, and may still arrive. Don't call for it again."
+      )
+    } else if answer is :refused(reason) {
+      lines.push("{name}: its bank refused {amount} ({reason}).")
+    } else if answer is :arrived {
+      arrived += call.amount.units
+    }
+  }
+
+  back = min(arrived, run.desk.books.cash[id].units)
+  if arrived > 0 {
+    lines.insert(0, "{name}: {money(arrived)} arrived, and {money(back)} goes back.")
+  }
+
+  lines
 }
 
 type Ending = completed(proceeds: Int) | postponed | unresolved(sent: Minute)
@@ -127,6 +169,8 @@ pub fn audit_report(run: Watched, report: Str, exit_code: Int) {
     == List
       .filled_by(day.sales.size, sale => sale)
       .filter_map(sale => between_homes(day, endings, sale))
+  expect section(report, "Top-ups")
+    == List.filled_by(day.households.size, id => id).flat_map(id => top_up_lines(run, id))
   expect report.ends_with(
     "{completed.size} completed, {postponed.size} postponed, {unresolved.size} unresolved\n"
   )
