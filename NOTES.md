@@ -1,6 +1,10 @@
 # Notes
 
 ## Open questions
+- **Should a top-up reorder a group that has started?** The ticket makes it cash at once, and a
+  household with the cash buys first. But the sale below then closes late, so its confirmations can
+  lapse after its buyer has sold, against the point of rule 2. Where that could happen, the group
+  keeps its order.
 - **Should a circle wait for an ordinary call that would start it anyway?** A buyer whose own sale
   brings in nothing is short of all that it lacks, so its top-up starts the circle too. The buyer
   that lacks least is still asked, as the ticket says, and its money may only go back.
@@ -116,6 +120,9 @@
 - A top-up is cash from the minute that it arrives. Until then the household is short, and renewals
   go on. Banks are heard through an hour after the cutoff, and a postponement's "Also" lines leave
   out a shortfall that has been made up by then.
+- A top-up that arrives halfway up a group can let a purchase go early, and the sales below then
+  wait for it. But if a confirmation that the group still needs expires before the group should
+  finish, it keeps its order for as long as nothing holds it.
 - Within a minute, the log has the offices' news, then the banks' answers, then what the desk sends,
   with calls last. Answers and calls go in the order of households.
 - What goes back is all that arrived, or the household's balance at the end if that's less.

@@ -5,7 +5,8 @@ import ./audit as auditing { Auditor, audit, expect_nobody_stranded, pick_length
 import ./day { Amount, Day, HouseholdId, Minute, SaleId }
 import ./day_file { DayFile }
 import ./desk { Entry, Event }
-import ./file_values { ClockTime }
+import ./file_values { ClockTime, Length }
+import ./samples { row_file, with_reserve }
 import ./script { Answer, Change }
 import ./varied { pick }
 import ./watch { Watched, scripted_bank_answer, watch }
@@ -235,6 +236,43 @@ test "whatever the banks do, closings that go well strand nobody" (seed: u64) {
   var rng = random.new(seed)
   for _ in 0..days_per_seed {
     run = watch(day_with_reserves(edit rng, closings_go_well: true))
+    audit(run)
+    expect_nobody_stranded(run.desk)
+  }
+}
+
+// A row or a ring whose first figures leave households a dollar short. The renewed ones don't, so
+// it starts at 09:12 with top-ups on their way. Any further renewal is refused.
+fn day_of_needless_top_ups(edit rng: random.Rng) -> DayFile {
+  var file = row_file("r".repeat(3 + rng.below(4)), is_ring: rng.below(2) == 0)
+  for id, edit script in file.scripts {
+    script.closing = [Change { takes: pick_length(edit rng, [1, 10, 15, 15]) }]
+    script.figures = [
+      Change {
+        buyer_fees: if id == 0 or rng.below(6) == 0 { 0 } else { 1 },
+        payoff: 100,
+        lasts: Length { minutes: 1 },
+      },
+      Change {
+        from: ClockTime { minute: 541 },
+        payoff: 0,
+        lasts: Length { minutes: 15 * (id + 1 + rng.below(4)) },
+      },
+      Change { from: ClockTime { minute: 550 }, answer: :no },
+    ]
+  }
+
+  for id in 0..file.day.households.size {
+    file = with_reserve(file, id, 1, "[\{\"takes\": \"{8 + rng.below(60)}m\"}]")
+  }
+
+  file
+}
+
+test "a top-up that arrives halfway up a group strands nobody" (seed: u64) {
+  var rng = random.new(seed)
+  for _ in 0..days_per_seed {
+    run = watch(day_of_needless_top_ups(edit rng))
     audit(run)
     expect_nobody_stranded(run.desk)
   }

@@ -45,7 +45,8 @@ pub type Desk {
   pub readonly log: List<Entry> = [],
   pub readonly tracer: Tracer,
   requests: Requests,
-  started: Set<SaleId> = Set(),             // sales whose group has had its first instruction
+  started: Set<SaleId> = Set(),  // sales whose group has had its first instruction
+  queued: Set<SaleId> = Set(),  // purchases that a top-up mustn't move ahead in their group
   inquiries: Map<SaleId, Minute?> = Map(),  // when next to ask about each uncertain closing
 }
 
@@ -136,8 +137,7 @@ pub fn Desk.step(edit self, news: [News], now: Minute) -> List<Errand> {
     }
   }
 
-  plan = Plan.new(@books, now)
-  review = Review.new(@books, @requests, plan, now)
+  (plan, review) = @survey(now)
   @tracer.update(@books, @requests, plan, review, now)
 
   spec heard = @books.stages
@@ -212,6 +212,16 @@ fn Desk.record_bank_answer(edit self, household: HouseholdId, answer: BankAnswer
   @note(now, :bank_answered(call, known))
 }
 
+// A purchase keeps its turn only for as long as nothing holds its group.
+fn Desk.survey(edit self, now: Minute) -> (Plan, Review) {
+  loop {
+    plan = Plan.new(@books, now, @queued)
+    review = Review.new(@books, @requests, plan, now)
+    if @queued.all(sale => review.outlooks[sale] is :on_track) { return (plan, review) }
+    @queued.retain(sale => review.outlooks[sale] is :on_track)
+  }
+}
+
 // An instruction that may have taken effect is never repeated. The desk only asks what became of
 // it.
 fn Desk.inquire(edit self, now: Minute) -> List<Errand> {
@@ -245,6 +255,7 @@ fn Desk.instruct(edit self, group: Group, now: Minute) -> List<Errand> {
   // A late refusal or new figures, halfway up the group, would strand a household that has sold.
   members = group.turns.keys()
   for sale in members { @requests.drop_overdue(sale) }
+  @queued.extend(top_ups.to_queue(@books, group))
 
   if not members.all(sale => @started.has(sale)) {
     @started.extend(members)

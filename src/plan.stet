@@ -34,11 +34,11 @@ pub fn cash_gap(books: Ledger, sale: SaleId) -> Money {
   books.papers[sale].estimate(deal).from_cash - books.cash[deal.buyer]
 }
 
-fn links_of(books: Ledger, sale: SaleId) -> List<Link> {
+fn links_of(books: Ledger, sale: SaleId, keeps_its_turn: Bool = false) -> List<Link> {
   var links = List<Link>()
   if books.stages[sale] is not :open { return links }
 
-  if books.day.buyer(sale).sale is some(own) and cash_gap(books, sale) > 0 {
+  if books.day.buyer(sale).sale is some(own) and (keeps_its_turn or cash_gap(books, sale) > 0) {
     links.push(Link { need: :proceeds, sale: own })
   }
 
@@ -58,8 +58,9 @@ pub fn dependents(books: Ledger, sale: SaleId) -> List<SaleId> {
     .filter(other => links_of(books, other).any(link => link.sale == sale))
 }
 
-pub fn Plan.new(books: Ledger, now: Minute) -> Plan {
-  links = List.filled_by(books.stages.size, sale => links_of(books, sale))
+// The purchases that are `queued` wait for their proceeds even if they no longer need them.
+pub fn Plan.new(books: Ledger, now: Minute, queued: Set<SaleId> = Set()) -> Plan {
+  links = List.filled_by(books.stages.size, sale => links_of(books, sale, queued.has(sale)))
   components = Graph
     .of(links, (edges, own) => {
       for link in own { edges.add(link.sale) }

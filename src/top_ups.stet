@@ -1,4 +1,5 @@
-// Decides which households to call for a top-up, and for how much.
+// Decides which households to call for a top-up, and for how much, and what one may not disturb.
+import ./day { SaleId }
 import ./ledger { Ledger, deficit }
 import ./plan { Group, Plan, cash_gap }
 import ./reserves { Lack }
@@ -52,4 +53,14 @@ fn starter(books: Ledger, circle: Group) -> Lack? {
   }
 
   lacks.filter(lack => can_call(books, lack)).min_by(lack => (lack.amount, lack.household))
+}
+
+// A top-up that arrives halfway up a group can free a purchase to go early, and the sales below it
+// then wait until as late as the group's finish. If their confirmations lapsed meanwhile, that
+// could strand a household that has sold. Returns the purchases that have to keep their turns.
+pub fn to_queue(books: Ledger, group: Group) -> List<SaleId> {
+  later = group.turns.keys().filter(sale => group.turns[sale] > 0)
+  can_wait = later.all(sale => books.papers[sale].last_until(books.day.sales[sale], group.finish()))
+  if can_wait { return [] }
+  later.filter(sale => books.reserves[books.day.sales[sale].buyer].standing is :out(_))
 }

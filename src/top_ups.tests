@@ -139,3 +139,29 @@ test "cash that's kept back for a buyer's sale is part of what it lacks to start
   expect sent(file).starts_with("09:05 0 calls 102.00, 09:10 0 goes")
   expect sent(with_reserve(file, 0, 101)) == "09:05 0 calls 2.00"
 }
+
+// Household 2 calls for a dollar, and then renewed figures for sale 1 make that needless. The
+// group starts at 09:12, and the dollar arrives at 09:26. A second renewal would be refused.
+fn overtaking(lasts: Str) -> DayFile {
+  figures =
+    `{"figures": [{"payoff": 100, "lasts": "1m"}, {"from": "09:01", "payoff": 0, "lasts": "LASTS"},`
+      + `{"from": "09:10", "answer": "no"}]}`
+  slow = `{"closing": [{"takes": "15m"}]}`
+  first = scripted(scripted(row_file("rprp"), 0, slow), 1, figures.replace("LASTS", lasts))
+  file =
+    scripted(first, 2, slow.replace(`{"closing"`, `{"figures": [{"buyer_fees": 1}], "closing"`))
+  with_reserve(file, 2, 1, `[{"takes": "21m"}]`)
+}
+
+test "a top-up lets a purchase overtake the sales below it only if their confirmations can wait" {
+  expect sent(overtaking("45m")) == "09:05 2 calls 1.00, 09:12 0 goes, 09:26 2 goes, 09:41 1 goes"
+  expect sent(overtaking("30m")) == "09:05 2 calls 1.00, 09:12 0 goes, 09:27 1 goes, 09:32 2 goes"
+}
+
+test "a purchase that kept its turn goes ahead once a closing below it goes wrong" {
+  file = overtaking("30m")
+  expect sent(scripted(file, 0, `{"closing": [{"takes": "9h"}]}`))
+    .ends_with("09:12 0 goes, 09:27 2 goes")
+  expect sent(scripted(file, 0, `{"closing": [{"takes": "15m", "answer": "no"}]}`))
+    .ends_with("09:12 0 goes, 09:27 2 goes")
+}
