@@ -8,7 +8,7 @@ import ./papers { Kind }
 import ./plan { Group, Plan }
 import ./renewals
 import ./requests { Requests, retry_pause }
-import ./reserves { BankAnswer, Call }
+import ./reserves { BankAnswer, Call, Reserve }
 import ./rounds
 import ./top_ups
 import ./troubles { Review, Trouble }
@@ -92,6 +92,23 @@ spec fn are_booked(errands: [Errand], stages: [Stage]) -> Bool {
   }
 }
 
+// How many of the errands call this household's bank.
+spec fn calls(errands: [Errand], household: Int) -> Int {
+  errands.count(errand => errand is :call(call, _) and call.household == household)
+}
+
+// Whether each call is the one that the books hold against its household's reserve.
+spec fn are_reserved(errands: [Errand], reserves: [Reserve]) -> Bool {
+  every errand in errands {
+    if errand is :call(call, _) { reserves.get(call.household)?.standing == :out(call) }
+  }
+}
+
+// Whether the news leaves the household free to call again.
+spec fn frees(news: [News], household: HouseholdId) -> Bool {
+  news.has(:bank(household, :arrived)) or news.has(:bank(household, :never_reached))
+}
+
 pub fn Desk.step(edit self, news: [News], now: Minute) -> List<Errand> {
   // A sale gets one instruction at most, and only if no earlier one may have taken effect.
   claim every sale in 0..@books.stages.size {
@@ -120,6 +137,28 @@ pub fn Desk.step(edit self, news: [News], now: Minute) -> List<Errand> {
     if @books.stages[sale] is :rejected(reason) {
       (old @books).stages[sale] is :rejected(_) or news.has(:outcome(sale, :rejected(reason)))
     }
+  }
+
+  // A bank gets one call at most, before the cutoff, and only if no earlier one may still bring
+  // money.
+  claim every id in 0..@books.reserves.size {
+    calls(result, id) == 0
+      or (calls(result, id) == 1
+        and now < @books.day.cutoff
+        and ((old @books).reserves[id].standing is :idle or frees(news, id)))
+  }
+
+  claim are_reserved(result, @books.reserves)
+
+  // A call is over, or its money has arrived, only on the bank's word.
+  claim every id, reserve in @books.reserves {
+    if reserve.standing is :idle {
+      (old @books).reserves[id].standing is :idle or frees(news, id)
+    }
+  }
+
+  claim every id, reserve in @books.reserves {
+    reserve.arrived == (old @books).reserves[id].arrived or news.has(:bank(id, :arrived))
   }
 
   // Sorting keeps the log the same, whichever of a minute's tasks finished first.
@@ -225,7 +264,7 @@ fn Desk.survey(edit self, now: Minute) -> (Plan, Review) {
 // An instruction that may have taken effect is never repeated. The desk only asks what became of
 // it.
 fn Desk.inquire(edit self, now: Minute) -> List<Errand> {
-  claim every errand in result { errand is not :close(_) }
+  claim every errand in result { errand is not :close(_) | :call(_, _) }
 
   if now > @books.day.cutoff + overtime { return [] }
   due = @inquiries.filter_map((sale, next) => if next is some(at) and at <= now {
@@ -247,6 +286,7 @@ fn Desk.inquire(edit self, now: Minute) -> List<Errand> {
 fn Desk.instruct(edit self, group: Group, now: Minute) -> List<Errand> {
   claim are_sent_once(result, (old @books).stages, @books.stages)
   claim are_booked(result, @books.stages)
+  claim every errand in result { errand is :close(_) }
 
   instructions = @books.instruct(group.turns, now) catch _ {
     panic("the ledger accepts every group in which the review found no trouble")
@@ -267,7 +307,7 @@ fn Desk.instruct(edit self, group: Group, now: Minute) -> List<Errand> {
 }
 
 fn Desk.ask(edit self, group: Group, review: Review, now: Minute) -> List<Errand> {
-  claim every errand in result { errand is not :close(_) }
+  claim every errand in result { errand is not :close(_) | :call(_, _) }
 
   if renewals.can_wait_them_out(@books, @requests, review, group) { return [] }
 
@@ -291,6 +331,17 @@ fn Desk.ask(edit self, group: Group, review: Review, now: Minute) -> List<Errand
 
 fn Desk.call_banks(edit self, plan: Plan, review: Review, now: Minute) -> List<Errand> {
   claim every errand in result { errand is not :close(_) }
+  claim are_reserved(result, @books.reserves)
+  claim every id, reserve in @books.reserves {
+    reserve.arrived == (old @books).reserves[id].arrived
+      and if calls(result, id) == 0 {
+        reserve.standing == (old @books).reserves[id].standing
+      } else {
+        calls(result, id) == 1
+          and (old @books).reserves[id].standing is :idle
+          and reserve.standing is :out(_)
+      }
+  }
 
   var errands = List<Errand>()
   for lack in top_ups.to_call(@books, plan, review) {

@@ -335,6 +335,16 @@ pub fn Ledger.settle(edit self, sale: SaleId, outcome: Outcome) {
 // Returns none if the household's reserve doesn't allow the call.
 pub fn Ledger.call(edit self, lack: Lack, now: Minute) -> Call? {
   claim @stages == old @stages and @papers == old @papers and @cash == old @cash
+  claim every id, reserve in @reserves {
+    reserve.arrived == (old @reserves)[id].arrived
+      and if id == lack.household and result is some(call) {
+        call.household == id
+          and reserve.standing == :out(call)
+          and (old @reserves)[id].standing is :idle
+      } else {
+        reserve.standing == (old @reserves)[id].standing
+      }
+  }
 
   @reserves[lack.household].call(lack, now)
 }

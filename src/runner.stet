@@ -33,6 +33,7 @@ pub fn run(file: DayFile) -> Desk {
 // Returns the desk as it stands at the end of the day.
 pub fn run_day(day: Day) -> Desk {
   claim never uses Offices.close except [carry_out]
+  claim never uses Offices.call_bank except [carry_out]
 
   var desk = Desk.new(day)
   with Inbox = Tray {} {
@@ -80,6 +81,15 @@ fn carry_out(errand: Errand) -> News {
       or (any Offices.inquire(given) returned answer {
         given.sale == sale and answer == :ok(outcome)
       })
+  }
+
+  // The same goes for a call to a bank, and its answer.
+  claim before Offices.call_bank(call, deadline) { errand == :call(call, deadline) }
+  claim Offices.call_bank.calls.size == if errand is :call(_, _) { 1 } else { 0 }
+  claim if result is :bank(household, some(word)) {
+    any Offices.call_bank(call, _) returned answer {
+      call.household == household and answer == :ok(word)
+    }
   }
 
   match errand {
