@@ -4,13 +4,13 @@ import random
 import ./audit { pick_amount, pick_length, random_day }
 import ./day { Day, Minute, SaleId }
 import ./day_file { DayFile }
-import ./desk { Desk }
+import ./desk { Desk, Entry }
 import ./file_values { ClockTime, Length }
 import ./ledger { Ledger }
 import ./papers { needed_by }
 import ./plan { Plan }
 import ./runner
-import ./samples { row_file }
+import ./samples { row_file, with_reserve }
 import ./script { Answer, Change, Script }
 import ./summary { Summary }
 import ./varied { pick }
@@ -65,8 +65,26 @@ fn good_day(edit rng: random.Rng) -> (DayFile, Desk) {
   }
 }
 
+// The same, but it takes a top-up, and every bank sends one in five minutes.
+fn good_day_with_top_ups(edit rng: random.Rng) -> (DayFile, Desk) {
+  loop {
+    day = random_day(edit rng)
+    var file = DayFile { scripts: List.filled_by(day.sales.size, _ => wary_script(edit rng)), day }
+    for id in 0..day.households.size {
+      file = with_reserve(file, id, pick_amount(edit rng, [0, 1, 50, 100]))
+    }
+
+    desk = runner.run(file)
+    if desk.books.stages.all(stage => stage is :closed(_))
+        and desk.log.any(entry => entry.event is :calling(_))
+        and not desk.log.any(entry => entry.event is :renewing(_, _, _)) {
+      return (file, desk)
+    }
+  }
+}
+
 // Whether every request got a yes, with the amounts of the first. If not, the day had bad news
-// already, which it only outran, and NOTES.md has an open question about that.
+// already, which it only outran, and rule 10 in NOTES.md has an exception for that.
 fn has_only_good_news(run: Watched) -> Bool {
   run.sent.requests.all(((sale, kind), times) => {
     terms = times.map(sent => {
@@ -171,6 +189,25 @@ test "if a late confirmation is the only delay, every postponement is blamed on 
   var rng = random.new(seed)
   (good, _) = good_day(edit rng)
   try_late_confirmations(edit rng, good, (_, _) => false)
+}
+
+test "an uncertain closing gets the blame on a day that needed top-ups" (seed: u64) {
+  var rng = random.new(seed)
+  (good, on_time) = good_day_with_top_ups(edit rng)
+  try_uncertain_closings(edit rng, good, on_time, List.filled_by(good.day.sales.size, sale => sale))
+}
+
+fn calls_made(desk: Desk) -> List<Entry> { desk.log.filter(entry => entry.event is :calling(_)) }
+
+test "a late confirmation gets the blame on a day that needed top-ups" (seed: u64) {
+  var rng = random.new(seed)
+  (good, on_time) = good_day_with_top_ups(edit rng)
+
+  // If the delay puts off a call, the shortfall or the circle can take its place, as rule 10 says.
+  try_late_confirmations(edit rng, good, (desk, _) => {
+    made = calls_made(desk)
+    calls_made(on_time).any(call => not made.has(call))
+  })
 }
 
 test "an uncertain closing gets the blame on a day that needed renewals anyway" (seed: u64) {
