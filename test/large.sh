@@ -36,3 +36,26 @@ sed 's/"lasts": "3h"/"takes": "3h"/g; s/^{/{"patience": "10m", /' day.json > slo
 "$PROGRAM" slow.json > out || [ $? = 1 ]
 [ "$(tail -n 1 out)" = "5000 completed, 5000 postponed, 0 unresolved" ]
 [ "$(grep -c "got the statement of final figures" out)" = 10000 ]
+
+# The first day, with every buyer a cent short and its bank slow, so 10,000 calls are out at once.
+sed 's/"lasts": "3h"/&, "buyer_fees": 0.01/g; s/"cash"/"reserve": 1, "bank": [{"takes": "2h"}], &/g' \
+  day.json > short.json
+"$PROGRAM" short.json > out || [ $? = 1 ]
+[ "$(tail -n 1 out)" = "5000 completed, 5000 postponed, 0 unresolved" ]
+[ "$(grep -c 'calling for a top-up' out)" = 10000 ]
+[ "$(grep -c '$0.01 arrived, and $0.01 goes back' out)" = 5000 ]
+
+# One circle of 10,000, whose banks refuse in turn, each after a minute, until the cutoff.
+awk 'BEGIN {
+  printf "{\"households\": ["
+  for (i = 0; i < 10000; i++)
+    printf "%s{\"name\": \"%d\", \"reserve\": 100, \"bank\": [{\"answer\": \"no\", \"takes\": \"1m\"}]}", (i ? "," : ""), i
+
+  printf "], \"sales\": ["
+  for (i = 0; i < 10000; i++)
+    printf "%s{\"home\": \"%d\", \"price\": 100, \"buyer\": \"%d\", \"seller\": \"%d\"}", (i ? "," : ""), i, i, (i + 1) % 10000
+
+  print "]}"
+}' > circle.json
+"$PROGRAM" circle.json > out || [ $? = 1 ]
+[ "$(grep -c 'its bank refused' out)" = 415 ]
