@@ -1,8 +1,9 @@
 # close-chain
 
 Brings a day of linked home sales to completion. It asks simulated offices for signatures, lender
-approvals and final figures, all at once, and renews those that would expire too early. It closes
-each part of the chain that can go ahead, and traces each postponement to its original cause.
+approvals and final figures, all at once, and renews those that would expire too early. It calls
+for a top-up from a household that's short, closes each part of the chain that can go ahead, and
+traces each postponement to its original cause.
 
     stet build -o tmp/close-chain
     tmp/close-chain examples/friday.json
@@ -37,7 +38,8 @@ the two close together, once Cruz has signed.
   the time allowed for each closing before it's uncertain, and `patience` (`"1h"`), which is how
   long to wait for a confirmation before asking again. A later answer still counts.
 - **A household** has a `name`, and may have cleared `cash` and `"agrees_to_gap": true`. It sells at
-  most one home and buys at most one.
+  most one home and buys at most one. It may also have a `reserve` (0), which is the most that it
+  will send during the day, and a `bank`, which is scripted like a closing office.
 - **A sale** has a `home`, a `buyer`, a `seller` and a `price`, and may have the `loan` that was
   applied for. Amounts are dollars with up to two decimals, and at most a trillion.
 - **A sale's `offices`** may script its `buyer_signature`, `seller_signature`, `approval`, `figures`
@@ -47,7 +49,7 @@ the two close together, once Cruz has signed.
 | Field | Default | Meaning |
 |-|-|-|
 | `from` | `"00:00"` | When the change begins |
-| `answer` | `"yes"` | Or `"no"`, `"not_yet"` (not for a closing), or `"lost"` if the request never arrives |
+| `answer` | `"yes"` | Or `"no"`, `"not_yet"` (not for a closing or a bank), or `"lost"` if the request never arrives |
 | `reason` | | What the office says with a no |
 | `takes` | `"5m"` | How long the answer takes. For a closing, how long until its status can be learned |
 | `lasts` | `"24h"` | How long a confirmation is good for |
@@ -59,7 +61,13 @@ A purchase depends on the buyer's own sale if it needs the proceeds. A sale depe
 own purchase unless the seller has agreed to a gap. Sales that depend on each other are a group. A
 group starts only when all of it is funded, confirmed through each sale's turn and able to finish by
 the cutoff. Then each sale is instructed once the one that funds it has closed, and the rest of the
-group is checked again each time. [NOTES.md](NOTES.md) has the rules and the open questions.
+group is checked again each time.
+
+When confirmed amounts show that a household is short, the desk calls its bank for exactly that, if
+what's left of its reserve covers it. A reserve stands in for proceeds only to start a circle. The
+money counts once it has arrived. The report's `Top-ups` section says what arrived, what goes back,
+what was refused and what may still arrive. [NOTES.md](NOTES.md) has the rules and the open
+questions.
 
 ## What's proved
 Only the ledger (src/ledger.stet) can make an instruction, and these are proved of it:
@@ -67,13 +75,17 @@ Only the ledger (src/ledger.stet) can make an instruction, and these are proved 
   was approved and is used first, and the cash is in hand.
 - A confirmation replaces just its own sale's of that kind, and a withdrawal removes just that one.
 - A household's balance is its opening cash, less every payment that may have been made, plus the
-  proceeds of a sale that's recorded as closed. An uncertain closing adds nothing.
+  top-ups that have arrived and the proceeds of a sale that's recorded as closed. An uncertain
+  closing adds nothing, and nor does a call that's still out.
 - A sale is instructed only while it's open, and on confirmations that last until it's due. Once
   instructed, it opens again only on word that the instruction never arrived.
 - Without a gap, a sale is instructed only if the seller's purchase has closed, or is ready in the
   same group, and never while that purchase is uncertain or rejected.
 - A group is refused only if one of its sales isn't ready.
 - No balance goes below zero, even when several sales are instructed together.
+- What has arrived from a household's bank, plus the call that's out, never exceeds its reserve. A
+  call is allowed just if it's covered, no other is out, and the bank hasn't refused one.
+- What goes back is all that arrived, or the household's whole balance if that's less.
 
 In each minute, the desk (src/desk.stet) gives a sale one instruction at most, which is the one that
 the ledger charged for. It does so only if the sale was open, or it's told that the last instruction
@@ -81,35 +93,45 @@ never arrived. It reopens a sale, or records a closing or a rejection, only when
 task that carries an instruction sends it just once, and passes on only an outcome that the office
 gave. No other part of the day's run sends one.
 
+Likewise, in each minute the desk calls a household's bank once at most, and only before the cutoff.
+That's the call that the ledger holds against the reserve. It's made only if no call was out or
+refused, or the desk is told that the last one arrived or never reached the bank. Money counts as
+arrived only when the desk is told so. The task that carries a call sends it just once, and passes
+on only an answer that the bank gave. No other part of the day's run sends one.
+
 For each confirmation (src/requests.stet), a yes or no is accepted just if its request is still out,
 however long ago it was sent, and then no other request is left out. Silence drops no request, and
 "not yet" drops no other.
 
 The proofs stop there. They take the time and the offices' answers as they're passed in, and a desk
-that never instructed anything would meet them.
+that never instructed or called for anything would meet them.
 
 ## What's checked as it runs
-The command stops with no report if the ledger refuses a group that the planner found ready, if an
-outcome comes for a sale that isn't instructed, or if a postponed sale has no cause. None of those
-is proved impossible, and no generated day has done it.
+The command stops with no report if the ledger refuses a group or a call that the planner proposed,
+if an outcome comes for a sale that isn't instructed, if a bank answers a call that isn't out, or if
+a postponed sale has no cause. None of those is proved impossible, and no generated day has done it.
 
 ## What's only tested
 Reading the file, finding the groups, timing renewals, holding a group while a renewal is out,
 passing the offices' answers to the ledger, choosing between two answers in one minute, dropping
-overdue requests at an instruction or the cutoff, handing each instruction to one task, tracing
-causes and the report. Besides examples:
+overdue requests at an instruction or the cutoff, choosing who calls and for how much, keeping a
+group's order when a top-up arrives, handing each instruction or call to one task, tracing causes
+and the report. Besides examples:
 - An independent auditor replays thousands of generated days, with varied hours, prices and fees. It
   checks the log against the calls that reached the offices and against their scripts, and then
   checks rules 1 to 5 of NOTES.md at each instruction.
+- On days with reserves, a slow model works out each minute's calls, which have to be just those
+  that reached the banks. A top-up that arrives halfway up a group has to strand nobody.
 - Such days go through the command too, and the report's amounts, endings and exit code are checked.
-  The size of a shortfall is checked only on days whose offices never change their amounts.
+  The size of a shortfall is checked only on days with no reserves, whose offices never change
+  their amounts.
 - A model that tries every subset of sales checks that all that could close did, at one price.
 - Another works out all that the desk should hear from slow offices. A group has to start in the
   minute of its last yes, if those last all day and there's time to close.
 - Short-lived confirmations have to meet if their offices keep their pace, and soon enough for the
   groups that follow. A group whose confirmations will outlast `patience` has to start by then.
-- One delay is added to days that would have closed, with or without renewals, and has to get all
-  the blame. So does a delay, a refusal or a rejection on a day with tight hours. These tests leave
-  out the exceptions to rule 10 in NOTES.md.
+- One delay is added to days that would have closed, with or without renewals or top-ups, and has to
+  get all the blame. So does a delay, a refusal or a rejection on a day with tight hours. These
+  tests leave out the exceptions to rule 10 in NOTES.md.
 - A day is run with its tasks in many orders.
-- A script runs 10,000 sales, which takes about a second and 130 MB.
+- A script runs 10,000 sales, with and without top-ups, each in about two seconds and 135 MB.
