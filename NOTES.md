@@ -1,13 +1,13 @@
 # Notes
 
 ## Open questions
-- **Should a top-up reorder a group that has started?** The ticket makes it cash at once, and a
-  household with the cash buys first. But the sale below then closes late, so its confirmations can
-  lapse after its buyer has sold, against the point of rule 2. Where that could happen, the group
-  keeps its order.
-- **Should a circle wait for an ordinary call that would start it anyway?** A buyer whose own sale
-  brings in nothing is short of all that it lacks, so its top-up starts the circle too. The buyer
-  that lacks least is still asked, as the ticket says, and its money may only go back.
+- **Should a seller that's also buying be paid its whole balance when its sale closes?** The ticket
+  says so, but that would take the money that made its purchase ready, and leave it with no home,
+  against rule 2. With a gap, it would postpone a purchase that only a delay had held, against rule
+  10. So what the purchase may still need is kept back, and what it doesn't use is paid out later.
+- **Should a purchase whose amounts may still change hold up the whole payout?** A renewal can raise
+  them by any amount, and a payout is final, so it does. That can be until the last time to instruct
+  the purchase, if its figures or its approval never come.
 
 ## Rules that must always hold
 1. No purchase is instructed unless confirmed funds cover it to the cent, and no cent is spent twice.
@@ -44,6 +44,10 @@
     and no shortfall is called for twice while the first call may bring it.
 12. No sale is instructed on a top-up that hasn't arrived, and every cent that arrives is spent once
     or goes back.
+13. No cent is paid out twice, or both paid out and sent back.
+14. Nobody is paid out before its sale is known to have closed.
+15. Payouts add their own lines to the report, and change nothing else. So none costs a household
+    its purchase, and a day on which nobody asks for one is reported as if there were no payouts.
 
 ## Other rules
 - Proceeds count as confirmed funds only once their sale has closed. So a circle in which every
@@ -114,7 +118,8 @@
 - A reserve stands in for proceeds only to start a circle. Once all the circle's amounts are
   confirmed, one buyer calls for what it lacks to buy without its proceeds: the one that lacks
   least, of those that can call for it, and the first listed household on a tie. No other buyer is
-  asked to start it while that call is out.
+  asked to start it while that call is out. It's asked even if another buyer's ordinary call would
+  start the circle anyway, and its money may then only go back.
 - What a buyer lacks to start a circle includes any shortfall of its own, and any cash that's kept
   back for its sale. The circle's other households still call for their own shortfalls.
 - A top-up is cash from the minute that it arrives. Until then the household is short, and renewals
@@ -123,6 +128,17 @@
 - A top-up that arrives halfway up a group can let a purchase go early, and the sales below then
   wait for it. But if a confirmation that the group still needs expires before the group should
   finish, it keeps its order for as long as nothing holds it.
-- Within a minute, the log has the offices' news, then the banks' answers, then what the desk sends,
-  with calls last. Answers and calls go in the order of households.
+- Within a minute, the log has the offices' news, then the banks' answers, then payouts, then what
+  the desk sends, with calls last. Answers, payouts and calls go in the order of households.
 - What goes back is all that arrived, or the household's balance at the end if that's less.
+- A household that asks is paid out in the minute that its sale is known to have closed, even after
+  the cutoff. It gets its balance, less every top-up that has arrived and what's kept back for its
+  purchase. A payout of nothing isn't made.
+- While its purchase may still be instructed, or instructed again, the cash for that is kept back.
+  That's the whole balance unless the figures and any approval are good through the cutoff.
+- Nothing is kept back for a purchase that a refusal or a rejection has stopped, that has no time
+  left for a closing, or whose amounts are good through the cutoff and are more than the balance and
+  the reserve could cover.
+- Money that's no longer kept back, or that a failed purchase returns, is paid out in that minute.
+  So a household can be paid more than once.
+- A household's shortfall is worked out as if it hadn't been paid out.
