@@ -17,9 +17,10 @@ pub type HouseholdId = Size
 
 pub data Household {
   name: Text,
-  cash: Amount,         // cleared money that the brokerage already holds
-  agrees_to_gap: Bool,  // it may sell before its own purchase is ready
-  reserve: Amount = 0,  // the most that it will send during the day
+  cash: Amount,           // cleared money that the brokerage already holds
+  agrees_to_gap: Bool,    // it may sell before its own purchase is ready
+  reserve: Amount = 0,    // the most that it will send during the day
+  pay_out: Bool = false,  // it wants its balance as soon as its home is sold
   sale: SaleId? = none,
   purchase: SaleId? = none,
 }

@@ -24,6 +24,7 @@ data HouseholdEntry is Json {
   agrees_to_gap: Bool = false,
   reserve: Amount = 0,
   bank: BankScript = [],
+  pay_out: Bool = false,
 }
 
 data SaleEntry is Json {
@@ -71,6 +72,7 @@ fn link(listed: [HouseholdEntry], entries: [SaleEntry]) -> (List<Household>, Lis
       cash: entry.cash,
       agrees_to_gap: entry.agrees_to_gap,
       reserve: entry.reserve,
+      pay_out: entry.pay_out,
     })
   }
 

@@ -59,3 +59,10 @@ test "a reserve is an amount, and a bank is scripted like a closing office" {
   )
   expect complaint(`"cash": 100.01`, "\"bank\": [{changes}]").contains("households[0].bank")
 }
+
+test "a household may ask to be paid out, with true or false and nothing else" {
+  file = parse(two_sales.replace(`"Bell"}`, `"Bell", "pay_out": true}`))
+  expect file.day.households.map(household => household.pay_out) == [false, true, false]
+  expect complaint(`"cash": 100.01`, "\"pay_out\": {each("5000", "1", "null", `"true"`)}")
+    .contains("households[0].pay_out")
+}
