@@ -30,9 +30,11 @@ pub type Ledger {
   pub readonly stages: List<Stage>,
   pub readonly cash: List<Money>,
   pub readonly reserves: List<Reserve>,
+  pub readonly paid_out: List<Money>,
 }
   claim @papers.size == @day.sales.size and @stages.size == @day.sales.size
   claim @cash.size == @day.households.size and @reserves.size == @day.households.size
+  claim @paid_out.size == @day.households.size
   claim every id, reserve in @reserves { reserve.limit == @day.households[id].reserve }
   claim every stage in @stages {
     if stage is :instructed(given) {
@@ -40,15 +42,19 @@ pub type Ledger {
     }
   }
 
-  // No cent is made up, lost or spent twice, and nobody is overdrawn. A top-up counts only once it
-  // has arrived.
+  // No cent is made up, lost, or spent or paid out twice, and nobody is overdrawn. A top-up counts
+  // only once it has arrived.
   claim every id in 0..@cash.size {
     @cash[id].units
       == @day.households[id].cash.units
         + @reserves[id].arrived.units
         + @stages.sum(stage => cents_moved(stage, id))
+        - @paid_out[id].units
   }
   claim every balance in @cash { balance >= 0 }
+
+  // Nobody is paid out unless it asked to be, and its sale has closed.
+  claim every id, paid in @paid_out { paid == 0 or (paid > 0 and may_be_paid(@day, @stages, id)) }
 
   // The prices, the households and the hours never change.
   claim every method { @day == old @day }
@@ -74,6 +80,11 @@ spec fn cents_moved(stage: Stage, household: Int) -> Int {
   }
 }
 
+spec fn may_be_paid(day: Day, stages: [Stage], id: Int) -> Bool {
+  household = day.households.get(id) else return false
+  household.pay_out and household.sale is some(sale) and stages.get(sale) is some(:closed(_))
+}
+
 // What the seller has to bring, when the price doesn't cover the payoff and the fees.
 pub fn deficit(money: Statement) -> Money {
   if money.proceeds < 0 { -money.proceeds } else { 0 }
@@ -82,6 +93,7 @@ pub fn deficit(money: Statement) -> Money {
 pub fn Ledger.new(take day: Day) -> Ledger {
   claim every stage in result.stages { stage is :open }
   claim every reserve in result.reserves { reserve.arrived == 0 and reserve.standing is :idle }
+  claim every paid in result.paid_out { paid == 0 }
   claim every papers in result.papers {
     every kind: Kind { held(papers, kind) is none }
   }
@@ -91,6 +103,7 @@ pub fn Ledger.new(take day: Day) -> Ledger {
     stages: List.filled(day.sales.size, Stage.open),
     cash: day.households.map(household => Money.units(household.cash.units)),
     reserves: day.households.map(household => Reserve.new(household.reserve)),
+    paid_out: List.filled(day.households.size, Money.units(0)),
     day,
   }
 }
@@ -308,7 +321,7 @@ fn Ledger.commit(edit self, sale: SaleId, now: Minute) -> Instruction {
 }
 
 pub fn Ledger.settle(edit self, sale: SaleId, outcome: Outcome) {
-  // Only word that the instruction never arrived opens a sale again, and only a closing pays out.
+  // Only word that the instruction never arrived opens a sale again, and only a closing pays.
   claim (@stages[sale] is :open) == (outcome is :never_arrived)
   claim (@stages[sale] is :closed(_)) == (outcome is :closed)
   claim every other in 0..@stages.size { other == sale or @stages[other] == (old @stages)[other] }
@@ -365,4 +378,39 @@ pub fn Ledger.goes_back(self, household: HouseholdId) -> Money {
   claim result == @reserves[household].arrived or result == @cash[household]
 
   min(@reserves[household].arrived, @cash[household])
+}
+
+pub fn Ledger.is_payable(self, id: HouseholdId) -> Bool {
+  claim result == may_be_paid(@day, @stages, id)
+
+  household = @day.households[id]
+  household.pay_out and household.sale is some(sale) and @stages[sale] is :closed(_)
+}
+
+// Pays out the household's balance, less its top-ups and what's kept back. Returns the amount,
+// which is 0 if there's nothing to pay.
+pub fn Ledger.pay_out(edit self, household: HouseholdId, kept_back: Money) -> Money {
+  require kept_back >= 0
+  claim @stages == old @stages and @papers == old @papers and @reserves == old @reserves
+  claim result.units
+    == if may_be_paid(@day, @stages, household) {
+      max((old @cash)[household].units - @reserves[household].arrived.units - kept_back.units, 0)
+    } else {
+      0
+    }
+
+  claim every id, paid in @paid_out {
+    paid.units == (old @paid_out)[id].units + if id == household { result.units } else { 0 }
+  }
+
+  // It takes nothing from what goes back, even once what's kept back has been spent.
+  claim @goes_back(household) == (old self).goes_back(household)
+  claim result == 0
+    or @cash[household].units - kept_back.units >= @reserves[household].arrived.units
+
+  amount = @cash[household] - @reserves[household].arrived - kept_back
+  if amount <= 0 or not @is_payable(household) { return 0 }
+  @cash[household] -= amount
+  @paid_out[household] += amount
+  amount
 }

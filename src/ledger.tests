@@ -155,3 +155,49 @@ test "a lost call uses none of the reserve, and a refusal ends the calls" {
   expect books.call(bell_lacks(0.01), noon) is none
   expect books.cash == [100, 0, 0]
 }
+
+// Bell asks to be paid out, and has agreed to a gap.
+fn paying_chain() -> Ledger {
+  confirmed(
+    chain.replace(`"cash": 50`, `"cash": 50, "reserve": 9, "agrees_to_gap": true, "pay_out": true`)
+  )
+}
+
+fn after_alder(take books: Ledger, outcome: Outcome) -> Ledger {
+  _ = books.instruct(only(alder), noon)
+  books.settle(alder, outcome)
+  books
+}
+
+test "a household is paid out only if it asked, and its sale has closed" {
+  var books = paying_chain()
+  expect books.pay_out(bell, kept_back: 0) == 0
+  _ = books.instruct(only(alder), noon)
+  expect books.pay_out(bell, kept_back: 0) == 0
+
+  books = after_alder(paying_chain(), each(Outcome.never_arrived, :rejected("no title")))
+  expect books.pay_out(bell, kept_back: 0) == 0
+
+  books = after_alder(confirmed(chain.replace(`"cash": 50`, `"agrees_to_gap": true`)), :closed)
+  expect books.pay_out(bell, kept_back: 0) == 0
+}
+
+test "what has been paid out can't be paid again, or spent" {
+  var books = after_alder(paying_chain(), :closed)
+  expect books.pay_out(bell, kept_back: 149.99) == 0.01
+  expect books.instruct(only(birch), noon) fails NotReady {}
+  expect books.pay_out(bell, kept_back: 0) == 149.99
+  expect books.pay_out(bell, kept_back: 0) == 0
+  expect books.cash == [0, 0, 0] and books.paid_out == [0, 150, 0]
+}
+
+test "a top-up goes back and isn't paid out, whether it arrives before the payout or after" {
+  var books = after_alder(paying_chain(), :closed)
+  for paid in [150, 0] {
+    _ = books.call(bell_lacks(4), noon)
+    _ = books.settle_call(bell, :arrived)
+    expect books.pay_out(bell, kept_back: 0) == Money(paid)
+  }
+
+  expect books.goes_back(bell) == 8
+}
