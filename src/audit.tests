@@ -250,8 +250,8 @@ fn audit_closings(run: Watched) {
     logged = run.desk.log.filter(entry => match entry.event {
       :instructed(given) => given.sale == sale
       :uncertain(about) | :settled(about, _) => about == sale
-      :heard(_, _, _) | :renewing(_, _, _) | :started(_) | :calling(_) | :bank_answered(_, _) =>
-        false
+      :heard(_, _, _) | :renewing(_, _, _) | :started(_) => false
+      :calling(_) | :bank_answered(_, _) | :paid_out(_, _) => false
     })
 
     expect logged == closing_entries(run, sale)

@@ -154,8 +154,9 @@ fn place(event: Event) -> (Int, Int) {
   match event {
     :heard(_, _, _) | :uncertain(_) | :settled(_, _) => (0, 0)
     :bank_answered(call, _) => (1, call.household)
-    :renewing(_, _, _) | :started(_) | :instructed(_) => (2, 0)
-    :calling(call) => (3, call.household)
+    :paid_out(household, _) => (2, household)
+    :renewing(_, _, _) | :started(_) | :instructed(_) => (3, 0)
+    :calling(call) => (4, call.household)
   }
 }
 

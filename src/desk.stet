@@ -1,10 +1,11 @@
 // The brokerage's decisions. Each minute, the desk takes in the offices' answers and says what to
 // send next. It does no waiting of its own.
 import ./causes { Tracer }
-import ./day { Day, HouseholdId, Minute, SaleId }
+import ./day { Day, HouseholdId, Minute, Money, SaleId }
 import ./ledger { Instruction, Ledger, Outcome, Stage }
 import ./offices { Reply }
 import ./papers { Kind }
+import ./payouts
 import ./plan { Group, Plan }
 import ./renewals
 import ./requests { Requests, retry_pause }
@@ -37,6 +38,7 @@ pub type Event =
   | settled(SaleId, Outcome)
   | calling(Call)
   | bank_answered(Call, BankAnswer)
+  | paid_out(HouseholdId, Money)
 
 pub data Entry { at: Minute, event: Event }
 
@@ -178,6 +180,7 @@ pub fn Desk.step(edit self, news: [News], now: Minute) -> List<Errand> {
 
   (plan, review) = @survey(now)
   @tracer.update(@books, @requests, plan, review, now)
+  @pay_out(review, now)
 
   spec heard = @books.stages
   var errands = @inquire(now)
@@ -258,6 +261,14 @@ fn Desk.survey(edit self, now: Minute) -> (Plan, Review) {
     review = Review.new(@books, @requests, plan, now)
     if @queued.all(sale => review.outlooks[sale] is :on_track) { return (plan, review) }
     @queued.retain(sale => review.outlooks[sale] is :on_track)
+  }
+}
+
+fn Desk.pay_out(edit self, review: Review, now: Minute) {
+  for household in 0..@books.day.households.size {
+    if not @books.is_payable(household) { continue }
+    amount = @books.pay_out(household, payouts.to_keep_back(@books, review, household, now))
+    if amount > 0 { @note(now, :paid_out(household, amount)) }
   }
 }
 

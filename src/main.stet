@@ -47,6 +47,7 @@ fn report(desk: Desk, summary: Summary) -> Text {
   add_section(edit text, "Unresolved", summary.unresolved)
   add_section(edit text, "Between homes", summary.between_homes)
   add_section(edit text, "Top-ups", summary.top_ups)
+  add_section(edit text, "Paid out", summary.paid_out)
   text
     + "{summary.completed.size} completed, {summary.postponed.size} postponed, {summary.unresolved.size} unresolved\n"
 }

@@ -42,6 +42,8 @@ fn describe_event(day: Day, event: Event) -> Text {
     :settled(sale, outcome) => (sale, describe_outcome(outcome))
     :calling(call) => return describe_call(day, call, none)
     :bank_answered(call, answer) => return describe_call(day, call, answer)
+    :paid_out(household, amount) =>
+      return "{day.households[household].name}: PAID OUT {dollars(amount)}"
   }
 
   "{day.sales[sale].home}: {words}"

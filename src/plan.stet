@@ -28,10 +28,11 @@ pub fn Group.first_sale(self) -> SaleId { @turns.keys()[0] }
 
 pub fn Group.finish(self) -> Minute { @start + @length }
 
-// How much more than its cash in hand the buyer needs, as far as anyone knows yet.
+// How much more than its cash in hand the buyer needs, as far as anyone knows yet. A payout
+// takes only what the purchase can't use, so it doesn't count as making the buyer short.
 pub fn cash_gap(books: Ledger, sale: SaleId) -> Money {
   deal = books.day.sales[sale]
-  books.papers[sale].estimate(deal).from_cash - books.cash[deal.buyer]
+  books.papers[sale].estimate(deal).from_cash - books.cash[deal.buyer] - books.paid_out[deal.buyer]
 }
 
 fn links_of(books: Ledger, sale: SaleId, keeps_its_turn: Bool = false) -> List<Link> {

@@ -1,6 +1,6 @@
 // Days for the tests of several modules.
 import json
-import ./day { Amount, Day }
+import ./day { Amount, Day, Household }
 import ./day_file { DayFile }
 import ./ledger { Ledger }
 import ./papers { Confirmation, Figures, Terms }
@@ -49,6 +49,13 @@ pub fn with_reserve(
   households[household].reserve = reserve
   file.day = Day { ..file.day, households }
   file.banks[household] = json.decode_strict<BankScript>(bank)
+  file
+}
+
+// Every household asks to be paid out.
+pub fn paying_out(take file: DayFile) -> DayFile {
+  households = file.day.households.map(household => Household { ..household, pay_out: true })
+  file.day = Day { ..file.day, households }
   file
 }
 

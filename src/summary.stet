@@ -12,6 +12,7 @@ pub data Summary {
   unresolved: List<Text> = [],
   between_homes: List<Text> = [],
   top_ups: List<Text> = [],
+  paid_out: List<Text> = [],
 }
 
 pub fn Summary.new(desk: Desk) -> Summary {
@@ -32,6 +33,12 @@ pub fn Summary.new(desk: Desk) -> Summary {
   }
 
   for household in 0..day.households.size { summary.top_ups.append(top_ups(desk.books, household)) }
+  for household, paid in desk.books.paid_out {
+    if paid > 0 {
+      summary.paid_out.push("{day.households[household].name}: {dollars(paid)} in all.")
+    }
+  }
+
   summary
 }
 
