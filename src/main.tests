@@ -838,3 +838,352 @@ test "a circle is started by the buyer that lacks least, of those that can call"
     `
   expect_report(file, 0, report)
 }
+
+test "a seller is paid its proceeds and its cash, and a buyer with no sale is paid nothing"
+    with scenarios {
+  file = `
+    {
+      "households": [
+        {"name": "Ames", "cash": 25000, "pay_out": true},
+        {"name": "Bell", "cash": 250.5, "pay_out": true}
+      ],
+      "sales": [
+        {"home": "Alder", "buyer": "Ames", "seller": "Bell", "price": 100000, "loan": 80000, "offices": {
+          "figures": [{"buyer_fees": 1200, "seller_fees": 5000.25, "payoff": 40000}]
+        }}
+      ]
+    }
+    `
+  report = `
+    Plan, before final figures
+      Alone: Alder
+
+    The day
+      09:05 Alder: got the buyer's signature
+      09:05 Alder: got the seller's signature
+      09:05 Alder: got the lender's approval for $80,000.00
+      09:05 Alder: got the statement of final figures (buyer's fees $1,200.00, seller's fees $5,000.25, payoff $40,000.00)
+      09:05 Alder: goes ahead alone
+      09:05 Alder: INSTRUCTED, with $21,200.00 from Ames and a loan of $80,000.00
+      09:10 Alder: CLOSED
+      09:10 Bell: PAID OUT $55,250.25
+
+    Completed
+      Alder: Ames bought it for $100,000.00, and Bell received $54,999.75.
+
+    Paid out
+      Bell: $55,250.25 in all.
+
+    1 completed, 0 postponed, 0 unresolved
+
+    `
+  expect_report(file, 0, report)
+}
+
+test "a seller that bought first is paid what's left of its cash, and its proceeds" with scenarios {
+  file = `
+    {
+      "households": [
+        {"name": "Ames", "cash": 100000},
+        {"name": "Bell", "cash": 95000, "pay_out": true},
+        {"name": "Cruz", "pay_out": false},
+        {"name": "Dunn", "cash": 50000}
+      ],
+      "sales": [
+        {"home": "Alder", "buyer": "Ames", "seller": "Bell", "price": 100000},
+        {"home": "Birch", "buyer": "Bell", "seller": "Cruz", "price": 90000},
+        {"home": "Cedar", "buyer": "Dunn", "seller": "Ames", "price": 50000}
+      ]
+    }
+    `
+  report = `
+    Plan, before final figures
+      Alone: Birch
+      Alone: Alder (after Birch)
+      Alone: Cedar (after Alder)
+
+    The day
+      09:05 Alder: got the buyer's signature
+      09:05 Alder: got the seller's signature
+      09:05 Alder: got the statement of final figures (buyer's fees $0.00, seller's fees $0.00, payoff $0.00)
+      09:05 Birch: got the buyer's signature
+      09:05 Birch: got the seller's signature
+      09:05 Birch: got the statement of final figures (buyer's fees $0.00, seller's fees $0.00, payoff $0.00)
+      09:05 Cedar: got the buyer's signature
+      09:05 Cedar: got the seller's signature
+      09:05 Cedar: got the statement of final figures (buyer's fees $0.00, seller's fees $0.00, payoff $0.00)
+      09:05 Birch: goes ahead alone
+      09:05 Birch: INSTRUCTED, with $90,000.00 from Bell
+      09:10 Birch: CLOSED
+      09:10 Alder: goes ahead alone
+      09:10 Alder: INSTRUCTED, with $100,000.00 from Ames
+      09:15 Alder: CLOSED
+      09:15 Bell: PAID OUT $105,000.00
+      09:15 Cedar: goes ahead alone
+      09:15 Cedar: INSTRUCTED, with $50,000.00 from Dunn
+      09:20 Cedar: CLOSED
+
+    Completed
+      Alder: Ames bought it for $100,000.00, and Bell received $100,000.00.
+      Birch: Bell bought it for $90,000.00, and Cruz received $90,000.00.
+      Cedar: Dunn bought it for $50,000.00, and Ames received $50,000.00.
+
+    Paid out
+      Bell: $105,000.00 in all.
+
+    3 completed, 0 postponed, 0 unresolved
+
+    `
+  expect_report(file, 0, report)
+}
+
+test "payouts come between the banks' answers and what the desk sends, by household"
+    with scenarios {
+  file = `
+    {
+      "households": [
+        {"name": "Dunn", "pay_out": true},
+        {"name": "Ames", "cash": 100000},
+        {"name": "Bell", "pay_out": true},
+        {"name": "Cruz", "cash": 70000},
+        {"name": "Eze", "cash": 59000, "reserve": 1000},
+        {"name": "Fox", "pay_out": true}
+      ],
+      "sales": [
+        {"home": "Alder", "buyer": "Ames", "seller": "Bell", "price": 100000},
+        {"home": "Cedar", "buyer": "Cruz", "seller": "Dunn", "price": 70000},
+        {"home": "Elm", "buyer": "Eze", "seller": "Fox", "price": 60000}
+      ]
+    }
+    `
+  report = `
+    Plan, before final figures
+      Alone: Alder
+      Alone: Cedar
+      Alone: Elm
+
+    The day
+      09:05 Alder: got the buyer's signature
+      09:05 Alder: got the seller's signature
+      09:05 Alder: got the statement of final figures (buyer's fees $0.00, seller's fees $0.00, payoff $0.00)
+      09:05 Cedar: got the buyer's signature
+      09:05 Cedar: got the seller's signature
+      09:05 Cedar: got the statement of final figures (buyer's fees $0.00, seller's fees $0.00, payoff $0.00)
+      09:05 Elm: got the buyer's signature
+      09:05 Elm: got the seller's signature
+      09:05 Elm: got the statement of final figures (buyer's fees $0.00, seller's fees $0.00, payoff $0.00)
+      09:05 Alder: goes ahead alone
+      09:05 Alder: INSTRUCTED, with $100,000.00 from Ames
+      09:05 Cedar: goes ahead alone
+      09:05 Cedar: INSTRUCTED, with $70,000.00 from Cruz
+      09:05 Eze: calling for a top-up of $1,000.00
+      09:10 Alder: CLOSED
+      09:10 Cedar: CLOSED
+      09:10 Eze: the top-up of $1,000.00 ARRIVED
+      09:10 Dunn: PAID OUT $70,000.00
+      09:10 Bell: PAID OUT $100,000.00
+      09:10 Elm: goes ahead alone
+      09:10 Elm: INSTRUCTED, with $60,000.00 from Eze
+      09:15 Elm: CLOSED
+      09:15 Fox: PAID OUT $60,000.00
+
+    Completed
+      Alder: Ames bought it for $100,000.00, and Bell received $100,000.00.
+      Cedar: Cruz bought it for $70,000.00, and Dunn received $70,000.00.
+      Elm: Eze bought it for $60,000.00, and Fox received $60,000.00.
+
+    Top-ups
+      Eze: $1,000.00 arrived, and $0.00 goes back.
+
+    Paid out
+      Dunn: $70,000.00 in all.
+      Bell: $100,000.00 in all.
+      Fox: $60,000.00 in all.
+
+    3 completed, 0 postponed, 0 unresolved
+
+    `
+  expect_report(file, 0, report)
+}
+
+test "a sale that closes after the cutoff is paid out, and an unresolved one isn't" with scenarios {
+  file = `
+    {
+      "households": [
+        {"name": "Ames", "cash": 100000},
+        {"name": "Bell", "pay_out": true},
+        {"name": "Cruz", "cash": 70000},
+        {"name": "Dunn", "cash": 500, "pay_out": true}
+      ],
+      "sales": [
+        {"home": "Alder", "buyer": "Ames", "seller": "Bell", "price": 100000, "offices": {
+          "closing": [{"takes": "7h10m"}]
+        }},
+        {"home": "Cedar", "buyer": "Cruz", "seller": "Dunn", "price": 70000, "offices": {
+          "closing": [{"takes": "9h"}]
+        }}
+      ]
+    }
+    `
+  report = `
+    Plan, before final figures
+      Alone: Alder
+      Alone: Cedar
+
+    The day
+      09:05 Alder: got the buyer's signature
+      09:05 Alder: got the seller's signature
+      09:05 Alder: got the statement of final figures (buyer's fees $0.00, seller's fees $0.00, payoff $0.00)
+      09:05 Cedar: got the buyer's signature
+      09:05 Cedar: got the seller's signature
+      09:05 Cedar: got the statement of final figures (buyer's fees $0.00, seller's fees $0.00, payoff $0.00)
+      09:05 Alder: goes ahead alone
+      09:05 Alder: INSTRUCTED, with $100,000.00 from Ames
+      09:05 Cedar: goes ahead alone
+      09:05 Cedar: INSTRUCTED, with $70,000.00 from Cruz
+      09:20 Alder: UNCERTAIN, so whatever depends on it waits
+      09:20 Cedar: UNCERTAIN, so whatever depends on it waits
+      16:15 Alder: CLOSED
+      16:15 Bell: PAID OUT $100,000.00
+
+    Completed
+      Alder: Ames bought it for $100,000.00, and Bell received $100,000.00.
+
+    Unresolved
+      Cedar: instructed at 09:05, and may have closed. Don't instruct it again.
+
+    Paid out
+      Bell: $100,000.00 in all.
+
+    1 completed, 0 postponed, 1 unresolved
+
+    `
+  expect_report(file, 4, report)
+}
+
+test "a cent is paid out, but not nothing, and not the cash of a seller whose sale was rejected"
+    with scenarios {
+  file = `
+    {
+      "households": [
+        {"name": "Ames", "cash": 100000},
+        {"name": "Bell", "cash": 500.01, "pay_out": true},
+        {"name": "Cruz", "cash": 70000},
+        {"name": "Dunn", "cash": 500, "pay_out": true},
+        {"name": "Eze", "cash": 60000},
+        {"name": "Fox", "cash": 900, "pay_out": true}
+      ],
+      "sales": [
+        {"home": "Alder", "buyer": "Ames", "seller": "Bell", "price": 100000, "offices": {
+          "figures": [{"payoff": 100500}]
+        }},
+        {"home": "Cedar", "buyer": "Cruz", "seller": "Dunn", "price": 70000, "offices": {
+          "figures": [{"payoff": 70500}]
+        }},
+        {"home": "Elm", "buyer": "Eze", "seller": "Fox", "price": 60000, "offices": {
+          "closing": [{"answer": "no", "reason": "a lien was found"}]
+        }}
+      ]
+    }
+    `
+  report = `
+    Plan, before final figures
+      Alone: Alder
+      Alone: Cedar
+      Alone: Elm
+
+    The day
+      09:05 Alder: got the buyer's signature
+      09:05 Alder: got the seller's signature
+      09:05 Alder: got the statement of final figures (buyer's fees $0.00, seller's fees $0.00, payoff $100,500.00)
+      09:05 Cedar: got the buyer's signature
+      09:05 Cedar: got the seller's signature
+      09:05 Cedar: got the statement of final figures (buyer's fees $0.00, seller's fees $0.00, payoff $70,500.00)
+      09:05 Elm: got the buyer's signature
+      09:05 Elm: got the seller's signature
+      09:05 Elm: got the statement of final figures (buyer's fees $0.00, seller's fees $0.00, payoff $0.00)
+      09:05 Alder: goes ahead alone
+      09:05 Alder: INSTRUCTED, with $100,000.00 from Ames
+      09:05 Cedar: goes ahead alone
+      09:05 Cedar: INSTRUCTED, with $70,000.00 from Cruz
+      09:05 Elm: goes ahead alone
+      09:05 Elm: INSTRUCTED, with $60,000.00 from Eze
+      09:10 Alder: CLOSED
+      09:10 Cedar: CLOSED
+      09:10 Elm: REJECTED (a lien was found)
+      09:10 Bell: PAID OUT $0.01
+
+    Completed
+      Alder: Ames bought it for $100,000.00, and Bell paid in $500.00.
+      Cedar: Cruz bought it for $70,000.00, and Dunn paid in $500.00.
+
+    Postponed
+      Elm
+        Original cause: at Elm, the closing was rejected (a lien was found).
+
+    Paid out
+      Bell: $0.01 in all.
+
+    2 completed, 1 postponed, 0 unresolved
+
+    `
+  expect_report(file, 1, report)
+}
+
+test "a top-up that's to go back isn't paid out" with scenarios {
+  file = `
+    {
+      "households": [
+        {"name": "Ames", "reserve": 20000, "pay_out": true},
+        {"name": "Bell"}
+      ],
+      "sales": [
+        {"home": "Alder", "buyer": "Bell", "seller": "Ames", "price": 100000},
+        {"home": "Birch", "buyer": "Ames", "seller": "Bell", "price": 120000, "loan": 100000}
+      ]
+    }
+    `
+  report = `
+    Plan, before final figures
+      In a circle: Alder; Birch
+
+    The day
+      09:05 Alder: got the buyer's signature
+      09:05 Alder: got the seller's signature
+      09:05 Alder: got the statement of final figures (buyer's fees $0.00, seller's fees $0.00, payoff $0.00)
+      09:05 Birch: got the buyer's signature
+      09:05 Birch: got the seller's signature
+      09:05 Birch: got the lender's approval for $100,000.00
+      09:05 Birch: got the statement of final figures (buyer's fees $0.00, seller's fees $0.00, payoff $0.00)
+      09:05 Ames: calling for a top-up of $20,000.00
+      09:10 Ames: the top-up of $20,000.00 ARRIVED
+      09:10 Closing together: Birch; Alder
+      09:10 Birch: INSTRUCTED, with $20,000.00 from Ames and a loan of $100,000.00
+      09:15 Birch: CLOSED
+      09:15 Alder: INSTRUCTED, with $100,000.00 from Bell
+      09:20 Alder: CLOSED
+      09:20 Ames: PAID OUT $80,000.00
+
+    Completed
+      Alder: Bell bought it for $100,000.00, and Ames received $100,000.00.
+      Birch: Ames bought it for $120,000.00, and Bell received $120,000.00.
+
+    Top-ups
+      Ames: $20,000.00 arrived, and $20,000.00 goes back.
+
+    Paid out
+      Ames: $80,000.00 in all.
+
+    2 completed, 0 postponed, 0 unresolved
+
+    `
+  expect_report(file, 0, report)
+}
+
+test "a pay_out that isn't true or false is bad input" with scenarios {
+  with_tool(() => {
+    result =
+      run_command("-", input: one_sale.replace(`"name": "Bell"`, `"name": "Bell", "pay_out": 5000`))
+    expect result.exit_code == 2 and result.stdout == "" and result.stderr.contains("pay_out")
+  })
+}
