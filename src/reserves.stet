@@ -32,6 +32,11 @@ pub fn Reserve.can_call(self, amount: Money) -> Bool {
   @standing is :idle and 0 < amount <= @limit - @arrived
 }
 
+// The most that can still arrive, counting any call that's out.
+pub fn Reserve.may_still_send(self) -> Money {
+  if @standing is :refused(_, _) { 0 } else { @limit - @arrived }
+}
+
 // Returns none if the call isn't allowed.
 pub fn Reserve.call(edit self, lack: Lack, now: Minute) -> Call? {
   // It's for the whole amount, and is made just if that's covered, no other call is out, and the
