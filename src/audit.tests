@@ -111,6 +111,14 @@ pub data Auditor {
   uncertain: Set<Int> = Set(),
 }
 
+pub fn Auditor.new(day: Day) -> Auditor {
+  Auditor {
+    day,
+    cents: day.households.map(household => household.cash.units),
+    statuses: List.filled(day.sales.size, Status.open),
+  }
+}
+
 // The cash that the buyer has to bring, and the seller's proceeds, if everything is confirmed.
 fn Auditor.amounts(self, sale: Int, until: Minute) -> (Int, Int)? {
   var cash = @day.sales[sale].price.units, proceeds = cash
@@ -266,12 +274,7 @@ pub fn audit(run: Watched) {
 
   desk = run.desk
   day = run.file.day
-  var auditor = Auditor {
-    day,
-    cents: day.households.map(household => household.cash.units),
-    statuses: List.filled(day.sales.size, Status.open),
-  }
-
+  var auditor = Auditor.new(day)
   var starting = Map<HouseholdId, Minute>()
   for minute in desk.log.chunks_by(entry => entry.at) {
     now = minute[0].at
@@ -292,11 +295,7 @@ pub fn audit(run: Watched) {
       expect (instruction.money.from_cash.units, instruction.money.proceeds.units)
         == (cash, proceeds)
       expect instruction.money.from_loan.units + cash == auditor.cost(sale)
-      auditor.cents[day.sales[sale].buyer] -= cash
-      auditor.cents[day.sales[sale].seller] += min(proceeds, 0)
-      expect auditor.cents.all(balance => balance >= 0)
-      auditor.paid[sale] = (cash, proceeds)
-      auditor.statuses[sale] = :in_doubt
+      auditor.charge(sale, cash, proceeds)
     }
 
     expect_calls(run, auditor, edit starting, now)
@@ -310,7 +309,15 @@ pub fn audit(run: Watched) {
   expect summary.postponed.size == auditor.statuses.count(status => status is :open | :rejected)
 }
 
-fn Auditor.hear(edit self, event: Event) {
+pub fn Auditor.charge(edit self, sale: SaleId, cash: Int, proceeds: Int) {
+  @cents[@day.sales[sale].buyer] -= cash
+  @cents[@day.sales[sale].seller] += min(proceeds, 0)
+  expect @cents.all(balance => balance >= 0)
+  @paid[sale] = (cash, proceeds)
+  @statuses[sale] = :in_doubt
+}
+
+pub fn Auditor.hear(edit self, event: Event) {
   if event is :heard(sale, kind, :confirmed(confirmation)) { @held[(sale, kind)] = confirmation }
   if event is :heard(sale, kind, :refused(_)) {
     @held.swap_remove((sale, kind))

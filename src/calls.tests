@@ -12,9 +12,9 @@ import ./varied { pick }
 import ./watch { Watched, scripted_bank_answer, watch }
 
 // The cash that the buyer has to bring, and the seller's proceeds, by the latest amounts.
-data Amounts { cost: Int, proceeds: Int, are_confirmed: Bool }
+pub data Amounts { cost: Int, proceeds: Int, are_confirmed: Bool }
 
-fn amounts(books: Auditor, sale: SaleId) -> Amounts {
+pub fn amounts(books: Auditor, sale: SaleId) -> Amounts {
   deal = books.day.sales[sale]
   approval = books.held.get((sale, :approval))?.terms
   figures = books.held.get((sale, :figures))?.terms
@@ -150,7 +150,7 @@ pub fn expect_calls(
 }
 
 // Where an event belongs within its minute.
-fn place(event: Event) -> (Int, Int) {
+pub fn place(event: Event) -> (Int, Int) {
   match event {
     :heard(_, _, _) | :uncertain(_) | :settled(_, _) => (0, 0)
     :bank_answered(call, _) => (1, call.household)
