@@ -3,7 +3,8 @@ import random
 import server/scenarios { CommandResult, run_command }
 import ./audit { audit }
 import ./calls { day_with_reserves }
-import ./reports { audit_report, audit_shortfalls, to_json }
+import ./paying { pair_of_days, payouts_due }
+import ./reports { audit_payouts, audit_report, audit_shortfalls, to_json }
 import ./varied { fickle_day, steady_day }
 import ./watch { watch }
 
@@ -110,6 +111,24 @@ test "a generated day's report gives each shortfall to the cent" (seed: u64) wit
       result = run_command("-", input: to_json(run.file))
       audit_report(run, result.stdout, result.exit_code)
       audit_shortfalls(run.file, result.stdout)
+    }
+  )
+}
+
+test "a generated day's payouts add their own lines to its report, and nothing else" (seed: u64)
+    with scenarios {
+  var rng = random.new(seed)
+  days = List.filled_by(5, _ => {
+    (file, paying) = pair_of_days(edit rng)
+    (file, paying, payouts_due(watch(file), paying.day.households))
+  })
+
+  with_tool(
+    () => for (file, paying, due) in days {
+      plain = run_command("-", input: to_json(file))
+      result = run_command("-", input: to_json(paying))
+      audit_payouts(file.day, due, result.stdout, plain.stdout)
+      expect result.exit_code == plain.exit_code
     }
   )
 }

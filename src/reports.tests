@@ -18,7 +18,7 @@ pub fn to_json(file: DayFile) -> Text {
     household = day.households[id]
     "\{\"name\": \"{household.name}\", \"cash\": {household.cash}, "
       + "\"reserve\": {household.reserve}, \"bank\": {json.encode(file.banks.get(id) else [])}, "
-      + "\"agrees_to_gap\": {household.agrees_to_gap}}"
+      + "\"agrees_to_gap\": {household.agrees_to_gap}, \"pay_out\": {household.pay_out}}"
   })
 
   sales = List.filled_by(day.sales.size, id => {
@@ -226,4 +226,28 @@ pub fn audit_shortfalls(file: DayFile, report: Str) {
   if day.opens + 5 + day.sales.size * day.closing_time <= day.cutoff {
     expect report.lines().all(line => not line.contains("Original cause") or line.has('$'))
   }
+}
+
+// The report is `plain`, the one for the same day with no payouts, plus just these.
+pub fn audit_payouts(day: Day, due: [Entry], report: Str, plain: Str) {
+  var lines = List<Text>(), cents = List.filled(day.households.size, 0)
+  for entry in due {
+    :paid_out(id, amount) = entry.event else panic("only payouts are due")
+    lines.push("{clock(entry.at)} {day.households[id].name}: PAID OUT {money(amount.units)}")
+    cents[id] += amount.units
+  }
+
+  expect section(report, "The day").filter(line => line.contains("PAID OUT")) == lines
+
+  var totals = ""
+  for id, paid in cents {
+    if paid > 0 {
+      totals.add("  {day.households[id].name}: {money(paid)} in all.\n")
+    }
+  }
+
+  last = plain.lines().pop() else panic("a report ends with its totals")
+  ending = if totals.is_empty() { "" } else { "Paid out\n{totals}\n" }
+  expect report.lines().filter(line => not line.contains("PAID OUT")).join("\n")
+    == "{plain.trim_suffix("{last}\n")}{ending}{last}"
 }

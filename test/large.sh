@@ -45,6 +45,14 @@ sed 's/"lasts": "3h"/&, "buyer_fees": 0.01/g; s/"cash"/"reserve": 1, "bank": [{"
 [ "$(grep -c 'calling for a top-up' out)" = 10000 ]
 [ "$(grep -c '$0.01 arrived, and $0.01 goes back' out)" = 5000 ]
 
+# The first day, with every seller asking to be paid out, and a dollar more than it needs.
+sed 's/"cash": 0/"cash": 1, "pay_out": true/g' day.json > paying.json
+"$PROGRAM" paying.json > out || [ $? = 1 ]
+[ "$(tail -n 1 out)" = "5000 completed, 5000 postponed, 0 unresolved" ]
+[ "$(grep -c 'PAID OUT' out)" = 5000 ]
+[ "$(grep -c ': $1.00 in all' out)" = 4000 ]
+[ "$(grep -c ': $101.00 in all' out)" = 1000 ]
+
 # One circle of 10,000, whose banks refuse in turn, each after a minute, until the cutoff.
 awk 'BEGIN {
   printf "{\"households\": ["
