@@ -264,7 +264,20 @@ fn Desk.survey(edit self, now: Minute) -> (Plan, Review) {
   }
 }
 
+// What the log's entry pays out to this household.
+spec fn cents_paid(entry: Entry, household: Int) -> Int {
+  if entry.event is :paid_out(id, amount) and id == household { amount.units } else { 0 }
+}
+
 fn Desk.pay_out(edit self, review: Review, now: Minute) {
+  claim @books.stages == (old @books).stages and @books.reserves == (old @books).reserves
+
+  // The payouts that are logged are the ones that the books were charged for.
+  claim every id, paid in @books.paid_out {
+    paid.units - (old @books).paid_out[id].units
+      == @log.sum(entry => cents_paid(entry, id)) - (old @log).sum(entry => cents_paid(entry, id))
+  }
+
   for household in 0..@books.day.households.size {
     if not @books.is_payable(household) { continue }
     amount = @books.pay_out(household, payouts.to_keep_back(@books, review, household, now))

@@ -6,6 +6,25 @@ import ./troubles { Review }
 
 // A payout is final, so it mustn't take what the household's purchase may still need.
 pub fn to_keep_back(books: Ledger, review: Review, household: HouseholdId, now: Minute) -> Money {
+  claim result >= 0
+
+  // A buyer that can pay for a purchase that's still to come can pay for it after the payout too.
+  claim if books.day.households[household].purchase is some(purchase)
+      and books.stages[purchase] is :open
+      and review.outlooks[purchase] is not :stopped
+      and now + books.day.closing_time <= books.day.cutoff
+      and books.statement(purchase) is some(money)
+      and money.from_cash <= books.cash[household] {
+    money.from_cash <= result
+  }
+
+  // One that isn't buying, or has bought, waits for nothing.
+  claim if books.day.households[household].purchase is some(purchase) {
+    if books.stages[purchase] is :closed(_) { result == 0 }
+  } else {
+    result == 0
+  }
+
   purchase = books.day.households[household].purchase else return 0
   is_over = books.stages[purchase] is :closed(_) | :rejected(_)
     or review.outlooks[purchase] is :stopped
