@@ -2,8 +2,8 @@
 
 Brings a day of linked home sales to completion. It asks simulated offices for signatures, lender
 approvals and final figures, all at once, and renews those that would expire too early. It calls
-for a top-up from a household that's short, closes each part of the chain that can go ahead, and
-traces each postponement to its original cause.
+for a top-up from a household that's short, closes each part of the chain that can go ahead, pays
+out the sellers that ask, and traces each postponement to its original cause.
 
     stet build -o tmp/close-chain
     tmp/close-chain examples/friday.json
@@ -39,7 +39,8 @@ the two close together, once Cruz has signed.
   long to wait for a confirmation before asking again. A later answer still counts.
 - **A household** has a `name`, and may have cleared `cash` and `"agrees_to_gap": true`. It sells at
   most one home and buys at most one. It may also have a `reserve` (0), which is the most that it
-  will send during the day, and a `bank`, which is scripted like a closing office.
+  will send during the day, and a `bank`, which is scripted like a closing office. With
+  `"pay_out": true`, it's paid its balance as soon as its home is sold.
 - **A sale** has a `home`, a `buyer`, a `seller` and a `price`, and may have the `loan` that was
   applied for. Amounts are dollars with up to two decimals, and at most a trillion.
 - **A sale's `offices`** may script its `buyer_signature`, `seller_signature`, `approval`, `figures`
@@ -66,7 +67,12 @@ group is checked again each time.
 When confirmed amounts show that a household is short, the desk calls its bank for exactly that, if
 what's left of its reserve covers it. A reserve stands in for proceeds only to start a circle. The
 money counts once it has arrived. The report's `Top-ups` section says what arrived, what goes back,
-what was refused and what may still arrive. [NOTES.md](NOTES.md) has the rules and the open
+what was refused and what may still arrive.
+
+A payout is made in the minute that a sale is known to have closed, and leaves out any top-up that's
+to go back. If the seller is also buying, what its purchase may still need is kept back, which is
+everything while the purchase's amounts may change. What the purchase doesn't use is paid later. The
+`Paid out` section has each household's total. [NOTES.md](NOTES.md) has the rules and the open
 questions.
 
 ## What's proved
@@ -74,9 +80,9 @@ Only the ledger (src/ledger.stet) can make an instruction, and these are proved 
 - The buyer's loan and cash add up to the price and the fees, to the cent. The loan is within what
   was approved and is used first, and the cash is in hand.
 - A confirmation replaces just its own sale's of that kind, and a withdrawal removes just that one.
-- A household's balance is its opening cash, less every payment that may have been made, plus the
-  top-ups that have arrived and the proceeds of a sale that's recorded as closed. An uncertain
-  closing adds nothing, and nor does a call that's still out.
+- A household's balance is its opening cash, less every payment that may have been made and all that
+  has been paid out, plus the top-ups that have arrived and the proceeds of a sale that's recorded
+  as closed. An uncertain closing adds nothing, and nor does a call that's still out.
 - A sale is instructed only while it's open, and on confirmations that last until it's due. Once
   instructed, it opens again only on word that the instruction never arrived.
 - Without a gap, a sale is instructed only if the seller's purchase has closed, or is ready in the
@@ -86,6 +92,9 @@ Only the ledger (src/ledger.stet) can make an instruction, and these are proved 
 - What has arrived from a household's bank, plus the call that's out, never exceeds its reserve. A
   call is allowed just if it's covered, no other is out, and the bank hasn't refused one.
 - What goes back is all that arrived, or the household's whole balance if that's less.
+- Nobody is paid out unless it asked to be, and its sale is recorded as closed.
+- A payout is just the balance, less the top-ups that have arrived and what the desk keeps back. It
+  comes off the balance, so it can't be paid again, and it doesn't change what would go back.
 
 In each minute, the desk (src/desk.stet) gives a sale one instruction at most, which is the one that
 the ledger charged for. It does so only if the sale was open, or it's told that the last instruction
@@ -99,12 +108,17 @@ refused, or the desk is told that the last one arrived or never reached the bank
 arrived only when the desk is told so. The task that carries a call sends it just once, and passes
 on only an answer that the bank gave. No other part of the day's run sends one.
 
+The desk's payouts are logged for the amounts that the ledger charged. What's kept back
+(src/payouts.stet) covers an open purchase that the balance covers at its latest amounts, unless
+that's marked as stopped or has no time left. Nothing is kept back from a household that isn't
+buying, or has bought.
+
 For each confirmation (src/requests.stet), a yes or no is accepted just if its request is still out,
 however long ago it was sent, and then no other request is left out. Silence drops no request, and
 "not yet" drops no other.
 
 The proofs stop there. They take the time and the offices' answers as they're passed in, and a desk
-that never instructed or called for anything would meet them.
+that never instructed, called for or paid out anything would meet them.
 
 ## What's checked as it runs
 The command stops with no report if the ledger refuses a group or a call that the planner proposed,
@@ -115,7 +129,8 @@ a postponed sale has no cause. None of those is proved impossible, and no genera
 Reading the file, finding the groups, timing renewals, holding a group while a renewal is out,
 passing the offices' answers to the ledger, choosing between two answers in one minute, dropping
 overdue requests at an instruction or the cutoff, choosing who calls and for how much, keeping a
-group's order when a top-up arrives, handing each instruction or call to one task, tracing causes
+group's order when a top-up arrives, timing payouts, keeping money back for a purchase that's
+uncertain or whose amounts may change, handing each instruction or call to one task, tracing causes
 and the report. Besides examples:
 - An independent auditor replays thousands of generated days, with varied hours, prices and fees. It
   checks the log against the calls that reached the offices and against their scripts, and then
@@ -125,6 +140,8 @@ and the report. Besides examples:
 - Such days go through the command too, and the report's amounts, endings and exit code are checked.
   The size of a shortfall is checked only on days with no reserves, whose offices never change
   their amounts.
+- Days are run with and without payouts. A slow model works out each minute's payouts, and the rest
+  of the two reports has to be the same, so no purchase is lost and the same top-ups go back.
 - A model that tries every subset of sales checks that all that could close did, at one price.
 - Another works out all that the desk should hear from slow offices. A group has to start in the
   minute of its last yes, if those last all day and there's time to close.
@@ -134,4 +151,5 @@ and the report. Besides examples:
   get all the blame. So does a delay, a refusal or a rejection on a day with tight hours. These
   tests leave out the exceptions to rule 10 in NOTES.md.
 - A day is run with its tasks in many orders.
-- A script runs 10,000 sales, with and without top-ups, each in about two seconds and 135 MB.
+- A script runs 10,000 sales, with and without top-ups or payouts, each in about two seconds and
+  135 MB.
