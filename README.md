@@ -130,8 +130,8 @@ Reading the file, finding the groups, timing renewals, holding a group while a r
 passing the offices' answers to the ledger, choosing between two answers in one minute, dropping
 overdue requests at an instruction or the cutoff, choosing who calls and for how much, keeping a
 group's order when a top-up arrives, timing payouts, keeping money back for a purchase that's
-uncertain or whose amounts may change, handing each instruction or call to one task, tracing causes
-and the report. Besides examples:
+uncertain or whose amounts may change, passing what's kept back to the ledger, handing each
+instruction or call to one task, tracing causes and the report. Besides examples:
 - An independent auditor replays thousands of generated days, with varied hours, prices and fees. It
   checks the log against the calls that reached the offices and against their scripts, and then
   checks rules 1 to 5 of NOTES.md at each instruction.
