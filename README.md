@@ -76,49 +76,57 @@ everything while the purchase's amounts may change. What the purchase doesn't us
 questions.
 
 ## What's proved
-Only the ledger (src/ledger.stet) can make an instruction, and these are proved of it:
+The *ledger* (src/ledger.stet) keeps the books, and is the only part that can make an instruction to
+close. The *desk* (src/desk.stet) decides each minute what to send. A sale is *open* until it's
+instructed, and opens again only on word that the instruction never arrived.
+
+**Money**
 - The buyer's loan and cash add up to the price and the fees, to the cent. The loan is within what
   was approved and is used first, and the cash is in hand.
-- A confirmation replaces just its own sale's of that kind, and a withdrawal removes just that one.
-- A household's balance is its opening cash, less every payment that may have been made and all that
-  has been paid out, plus the top-ups that have arrived and the proceeds of a sale that's recorded
-  as closed. An uncertain closing adds nothing, and nor does a call that's still out.
-- A sale is instructed only while it's open, and on confirmations that last until it's due. Once
-  instructed, it opens again only on word that the instruction never arrived.
-- Without a gap, a sale is instructed only if the seller's purchase has closed, or is ready in the
-  same group, and never while that purchase is uncertain or rejected.
-- A group is refused only if one of its sales isn't ready.
+- A household's balance is its opening cash, plus the top-ups that have arrived and the proceeds of
+  a closed sale, less its payouts and every payment that may have been made. An uncertain closing
+  adds nothing, and nor does a call that's still out.
 - No balance goes below zero, even when several sales are instructed together.
-- What has arrived from a household's bank, plus the call that's out, never exceeds its reserve. A
-  call is allowed just if it's covered, no other is out, and the bank hasn't refused one.
+
+**Closings**
+- A sale is instructed only while it's open, and on confirmations that last until it's due. It gets
+  one instruction at a time, which is the one that the ledger charged for.
+- Without a gap, a sale is instructed only if the seller's purchase has closed, or is ready in the
+  same group, and never while that purchase is uncertain or rejected. A purchase that's ready can
+  still fail afterwards, and that the desk goes on to instruct it is only tested.
+- The ledger refuses a group only if one of its sales isn't ready.
+- The desk reopens a sale, or records a closing or a rejection, only when it's told so.
+
+**Confirmations**
+- A confirmation replaces just its own sale's of that kind, and a withdrawal removes just that one.
+- A yes or no counts if its request is still out, however long ago that was sent, and not otherwise.
+  It ends every other request for that confirmation. Silence ends none, and "not yet" ends no other.
+
+**Top-ups**
+- What has arrived from a household's bank, plus the call that's out, never exceeds its reserve.
+- A call is allowed if the reserve covers it, no other is out and the bank hasn't refused one, and
+  not otherwise. The desk calls only before the cutoff, and each call is held against the reserve.
+- Money counts as arrived, or a call as lost, only when the desk is told so.
 - What goes back is all that arrived, or the household's whole balance if that's less.
+
+**Payouts**
 - Nobody is paid out unless it asked to be, and its sale is recorded as closed.
-- A payout is just the balance, less the top-ups that have arrived and what the desk keeps back. It
-  comes off the balance, so it can't be paid again, and it doesn't change what would go back.
+- A payout is the balance, less the top-ups that have arrived and what's kept back for a purchase.
+  It comes off the balance, so it can't be paid again, and it's logged for that amount.
+- A payout doesn't change what would go back at that moment. That the same goes back at the end of
+  the day is only tested.
+- If the balance covers an open purchase at its latest amounts, so does what's kept back, unless the
+  desk has marked the purchase as stopped or there's no time left to close it. Nothing is kept back
+  from a household that isn't buying, or has bought. Every other case is only tested, as is not
+  keeping back too much from a buyer.
 
-In each minute, the desk (src/desk.stet) gives a sale one instruction at most, which is the one that
-the ledger charged for. It does so only if the sale was open, or it's told that the last instruction
-never arrived. It reopens a sale, or records a closing or a rejection, only when it's told so. The
-task that carries an instruction sends it just once, and passes on only an outcome that the office
-gave. No other part of the day's run sends one.
+**Sending**
+- The task that carries an instruction or a call to a bank sends it just once, and passes on only an
+  answer that the office or the bank gave. No other part of the day's run sends one.
 
-Likewise, in each minute the desk calls a household's bank once at most, and only before the cutoff.
-That's the call that the ledger holds against the reserve. It's made only if no call was out or
-refused, or the desk is told that the last one arrived or never reached the bank. Money counts as
-arrived only when the desk is told so. The task that carries a call sends it just once, and passes
-on only an answer that the bank gave. No other part of the day's run sends one.
-
-The desk's payouts are logged for the amounts that the ledger charged. What's kept back
-(src/payouts.stet) covers an open purchase that the balance covers at its latest amounts, unless
-that's marked as stopped or has no time left. Nothing is kept back from a household that isn't
-buying, or has bought.
-
-For each confirmation (src/requests.stet), a yes or no is accepted just if its request is still out,
-however long ago it was sent, and then no other request is left out. Silence drops no request, and
-"not yet" drops no other.
-
-The proofs stop there. They take the time and the offices' answers as they're passed in, and a desk
-that never instructed, called for or paid out anything would meet them.
+The proofs stop there. They take the time and the offices' answers as they're passed in, and they
+don't cover the printed report. A desk that never instructed, called for or paid out anything would
+meet them.
 
 ## What's checked as it runs
 The command stops with no report if the ledger refuses a group or a call that the planner proposed,
@@ -126,12 +134,17 @@ if an outcome comes for a sale that isn't instructed, if a bank answers a call t
 a postponed sale has no cause. None of those is proved impossible, and no generated day has done it.
 
 ## What's only tested
-Reading the file, finding the groups, timing renewals, holding a group while a renewal is out,
-passing the offices' answers to the ledger, choosing between two answers in one minute, dropping
-overdue requests at an instruction or the cutoff, choosing who calls and for how much, keeping a
-group's order when a top-up arrives, timing payouts, keeping money back for a purchase that's
-uncertain or whose amounts may change, passing what's kept back to the ledger, handing each
-instruction or call to one task, tracing causes and the report. Besides examples:
+- **Input and output:** reading the file, tracing causes and the report.
+- **Confirmations:** timing renewals, passing the offices' answers to the ledger, choosing between
+  two answers in one minute, and dropping overdue requests at an instruction or the cutoff.
+- **Closings:** finding the groups, holding one while a renewal is out, keeping its order when a
+  top-up arrives, and handing each instruction or call to one task.
+- **Top-ups:** choosing who calls, and for how much.
+- **Payouts:** when they're made, marking a purchase as stopped, keeping money back for one that's
+  uncertain, is waiting for a top-up or has amounts that may change, and passing what's kept back to
+  the ledger.
+
+Besides examples, these are the tests:
 - An independent auditor replays thousands of generated days, with varied hours, prices and fees. It
   checks the log against the calls that reached the offices and against their scripts, and then
   checks rules 1 to 5 of NOTES.md at each instruction.
