@@ -1206,3 +1206,153 @@ test "a pay_out that isn't true or false is bad input" with scenarios {
     expect result.exit_code == 2 and result.stdout == "" and result.stderr.contains("pay_out")
   })
 }
+
+test "a seller's debt keeps its cash back before its buyer's lender has answered" with scenarios {
+  file = `
+    {
+      "households": [
+        {"name": "Ames", "cash": 20000},
+        {"name": "Bell", "cash": 60000, "agrees_to_gap": true},
+        {"name": "Cruz"}
+      ],
+      "sales": [
+        {"home": "Alder", "buyer": "Ames", "seller": "Bell", "price": 100000, "loan": 80000, "offices": {
+          "figures": [{"payoff": 101000}],
+          "approval": [{"takes": "20m"}]
+        }},
+        {"home": "Birch", "buyer": "Bell", "seller": "Cruz", "price": 60000}
+      ]
+    }
+    `
+  report = `
+    Plan, before final figures
+      Alone: Alder
+      Alone: Birch
+
+    The day
+      09:05 Alder: got the buyer's signature
+      09:05 Alder: got the seller's signature
+      09:05 Alder: got the statement of final figures (buyer's fees $0.00, seller's fees $0.00, payoff $101,000.00)
+      09:05 Birch: got the buyer's signature
+      09:05 Birch: got the seller's signature
+      09:05 Birch: got the statement of final figures (buyer's fees $0.00, seller's fees $0.00, payoff $0.00)
+      09:20 Alder: got the lender's approval for $80,000.00
+      09:20 Alder: goes ahead alone
+      09:20 Alder: INSTRUCTED, with $20,000.00 from Ames and a loan of $80,000.00
+      09:25 Alder: CLOSED
+
+    Completed
+      Alder: Ames bought it for $100,000.00, and Bell paid in $1,000.00.
+
+    Postponed
+      Birch
+        Original cause: at Birch, Bell was $1,000.00 short.
+
+    Between homes
+      Bell has sold Alder, and hasn't bought Birch. It agreed to a gap.
+
+    1 completed, 1 postponed, 0 unresolved
+
+    `
+  expect_report(file, 1, report)
+}
+
+test "a shortfall that the debt leaves is called for without waiting for that lender"
+    with scenarios {
+  file = `
+    {
+      "households": [
+        {"name": "Ames", "cash": 20000},
+        {"name": "Bell", "cash": 60000, "reserve": 1000},
+        {"name": "Cruz"}
+      ],
+      "sales": [
+        {"home": "Alder", "buyer": "Ames", "seller": "Bell", "price": 100000, "loan": 80000, "offices": {
+          "figures": [{"payoff": 101000}],
+          "approval": [{"takes": "20m"}]
+        }},
+        {"home": "Birch", "buyer": "Bell", "seller": "Cruz", "price": 60000}
+      ]
+    }
+    `
+  report = `
+    Plan, before final figures
+      Alone: Birch
+      Alone: Alder (after Birch)
+
+    The day
+      09:05 Alder: got the buyer's signature
+      09:05 Alder: got the seller's signature
+      09:05 Alder: got the statement of final figures (buyer's fees $0.00, seller's fees $0.00, payoff $101,000.00)
+      09:05 Birch: got the buyer's signature
+      09:05 Birch: got the seller's signature
+      09:05 Birch: got the statement of final figures (buyer's fees $0.00, seller's fees $0.00, payoff $0.00)
+      09:05 Bell: calling for a top-up of $1,000.00
+      09:10 Bell: the top-up of $1,000.00 ARRIVED
+      09:10 Birch: goes ahead alone
+      09:10 Birch: INSTRUCTED, with $60,000.00 from Bell
+      09:15 Birch: CLOSED
+      09:20 Alder: got the lender's approval for $80,000.00
+      09:20 Alder: goes ahead alone
+      09:20 Alder: INSTRUCTED, with $20,000.00 from Ames and a loan of $80,000.00
+      09:25 Alder: CLOSED
+
+    Completed
+      Alder: Ames bought it for $100,000.00, and Bell paid in $1,000.00.
+      Birch: Bell bought it for $60,000.00, and Cruz received $60,000.00.
+
+    Top-ups
+      Bell: $1,000.00 arrived, and $0.00 goes back.
+
+    2 completed, 0 postponed, 0 unresolved
+
+    `
+  expect_report(file, 0, report)
+}
+
+test "that lender's refusal frees the cash" with scenarios {
+  file = `
+    {
+      "households": [
+        {"name": "Ames", "cash": 20000},
+        {"name": "Bell", "cash": 60000},
+        {"name": "Cruz"}
+      ],
+      "sales": [
+        {"home": "Alder", "buyer": "Ames", "seller": "Bell", "price": 100000, "loan": 80000, "offices": {
+          "figures": [{"payoff": 101000}],
+          "approval": [{"takes": "20m", "answer": "no", "reason": "the appraisal was low"}]
+        }},
+        {"home": "Birch", "buyer": "Bell", "seller": "Cruz", "price": 60000}
+      ]
+    }
+    `
+  report = `
+    Plan, before final figures
+      Alone: Birch
+      Alone: Alder (after Birch)
+
+    The day
+      09:05 Alder: got the buyer's signature
+      09:05 Alder: got the seller's signature
+      09:05 Alder: got the statement of final figures (buyer's fees $0.00, seller's fees $0.00, payoff $101,000.00)
+      09:05 Birch: got the buyer's signature
+      09:05 Birch: got the seller's signature
+      09:05 Birch: got the statement of final figures (buyer's fees $0.00, seller's fees $0.00, payoff $0.00)
+      09:20 Alder: the lender's approval was refused (the appraisal was low)
+      09:20 Birch: goes ahead alone
+      09:20 Birch: INSTRUCTED, with $60,000.00 from Bell
+      09:25 Birch: CLOSED
+
+    Completed
+      Birch: Bell bought it for $60,000.00, and Cruz received $60,000.00.
+
+    Postponed
+      Alder
+        Original cause: at Alder, the lender's approval was refused (the appraisal was low).
+
+    1 completed, 1 postponed, 0 unresolved
+
+    `
+  expect_report(file, 1, report)
+}

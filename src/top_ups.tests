@@ -165,3 +165,19 @@ test "a purchase that kept its turn goes ahead once a closing below it goes wron
   expect sent(scripted(file, 0, `{"closing": [{"takes": "15m", "answer": "no"}]}`))
     .ends_with("09:12 0 goes, 09:27 2 goes")
 }
+
+// Sale 0 is instructed at 09:30, and a renewal that was out then shows that its seller owes a
+// dollar. The seller has just the cash for its purchase, which is ready at 09:50.
+fn debt_after_instruction(answer: Str) -> DayFile {
+  offices = `{"buyer_signature": [{"takes": "30m"}],`
+    + `"figures": [{"takes": "20m", "lasts": "40m"}, {"from": "09:01", "lasts": "9h", "payoff": 101}],`
+    + `"closing": [{"answer": "ANSWER", "takes": "1h"}, {"from": "10:00", "answer": "yes"}]}`
+  file = scripted(row_file("rRp"), 0, offices.replace("ANSWER", answer))
+  with_reserve(scripted(file, 1, `{"buyer_signature": [{"takes": "50m"}]}`), 1, 1)
+}
+
+test "a debt that shows once a sale is instructed holds the purchase until the outcome is known" {
+  expect sent(debt_after_instruction("lost"))
+    == "09:30 0 goes, 10:34 0 goes, 10:34 1 calls 1.00, 10:39 1 goes"
+  expect sent(debt_after_instruction(each("yes", "no"))) == "09:30 0 goes, 10:34 1 goes"
+}
