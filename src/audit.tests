@@ -142,6 +142,15 @@ fn Auditor.cost(self, sale: Int) -> Int {
   @day.sales[sale].price.units + figures.buyer_fees.units
 }
 
+// What the household has yet to pay in for its own sale, by the latest figures, if that may close.
+pub fn Auditor.still_owed(self, household: HouseholdId) -> Int {
+  sale = @day.households[household].sale else return 0
+  if @refused.has(sale) or @statuses[sale] is :closed | :rejected { return 0 }
+  some(:figures(figures)) = @held.get((sale, :figures))?.terms else return 0
+  paid_in = max(-(@paid.get(sale)?.1 else 0), 0)
+  max(figures.payoff.units + figures.seller_fees.units - @day.sales[sale].price.units - paid_in, 0)
+}
+
 // Follows the seller's purchase up the chain, as far as a gap, a closing or the way back to
 // `first`. Returns the sales on the way, which have to close together.
 fn Auditor.expect_a_home(self, first: Int, now: Minute) -> List<Int> {
@@ -296,6 +305,10 @@ pub fn audit(run: Watched) {
         == (cash, proceeds)
       expect instruction.money.from_loan.units + cash == auditor.cost(sale)
       auditor.charge(sale, cash, proceeds)
+    }
+
+    for instruction in given {
+      expect auditor.still_owed(instruction.buyer) <= auditor.cents[instruction.buyer]
     }
 
     expect_calls(run, auditor, edit starting, now)

@@ -95,7 +95,7 @@ pub fn Ledger.new(take day: Day) -> Ledger {
   claim every reserve in result.reserves { reserve.arrived == 0 and reserve.standing is :idle }
   claim every paid in result.paid_out { paid == 0 }
   claim every papers in result.papers {
-    every kind: Kind { held(papers, kind) is none }
+    not papers.is_refused and every kind: Kind { held(papers, kind) is none }
   }
 
   Ledger {
@@ -110,6 +110,7 @@ pub fn Ledger.new(take day: Day) -> Ledger {
 
 pub fn Ledger.confirm(edit self, sale: SaleId, confirmation: Confirmation) {
   claim @stages == old @stages
+  claim every id, papers in @papers { papers.is_refused == (old @papers)[id].is_refused }
   claim every id in 0..@papers.size {
     every kind: Kind {
       held(@papers[id], kind)
@@ -126,6 +127,10 @@ pub fn Ledger.confirm(edit self, sale: SaleId, confirmation: Confirmation) {
 
 pub fn Ledger.withdraw(edit self, sale: SaleId, kind: Kind) {
   claim @stages == old @stages
+  claim every id, papers in @papers {
+    papers.is_refused == (id == sale or (old @papers)[id].is_refused)
+  }
+
   claim every id in 0..@papers.size {
     every other: Kind {
       held(@papers[id], other)
@@ -165,6 +170,20 @@ spec fn cents_expected(books: Ledger, buyer: HouseholdId, turn: Size, turns: Tur
   own_turn = turns.get(own) else return 0
   money = books.papers[own].statement(books.day.sales[own]) else return 0
   if own_turn < turn { money.proceeds.units } else { min(money.proceeds.units, 0) }
+}
+
+// What the figures in hand say that a household has yet to bring to its own sale. One that's been
+// instructed was paid for then, but has to be paid for afresh if the instruction is lost.
+spec fn cents_still_needed(books: Ledger, household: HouseholdId) -> Int {
+  own = books.day.households.get(household)?.sale else return 0
+  figures = books.papers[own].figures?.value else return 0
+  owed = figures.payoff.units + figures.seller_fees.units - books.day.sales[own].price.units
+  if books.papers[own].is_refused { return 0 }
+  match books.stages[own] {
+    :open => max(owed, 0)
+    :instructed(given) => max(owed + min(given.money.proceeds.units, 0), 0)
+    :closed(_) | :rejected(_) => 0
+  }
 }
 
 // Whether the sale can close in its turn, if those before it in the group close on time.
@@ -235,6 +254,14 @@ pub fn Ledger.instruct(edit self, turns: Turns, now: Minute) -> List<Instruction
         and @papers[given.sale].statement(@day.sales[given.sale]) == given.money
         and given.due == now + @day.closing_time
         and @papers[given.sale].last_until(@day.sales[given.sale], given.due)
+    }
+  }
+
+  // No purchase is paid with cash that its buyer's own sale still needs.
+  claim if succeeds {
+    every given in result {
+      given.money.from_cash.units + cents_still_needed(old self, given.buyer)
+        <= (old @cash)[given.buyer].units
     }
   }
 

@@ -21,6 +21,7 @@ pub data Papers {
   seller_signature: Minute? = none,
   approval: Expiring<Amount>? = none,
   figures: Expiring<Figures>? = none,
+  is_refused: Bool = false,  // an office has said no, which is final
 }
 
 pub data Expiring<T> { value: T, expires: Minute }
@@ -74,6 +75,8 @@ pub fn Papers.add(edit self, confirmation: Confirmation) {
       == if kind == kind_of(confirmation.terms) { confirmation } else { held(old self, kind) }
   }
 
+  claim @is_refused == old @is_refused
+
   expires = confirmation.expires
   match confirmation.terms {
     :buyer_signature => @buyer_signature = expires
@@ -92,12 +95,14 @@ pub fn Papers.is_revised_by(self, terms: Terms) -> Bool {
   }
 }
 
+// Records a refusal.
 pub fn Papers.withdraw(edit self, kind: Kind) {
-  claim @expiry(kind) is none
+  claim @expiry(kind) is none and @is_refused
   claim every other: Kind {
     held(self, other) == if other == kind { none } else { held(old self, other) }
   }
 
+  @is_refused = true
   match kind {
     :buyer_signature => @buyer_signature = none
     :seller_signature => @seller_signature = none
