@@ -48,6 +48,7 @@
 14. Nobody is paid out before its sale is known to have closed.
 15. Payouts add their own lines to the report, and change nothing else. So none costs a household
     its purchase, and a day on which nobody asks for one is reported as if there were no payouts.
+16. No purchase is paid with cash that the figures in hand show its buyer's own sale still needs.
 
 ## Other rules
 - Proceeds count as confirmed funds only once their sale has closed. So a circle in which every
@@ -61,8 +62,11 @@
 - A household that can buy without its proceeds buys first, and without a gap it sells only once
   that has closed. In a ring of such households, they all go at once.
 - Plans allow the whole `closing_time` for each closing, however quick the offices have been.
-- A seller who owes more than the price brings the rest in cash. Once that's known, the cash is kept
-  back from its purchase, unless the sale has been refused or rejected.
+- A seller who owes more than the price brings the rest in cash. From the minute that the figures
+  show it, whether or not its buyer's lender has answered, the cash is kept back from its purchase,
+  unless the sale has been refused or rejected.
+- If that debt rises while the sale is instructed, a purchase that would use the cash for the rise
+  waits for the outcome. Nothing is called for the rise unless the instruction was lost.
 - An approval is asked for only if there's a loan, and only as much is drawn as the purchase needs.
 - A confirmation is good through the minute that it expires. The latest one replaces the earlier.
 - A refusal or a rejected closing is final for the day. A refused renewal withdraws the
@@ -107,8 +111,9 @@
   lapse that there's no time left to renew. A lost instruction is also behind a renewal that was
   out when it was given, unless another delay is.
 - The desk calls for exactly what a buyer or a seller is short, in the minute that confirmed amounts
-  show it: that sale's figures and any approval, and for a buyer those of its own sale too. Expected
-  proceeds count first. Amounts that have lapsed count until they're replaced.
+  show it. A seller's debt takes just its figures. A buyer needs its purchase's figures and any
+  approval, and those of its own sale too, unless that sale's figures show a debt. Expected proceeds
+  count first. Amounts that have lapsed count until they're replaced.
 - It never calls for part of a shortfall, so there's no call if too little of the reserve is left. A
   household that's short on both its sale and its purchase calls for the larger that's covered.
 - A household has one call out at most, however long it takes, and then calls for any rest. A lost

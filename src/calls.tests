@@ -32,11 +32,10 @@ pub fn amounts(books: Auditor, sale: SaleId) -> Amounts {
 // The sale whose proceeds an open purchase needs.
 fn funding(books: Auditor, purchase: SaleId) -> SaleId? {
   buyer = books.day.sales[purchase].buyer
-  if books.statuses[purchase] is not :open or amounts(books, purchase).cost <= books.cents[buyer] {
-    return none
-  }
-
-  books.day.households[buyer].sale
+  own = try books.day.households[buyer].sale
+  tied_up = if books.statuses[own] is :in_doubt { books.still_owed(buyer) } else { 0 }
+  can_pay = amounts(books, purchase).cost + tied_up <= books.cents[buyer]
+  if books.statuses[purchase] is not :open or can_pay { none } else { own }
 }
 
 // Whether the sale, or any that it depends on, is refused, rejected or uncertain.
@@ -70,6 +69,7 @@ fn expected(books: Auditor, household: HouseholdId) -> Int? {
   match books.statuses[own] {
     :closed => 0
     :in_doubt => max(books.paid[own].1, 0)
+    :open if books.still_owed(household) > 0 => -books.still_owed(household)
     :open if amounts(books, own).are_confirmed and not books.refused.has(own) =>
       amounts(books, own).proceeds
     :open | :rejected => none
@@ -80,8 +80,8 @@ fn expected(books: Auditor, household: HouseholdId) -> Int? {
 fn shortfalls(books: Auditor, id: HouseholdId) -> List<Int> {
   household = books.day.households[id]
   var found = List<Int>()
-  if household.sale is some(sale) and is_live(books, sale) {
-    found.push(-amounts(books, sale).proceeds - books.cents[id])
+  if household.sale is some(sale) and books.statuses[sale] is :open and not is_barred(books, sale) {
+    found.push(books.still_owed(id) - books.cents[id])
   }
 
   if household.purchase is some(purchase)

@@ -145,12 +145,28 @@ pub fn Ledger.statement(self, sale: SaleId) -> Statement? {
   @papers[sale].statement(@day.sales[sale])
 }
 
+// The cash that's kept back for the household's sale. The figures alone show it, since the buyer's
+// loan can't change what the seller owes.
+pub fn Ledger.still_owed(self, household: HouseholdId) -> Money {
+  claim result.units == cents_still_needed(self, household)
+
+  own = @day.households[household].sale else return 0
+  if @papers[own].is_refused { return 0 }
+  owed = deficit(@papers[own].estimate(@day.sales[own]))
+  match @stages[own] {
+    :open => owed
+    :instructed(given) if owed > deficit(given.money) => owed - deficit(given.money)
+    :instructed(_) | :closed(_) | :rejected(_) => 0
+  }
+}
+
 // The rules for one sale of a group, for the claims. `is_ready` is the code that they judge.
 spec fn may_close(books: Ledger, sale: SaleId, turn: Size, turns: Turns, now: Minute) -> Bool {
   deal = books.day.sales.get(sale) else return false
   seller = books.day.households[deal.seller]
   due = now + (turn + 1) * books.day.closing_time
   books.stages[sale] is :open
+    and not books.papers[sale].is_refused
     and due <= books.day.cutoff
     and books.papers[sale].last_until(deal, due)
     and books.papers[sale].statement(deal) is some(money)
@@ -163,13 +179,17 @@ spec fn may_close(books: Ledger, sale: SaleId, turn: Size, turns: Turns, now: Mi
         and (books.stages[purchase] is :closed(_) or turns.has(purchase))))
 }
 
-// How a buyer's own sale in the group changes its funds. Only one with an earlier turn adds to
+// How a buyer's own sale changes its funds. Only one with an earlier turn in the group adds to
 // them.
 spec fn cents_expected(books: Ledger, buyer: HouseholdId, turn: Size, turns: Turns) -> Int {
-  own = books.day.households[buyer].sale else return 0
-  own_turn = turns.get(own) else return 0
-  money = books.papers[own].statement(books.day.sales[own]) else return 0
-  if own_turn < turn { money.proceeds.units } else { min(money.proceeds.units, 0) }
+  if books.day.households[buyer].sale is some(own)
+      and turns.get(own) is some(own_turn)
+      and own_turn < turn
+      and books.papers[own].statement(books.day.sales[own]) is some(money) {
+    money.proceeds.units
+  } else {
+    -cents_still_needed(books, buyer)
+  }
 }
 
 // What the figures in hand say that a household has yet to bring to its own sale. One that's been
@@ -192,6 +212,7 @@ fn Ledger.is_ready(self, sale: SaleId, turn: Size, turns: Turns, now: Minute) ->
 
   due = now + (turn + 1) * @day.closing_time
   @stages[sale] is :open
+    and not @papers[sale].is_refused
     and due <= @day.cutoff
     and @papers[sale].last_until(@day.sales[sale], due)
     and @is_funded(sale, turn, turns)
@@ -200,14 +221,17 @@ fn Ledger.is_ready(self, sale: SaleId, turn: Size, turns: Turns, now: Minute) ->
 
 fn Ledger.is_funded(self, sale: SaleId, turn: Size, turns: Turns) -> Bool {
   money = @statement(sale) else return false
-  var funds = @cash[@day.sales[sale].buyer]
-  if @day.buyer(sale).sale is some(own)
+  buyer = @day.sales[sale].buyer
+  expected = if @day.buyer(sale).sale is some(own)
       and turns.get(own) is some(own_turn)
+      and own_turn < turn
       and @statement(own) is some(own_money) {
-    funds += if own_turn < turn { own_money.proceeds } else { -deficit(own_money) }
+    own_money.proceeds
+  } else {
+    -@still_owed(buyer)
   }
 
-  money.from_cash <= funds and deficit(money) <= @cash[@day.sales[sale].seller]
+  money.from_cash <= @cash[buyer] + expected and deficit(money) <= @cash[@day.sales[sale].seller]
 }
 
 fn Ledger.houses_the_seller(self, sale: SaleId, turns: Turns) -> Bool {

@@ -35,11 +35,21 @@ pub fn cash_gap(books: Ledger, sale: SaleId) -> Money {
   books.papers[sale].estimate(deal).from_cash - books.cash[deal.buyer] - books.paid_out[deal.buyer]
 }
 
+// Whether the buyer can't pay until its own sale has closed. If that sale's debt has risen since it
+// was instructed, the cash for the rise is free only once the instruction can't have been lost.
+fn needs_own_sale(books: Ledger, purchase: SaleId, own: SaleId) -> Bool {
+  gap = cash_gap(books, purchase)
+  gap > 0
+    or (books.stages[own] is :instructed(_)
+      and gap + books.still_owed(books.day.sales[purchase].buyer) > 0)
+}
+
 fn links_of(books: Ledger, sale: SaleId, keeps_its_turn: Bool = false) -> List<Link> {
   var links = List<Link>()
   if books.stages[sale] is not :open { return links }
 
-  if books.day.buyer(sale).sale is some(own) and (keeps_its_turn or cash_gap(books, sale) > 0) {
+  if books.day.buyer(sale).sale is some(own)
+      and (keeps_its_turn or needs_own_sale(books, sale, own)) {
     links.push(Link { need: :proceeds, sale: own })
   }
 

@@ -52,6 +52,13 @@ pub fn with_reserve(
   file
 }
 
+pub fn with_loan(take file: DayFile, sale: Int, loan: Amount) -> DayFile {
+  var sales = copy file.day.sales
+  sales[sale].loan = loan
+  file.day = Day { ..file.day, sales }
+  file
+}
+
 // Every household asks to be paid out.
 pub fn paying_out(take file: DayFile) -> DayFile {
   households = file.day.households.map(household => Household { ..household, pay_out: true })

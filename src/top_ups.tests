@@ -1,7 +1,7 @@
 import ./day { Amount, clock_text }
 import ./day_file { DayFile }
 import ./runner
-import ./samples { row_file, scripted, with_reserve }
+import ./samples { row_file, scripted, with_loan, with_reserve }
 
 // Each call and each instruction, as in "09:05 0 calls 0.01" and "09:10 0 goes".
 fn sent(file: DayFile) -> Text {
@@ -110,6 +110,19 @@ test "nobody else is asked to start a circle while that call is out, even if the
   rising = `{"figures": [{"lasts": "1h"}, {"from": "09:01", "lasts": "9h", "buyer_fees": 1}]}`
   expect sent(scripted(circle(`[{"takes": "2h"}, {"from": "09:06", "takes": "5m"}]`), 0, rising))
     .starts_with("09:05 0 calls 100.00, 11:05 0 calls 1.00, 11:10 0 goes")
+}
+
+test "only a debt is called for before the lender answers, and not proceeds that fall short" {
+  late = `{"approval": [{"takes": "30m"}], "figures": [{"payoff": PAYOFF}]}`
+  file = with_loan(with_reserve(row_file("rpp"), 1, 500), 0, 50)
+  expect sent(scripted(file, 0, late.replace("PAYOFF", "100"))).starts_with("09:30 1 calls 100.00")
+  expect sent(scripted(file, 0, late.replace("PAYOFF", "101"))).starts_with("09:05 1 calls 101.00")
+}
+
+test "a circle waits for every approval before it's started, though a debt is called for" {
+  late = `{"approval": [{"takes": "30m"}], "figures": [{"payoff": 101}]}`
+  file = with_reserve(scripted(with_loan(circle(), 0, 50), 0, late), 1, 1)
+  expect sent(file).starts_with("09:05 1 calls 1.00, 09:30 0 calls 50.00")
 }
 
 test "a circle that a refusal has stopped isn't started" {

@@ -42,9 +42,7 @@ pub fn Review.new(books: Ledger, requests: Requests, plan: Plan, now: Minute) ->
     for sale, turn in group.turns {
       due = now + (turn + 1) * books.day.closing_time
       troubles[sale] = paper_troubles(books, requests, sale, group, due)
-      if not requests.is_refused(sale) {
-        troubles[sale].append(money_troubles(books, requests, sale, group))
-      }
+      if not requests.is_refused(sale) { troubles[sale].append(money_troubles(books, sale, group)) }
 
       outlook = worse(outlook, outlook_of(troubles[sale]))
     }
@@ -89,28 +87,31 @@ fn paper_troubles(
   })
 }
 
-fn money_troubles(books: Ledger, requests: Requests, sale: SaleId, group: Group) -> List<Trouble> {
+fn money_troubles(books: Ledger, sale: SaleId, group: Group) -> List<Trouble> {
   var found = List<Trouble>()
-  money = books.statement(sale) else return found
+  is_priced = books.statement(sale) is not none
   gap = cash_gap(books, sale)
-  if still_to_come(books, requests, sale) is some(coming) and gap > coming {
+  if is_priced and still_to_come(books, sale) is some(coming) and gap > coming {
     found.push(:buyer_short(gap - coming))
   }
 
-  seller_gap = deficit(money) - books.cash[books.day.sales[sale].seller]
+  seller = books.day.sales[sale].seller
+  seller_gap = books.still_owed(seller) - books.cash[seller]
   if seller_gap > 0 { found.push(:seller_short(seller_gap)) }
-  if group.is_circle { found.push(:circle(gap)) }
+  if is_priced and group.is_circle { found.push(:circle(gap)) }
   found
 }
 
 // What the buyer's own sale will add to its cash, or take from it. Returns none if there's no
 // telling, since the amounts aren't known or that sale won't close.
-fn still_to_come(books: Ledger, requests: Requests, purchase: SaleId) -> Money? {
+fn still_to_come(books: Ledger, purchase: SaleId) -> Money? {
   own = books.day.buyer(purchase).sale else return 0
+  owed = books.still_owed(books.day.sales[purchase].buyer)
   match books.stages[own] {
     :closed(_) => 0
     :instructed(given) => given.money.proceeds + deficit(given.money)
-    :open if not requests.is_refused(own) => books.statement(own)?.proceeds
+    :open if owed > 0 => -owed
+    :open if not books.papers[own].is_refused => books.statement(own)?.proceeds
     :open | :rejected(_) => none
   }
 }
