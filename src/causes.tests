@@ -1,7 +1,7 @@
 import ./day { Day, clock_text }
 import ./day_file { DayFile }
 import ./runner
-import ./samples { row_file, scripted, signs_at }
+import ./samples { row_file, scripted, signs_at, with_loan }
 
 const refusing: Str = `{"figures": [{"answer": "no", "reason": "lien"}]}`
 
@@ -300,4 +300,13 @@ test "an office that has answered isn't blamed for a renewal that's asked for af
   )
   expect blame(file, 2).1 is :refused(:figures, _)
   expect delay_of(file, 2) == "none"
+}
+
+test "a shortfall isn't traced to a renewal that only approved more than was applied for" {
+  // The buyer's fee leaves it short from 09:50. The approval was renewed while that was awaited.
+  offices = `{"figures": [{"takes": "50m", "buyer_fees": 51}],`
+    + `"approval": [{"lasts": "30m"}, {"from": "09:01", "lasts": "9h", "loan": 50.01}]}`
+  file = scripted(with_loan(row_file("rp"), 0, 50), 0, offices)
+  expect delay_of(file, 0) == "none"
+  expect blame(file, 0) == (0, :buyer_short(1))
 }

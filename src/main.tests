@@ -1356,3 +1356,111 @@ test "that lender's refusal frees the cash" with scenarios {
     `
   expect_report(file, 1, report)
 }
+
+test "a buyer borrows no more than it applied for, even if it's then short" with scenarios {
+  file = `
+    {
+      "households": [
+        {"name": "Ames", "cash": 20000},
+        {"name": "Bell"},
+        {"name": "Cruz", "cash": 19999.99},
+        {"name": "Dunn"},
+        {"name": "Eze", "cash": 30000},
+        {"name": "Fox"}
+      ],
+      "sales": [
+        {"home": "Alder", "buyer": "Ames", "seller": "Bell", "price": 100000, "loan": 80000, "offices": {
+          "approval": [{"loan": 120000}]
+        }},
+        {"home": "Cedar", "buyer": "Cruz", "seller": "Dunn", "price": 100000, "loan": 80000, "offices": {
+          "approval": [{"loan": 90000}]
+        }},
+        {"home": "Elm", "buyer": "Eze", "seller": "Fox", "price": 100000, "loan": 80000, "offices": {
+          "approval": [{"loan": 70000}]
+        }}
+      ]
+    }
+    `
+  report = `
+    Plan, before final figures
+      Alone: Alder
+      Alone: Cedar
+      Alone: Elm
+
+    The day
+      09:05 Alder: got the buyer's signature
+      09:05 Alder: got the seller's signature
+      09:05 Alder: got the lender's approval for $120,000.00
+      09:05 Alder: got the statement of final figures (buyer's fees $0.00, seller's fees $0.00, payoff $0.00)
+      09:05 Cedar: got the buyer's signature
+      09:05 Cedar: got the seller's signature
+      09:05 Cedar: got the lender's approval for $90,000.00
+      09:05 Cedar: got the statement of final figures (buyer's fees $0.00, seller's fees $0.00, payoff $0.00)
+      09:05 Elm: got the buyer's signature
+      09:05 Elm: got the seller's signature
+      09:05 Elm: got the lender's approval for $70,000.00
+      09:05 Elm: got the statement of final figures (buyer's fees $0.00, seller's fees $0.00, payoff $0.00)
+      09:05 Alder: goes ahead alone
+      09:05 Alder: INSTRUCTED, with $20,000.00 from Ames and a loan of $80,000.00
+      09:05 Elm: goes ahead alone
+      09:05 Elm: INSTRUCTED, with $30,000.00 from Eze and a loan of $70,000.00
+      09:10 Alder: CLOSED
+      09:10 Elm: CLOSED
+
+    Completed
+      Alder: Ames bought it for $100,000.00, and Bell received $100,000.00.
+      Elm: Eze bought it for $100,000.00, and Fox received $100,000.00.
+
+    Postponed
+      Cedar
+        Original cause: at Cedar, Cruz was $0.01 short.
+
+    2 completed, 1 postponed, 0 unresolved
+
+    `
+  expect_report(file, 1, report)
+}
+
+test "a larger approval doesn't free a buyer from needing its proceeds" with scenarios {
+  file = `
+    {
+      "households": [
+        {"name": "Ames", "cash": 100000},
+        {"name": "Bell", "cash": 10000},
+        {"name": "Cruz"}
+      ],
+      "sales": [
+        {"home": "Alder", "buyer": "Ames", "seller": "Bell", "price": 100000},
+        {"home": "Birch", "buyer": "Bell", "seller": "Cruz", "price": 60000, "loan": 40000, "offices": {
+          "approval": [{"loan": 50000}]
+        }}
+      ]
+    }
+    `
+  report = `
+    Plan, before final figures
+      Together: Alder; Birch
+
+    The day
+      09:05 Alder: got the buyer's signature
+      09:05 Alder: got the seller's signature
+      09:05 Alder: got the statement of final figures (buyer's fees $0.00, seller's fees $0.00, payoff $0.00)
+      09:05 Birch: got the buyer's signature
+      09:05 Birch: got the seller's signature
+      09:05 Birch: got the lender's approval for $50,000.00
+      09:05 Birch: got the statement of final figures (buyer's fees $0.00, seller's fees $0.00, payoff $0.00)
+      09:05 Closing together: Alder; Birch
+      09:05 Alder: INSTRUCTED, with $100,000.00 from Ames
+      09:10 Alder: CLOSED
+      09:10 Birch: INSTRUCTED, with $20,000.00 from Bell and a loan of $40,000.00
+      09:15 Birch: CLOSED
+
+    Completed
+      Alder: Ames bought it for $100,000.00, and Bell received $100,000.00.
+      Birch: Bell bought it for $60,000.00, and Cruz received $60,000.00.
+
+    2 completed, 0 postponed, 0 unresolved
+
+    `
+  expect_report(file, 0, report)
+}
