@@ -304,6 +304,7 @@ pub fn audit(run: Watched) {
       expect (instruction.money.from_cash.units, instruction.money.proceeds.units)
         == (cash, proceeds)
       expect instruction.money.from_loan.units + cash == auditor.cost(sale)
+      expect instruction.money.from_loan <= day.sales[sale].loan
       auditor.charge(sale, cash, proceeds)
     }
 

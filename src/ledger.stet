@@ -281,6 +281,14 @@ pub fn Ledger.instruct(edit self, turns: Turns, now: Minute) -> List<Instruction
     }
   }
 
+  // Nobody borrows more than it applied for, or more than was approved.
+  claim if succeeds {
+    every given in result {
+      given.money.from_loan <= @day.sales[given.sale].loan
+        and given.money.from_loan <= (@papers[given.sale].approval?.value else 0)
+    }
+  }
+
   // No purchase is paid with cash that its buyer's own sale still needs.
   claim if succeeds {
     every given in result {
