@@ -49,6 +49,7 @@
 15. Payouts add their own lines to the report, and change nothing else. So none costs a household
     its purchase, and a day on which nobody asks for one is reported as if there were no payouts.
 16. No purchase is paid with cash that the figures in hand show its buyer's own sale still needs.
+17. Nobody borrows more than it applied for, or more than was approved.
 
 ## Other rules
 - Proceeds count as confirmed funds only once their sale has closed. So a circle in which every
@@ -68,6 +69,8 @@
 - If that debt rises while the sale is instructed, a purchase that would use the cash for the rise
   waits for the outcome. Nothing is called for the rise unless the instruction was lost.
 - An approval is asked for only if there's a loan, and only as much is drawn as the purchase needs.
+- An approval for more than the sale's `loan` counts everywhere as one for just that `loan`, even if
+  the buyer is then short or needs its proceeds. The log gives the amount that the lender approved.
 - A confirmation is good through the minute that it expires. The latest one replaces the earlier.
 - A refusal or a rejected closing is final for the day. A refused renewal withdraws the
   confirmation.

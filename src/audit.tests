@@ -126,7 +126,10 @@ fn Auditor.amounts(self, sale: Int, until: Minute) -> (Int, Int)? {
     if kind == :approval and @day.sales[sale].loan == 0 { continue }
     confirmation = try @held.get((sale, kind))
     if confirmation.expires < until or until > @day.cutoff { return none }
-    if confirmation.terms is :approval(loan) { cash -= loan.units }
+    if confirmation.terms is :approval(loan) {
+      cash -= min(loan.units, @day.sales[sale].loan.units)
+    }
+
     if confirmation.terms is :figures(figures) {
       cash += figures.buyer_fees.units
       proceeds -= figures.payoff.units + figures.seller_fees.units

@@ -233,25 +233,17 @@ test "an uncertain closing gets the blame on a day that needed renewals anyway" 
 }
 
 // A confirmation isn't known to be late until patience runs out. If its sale is refused before
-// then, or a larger loan frees another sale from it, it was only an ordinary wait, as NOTES.md
-// says.
-fn has_early_news(desk: Desk, late: SaleId) -> Bool {
+// then, it was only an ordinary wait, as NOTES.md says.
+fn is_refused_early(desk: Desk, late: SaleId) -> Bool {
   desk.log.any(entry => {
-    :heard(sale, _, reply) = entry.event else return false
-    is_news = match reply {
-      :refused(_) => sale == late
-      :confirmed(confirmation) => confirmation.terms == :approval(200)
-      :not_yet | :no_answer => false
-    }
-
-    is_news and entry.at <= 600
+    entry.event is :heard(sale, _, :refused(_)) and sale == late and entry.at <= 600
   })
 }
 
 test "a late confirmation gets the blame on a day that needed renewals anyway" (seed: u64) {
   var rng = random.new(seed)
   (good, _) = good_day_with_renewals(edit rng)
-  try_late_confirmations(edit rng, good, has_early_news)
+  try_late_confirmations(edit rng, good, is_refused_early)
 }
 
 // A day on which every sale closes, though the plan has little or no time to spare.

@@ -19,7 +19,12 @@ pub fn amounts(books: Auditor, sale: SaleId) -> Amounts {
   approval = books.held.get((sale, :approval))?.terms
   figures = books.held.get((sale, :figures))?.terms
   var cost = deal.price.units, proceeds = cost
-  cost -= if approval is some(:approval(loan)) { loan.units } else { deal.loan.units }
+  cost -= if approval is some(:approval(loan)) {
+    min(loan.units, deal.loan.units)
+  } else {
+    deal.loan.units
+  }
+
   if figures is some(:figures(given)) {
     cost += given.buyer_fees.units
     proceeds -= given.seller_fees.units + given.payoff.units

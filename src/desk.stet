@@ -219,7 +219,10 @@ fn Desk.record_reply(edit self, sale: SaleId, kind: Kind, sent: Minute, reply: R
 
   match reply {
     :confirmed(confirmation) => {
-      if @books.papers[sale].is_revised_by(confirmation.terms) { @tracer.note_revision(sale, kind) }
+      if @books.papers[sale].is_revised_by(@books.day.sales[sale], confirmation.terms) {
+        @tracer.note_revision(sale, kind)
+      }
+
       @books.confirm(sale, confirmation)
     }
     :refused(_) => @books.withdraw(sale, kind)

@@ -37,6 +37,9 @@ pub fn is_needed(kind: Kind, sale: Sale) -> Bool { kind != :approval or sale.loa
 
 pub fn needed_by(sale: Sale) -> List<Kind> { Kind.all.filter(kind => is_needed(kind, sale)) }
 
+// An approval for more than was applied for counts as one for just that.
+fn usable_loan(sale: Sale, approved: Amount) -> Amount { min(approved, sale.loan) }
+
 // What the papers hold of one kind, as its office gave it.
 pub spec fn held(papers: Papers, kind: Kind) -> Confirmation? {
   match kind {
@@ -87,10 +90,11 @@ pub fn Papers.add(edit self, confirmation: Confirmation) {
 }
 
 // Whether these terms change an amount that was confirmed before.
-pub fn Papers.is_revised_by(self, terms: Terms) -> Bool {
+pub fn Papers.is_revised_by(self, sale: Sale, terms: Terms) -> Bool {
   match terms {
     :buyer_signature | :seller_signature => false
-    :approval(loan) => @approval is some(held) and held.value != loan
+    :approval(loan) =>
+      @approval is some(held) and usable_loan(sale, held.value) != usable_loan(sale, loan)
     :figures(figures) => @figures is some(held) and held.value != figures
   }
 }
@@ -149,24 +153,25 @@ pub fn Papers.statement(self, sale: Sale) -> Statement? {
 
   // The buyer's cash is used only once the whole loan has been.
   claim if result is some(money) and sale.loan > 0 and @approval is some(approval) {
-    money.from_cash == 0 or money.from_loan == approval.value
+    money.from_cash == 0 or money.from_loan == min(approval.value, sale.loan)
   }
 
   loan: Amount = if is_needed(:approval, sale) { (try @approval).value } else { 0 }
-  work_out(sale.price, loan, (try @figures).value)
+  work_out(sale, loan, (try @figures).value)
 }
 
 // The best guess so far, which is good for planning or keeping cash back, but never for paying.
 pub fn Papers.estimate(self, sale: Sale) -> Statement {
-  work_out(sale.price, @approval?.value else sale.loan, @figures?.value else Figures {})
+  work_out(sale, @approval?.value else sale.loan, @figures?.value else Figures {})
 }
 
-fn work_out(price: Amount, loan: Amount, figures: Figures) -> Statement {
-  cost: Money = price + figures.buyer_fees
+fn work_out(sale: Sale, approved: Amount, figures: Figures) -> Statement {
+  cost: Money = sale.price + figures.buyer_fees
+  loan = usable_loan(sale, approved)
   from_loan: Money = if loan < cost { loan } else { cost }
   Statement {
     from_loan,
     from_cash: cost - from_loan,
-    proceeds: price - figures.payoff - figures.seller_fees,
+    proceeds: sale.price - figures.payoff - figures.seller_fees,
   }
 }

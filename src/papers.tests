@@ -26,8 +26,17 @@ test "every kind is needed, except an approval for a cash buyer" {
 test "the statement uses the approved loan, and only as much of it as is needed" {
   expect complete_papers(70).statement(with_loan)
     == Statement { from_loan: 70, from_cash: 31.01, proceeds: 47.98 }
-  expect complete_papers(200).statement(with_loan)
+  expect complete_papers(200).statement(Sale { ..with_loan, loan: 200 })
     == Statement { from_loan: 101.01, from_cash: 0, proceeds: 47.98 }
+}
+
+test "an approval for more than was applied for counts as one for just that" {
+  papers = complete_papers(each(80, 80.01, 200))
+  expect papers.statement(with_loan)
+    == Statement { from_loan: 80, from_cash: 21.01, proceeds: 47.98 }
+  expect papers.statement(with_loan) == papers.estimate(with_loan)
+  expect not papers.is_revised_by(with_loan, :approval(90))
+  expect papers.is_revised_by(with_loan, :approval(79.99))
 }
 
 test "before any office answers, there's only an estimate" {

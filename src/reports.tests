@@ -184,7 +184,7 @@ fn first_amounts(file: DayFile, sale: SaleId) -> (Int, Int) {
   var cost = deal.price.units, proceeds = cost
   for kind in [Kind.approval, :figures] {
     (:confirmed(confirmation), _) = scripted_reply(file, sale, kind, file.day.opens) else continue
-    if confirmation.terms is :approval(loan) and deal.loan > 0 { cost -= loan.units }
+    if confirmation.terms is :approval(loan) { cost -= min(loan.units, deal.loan.units) }
     if confirmation.terms is :figures(figures) {
       cost += figures.buyer_fees.units
       proceeds -= figures.seller_fees.units + figures.payoff.units

@@ -42,7 +42,7 @@ pub fn steady_day(edit rng: random.Rng) -> DayFile {
     seller_fees = pick(edit rng, [0, 2, 4_321])
     payoff = pick(edit rng, [0, 0, 0, price / 3, price / 3, price + 3])
 
-    costs[buyer] = max(price + buyer_fees - if loan > 0 { approved } else { 0 }, 0)
+    costs[buyer] = max(price + buyer_fees - min(approved, loan), 0)
     proceeds[seller] = price - payoff - seller_fees
     households[buyer].purchase = id
     households[seller].sale = id
