@@ -74,3 +74,42 @@ test "calls that never reached the bank leave nothing to report" {
   file = scripted(row_file("rp"), 0, `{"figures": [{"buyer_fees": 5}]}`)
   expect summary_of(with_reserve(file, 0, 5, `[{"answer": "lost"}]`)).top_ups.is_empty()
 }
+
+test "a cause names the call that was out at the end of its minute" {
+  // The last chance is 15:45. A lost call is made again in the minute that the bank says so.
+  (bank, ending) = each(
+    (`"answer": "no", "takes": "6h40m"`, "short."),
+    (
+      `"answer": "no", "takes": "6h41m"`,
+      "short, and was waiting for a top-up called for at 09:05.",
+    ),
+    (
+      `"answer": "lost", "takes": "6h40m"`,
+      "short, and was waiting for a top-up called for at 15:45.",
+    ),
+    (
+      `"answer": "lost", "takes": "6h41m"`,
+      "short, and was waiting for a top-up called for at 09:05.",
+    ),
+  )
+  file = scripted(row_file("rp"), 0, `{"figures": [{"buyer_fees": 5}]}`)
+  expect summary_of(with_reserve(file, 0, 5, "[\{{bank}}]")).postponed
+    == ["0\n    Original cause: at 0, 0 was $5.00 {ending}"]
+}
+
+test "a circle's cause names only the call to its own household's bank" {
+  file = with_reserve(row_file("pp", is_ring: true), 0, 100, `[{"takes": "9h"}]`)
+  postponed = summary_of(file).postponed
+  expect postponed[0].ends_with("to start it, and was waiting for a top-up called for at 09:05.")
+  expect postponed[1].ends_with("1 lacked $100.00 to start it.")
+}
+
+test "the shortfall behind a renewal names its call, and an Also line doesn't" {
+  offices = `{"figures": [{"buyer_fees": 5}]}`
+  refusing = `{"figures": [{"lasts": "2h"}, {"from": "10:00", "answer": "no"}]}`
+  file = scripted(scripted(row_file("rpp"), 0, offices), 1, refusing)
+  expect summary_of(with_reserve(file, 0, 5, `[{"takes": "9h"}]`)).postponed[0].lines()[3..] == [
+    "    Original cause, which led to that renewal: at 0, 0 was $5.00 short, and was waiting for a top-up called for at 09:05.",
+    "    Also: 0 was $5.00 short.",
+  ]
+}
