@@ -1,6 +1,7 @@
 // Says what a generated day's report has to print, with its own arithmetic and formatting. The
 // tests that run the command are in main.tests.
 import json
+import ./causes { Origin }
 import ./day { Day, HouseholdId, Minute, SaleId }
 import ./day_file { DayFile }
 import ./desk { Entry }
@@ -117,6 +118,40 @@ fn top_up_lines(run: Watched, id: HouseholdId) -> List<Text> {
   lines
 }
 
+// When the call that a cause has to mention was made, by the calls that reached the banks.
+fn awaited_call(run: Watched, origin: Origin) -> Minute? {
+  sale = run.file.day.sales[origin.sale]
+  household = match origin.trouble {
+    :buyer_short(_) | :circle(_) => sale.buyer
+    :seller_short(_) => sale.seller
+    else => return none
+  }
+
+  run.sent.calls.first_where(((sent, call)) => {
+    call.household == household
+      and sent <= origin.as_of < scripted_bank_answer(run.file, household, sent).1
+  })?.0
+}
+
+// Each cause mentions the top-up that its household was waiting for, and no other line does.
+fn audit_awaited_calls(run: Watched, report: Str) {
+  desk = run.desk
+  var origins = List<Origin>()
+  for sale, stage in desk.books.stages {
+    if stage is :closed(_) | :instructed(_) { continue }
+    origin = desk.tracer.causes[sale]?.origin else panic("a postponement has no cause")
+    origins.push(origin)
+    if desk.tracer.delay_behind(desk.books, origin) is some(delay) { origins.push(delay) }
+  }
+
+  words = ", and was waiting for a top-up called for at "
+  due = origins.map(origin => awaited_call(run, origin).map(sent => "{clock(sent)}."))
+  lines = section(report, "Postponed")
+    .filter(line => line.starts_with("  Cause") or line.starts_with("  Original cause"))
+  expect lines.map(line => line.cut_text(words).1.map(time => "{time}")) == due
+  expect report.count(words) == due.count(time => time is not none)
+}
+
 type Ending = completed(proceeds: Int) | postponed | unresolved(sent: Minute)
 
 // How a sale ended, by the script of the office that its last instruction reached.
@@ -165,6 +200,7 @@ pub fn audit_report(run: Watched, report: Str, exit_code: Int) {
   expect section(report, "Unresolved") == unresolved
   expect section(report, "Postponed").filter(line => not line.starts_with(" ")) == postponed
   expect report.count("Original cause") == postponed.size
+  audit_awaited_calls(run, report)
   expect section(report, "Between homes")
     == List
       .filled_by(day.sales.size, sale => sale)
