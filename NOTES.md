@@ -36,9 +36,9 @@
       is a slower one, if a refusal or a larger loan ends the wait for it before patience runs out.
     - A shortfall in the first amounts is its own cause, though a timely renewal or top-up would
       have cured it. So is a circle.
-    - A bank's delay is never named. A wait for a top-up is traced as the shortfall or the circle,
-      even if a delay put off the call. It can take that delay's place, or leave the renewals that
-      follow with nothing behind them.
+    - A bank's delay is never a cause of its own. A wait for a top-up is traced as the shortfall or
+      the circle, even if a delay put off the call. It can take that delay's place, or leave the
+      renewals that follow with nothing behind them.
     - A rejection is always its own cause.
 11. What has arrived from a household's bank, plus what may still arrive, never exceeds its reserve,
     and no shortfall is called for twice while the first call may bring it.
@@ -133,6 +133,9 @@
 - A top-up is cash from the minute that it arrives. Until then the household is short, and renewals
   go on. Banks are heard through an hour after the cutoff, and a postponement's "Also" lines leave
   out a shortfall that has been made up by then.
+- A "Cause" or "Original cause" line that gives a household as short, or as lacking money to start a
+  circle, ends with the time of any call to its bank that was out at the end of the minute that the
+  cause is taken from. An "Also" line doesn't.
 - A top-up that arrives halfway up a group can let a purchase go early, and the sales below then
   wait for it. But if a confirmation that the group still needs expires before the group should
   finish, it keeps its order for as long as nothing holds it.

@@ -1,6 +1,6 @@
 // Says how each sale ended, and why.
 import ./causes { Origin, is_about_renewal }
-import ./day { Day, HouseholdId, SaleId, clock_text, dollars }
+import ./day { Day, HouseholdId, Minute, SaleId, clock_text, dollars }
 import ./desk { Desk }
 import ./ledger { Instruction, Ledger }
 import ./plan { Link }
@@ -18,12 +18,14 @@ pub data Summary {
 pub fn Summary.new(desk: Desk) -> Summary {
   day = desk.books.day
   troubles = desk.troubles_at_cutoff()
+  calls = calls_by_household(desk)
   var summary = Summary {}
   for sale, stage in desk.books.stages {
     home = day.sales[sale].home
     match stage {
       :closed(given) => summary.completed.push("{home}: {completion(day, given)}")
-      :open | :rejected(_) => summary.postponed.push(postponement(desk, sale, troubles[sale]))
+      :open | :rejected(_) =>
+        summary.postponed.push(postponement(desk, calls, sale, troubles[sale]))
       :instructed(given) => summary.unresolved.push(
         "{home}: instructed at {clock_text(given.sent)}, and may have closed. Don't instruct it again."
       )
@@ -54,17 +56,37 @@ fn completion(day: Day, given: Instruction) -> Text {
     + "and {day.seller(given.sale).name} {result}."
 }
 
-fn postponement(desk: Desk, sale: SaleId, own_troubles: [Trouble]) -> Text {
+data CallTimes { sent: Minute, answered: Minute? = none }
+
+fn calls_by_household(desk: Desk) -> List<List<CallTimes>> {
+  var calls = List.filled(desk.books.day.households.size, List<CallTimes>())
+  for entry in desk.log {
+    if entry.event is :calling(call) { calls[call.household].push(CallTimes { sent: entry.at }) }
+    if entry.event is :bank_answered(call, _) {
+      edit own = calls[call.household]
+      own[own.size - 1].answered = entry.at
+    }
+  }
+
+  calls
+}
+
+fn postponement(
+  desk: Desk,
+  calls: [List<CallTimes>],
+  sale: SaleId,
+  own_troubles: [Trouble],
+) -> Text {
   day = desk.books.day
   cause = desk.tracer.causes[sale] else panic("a sale that didn't close was held by something")
   var lines: List<Text> = [day.sales[sale].home]
   if cause.via is some(link) { lines.push("Why: {describe_link(day, sale, link)}.") }
 
   if desk.tracer.delay_behind(desk.books, cause.origin) is some(delay) {
-    lines.push("Cause: {describe_origin(day, cause.origin)}.")
-    lines.push("Original cause, which led to that renewal: {describe_origin(day, delay)}.")
+    lines.push("Cause: {describe_origin(day, calls, cause.origin)}.")
+    lines.push("Original cause, which led to that renewal: {describe_origin(day, calls, delay)}.")
   } else {
-    lines.push("Original cause: {describe_origin(day, cause.origin)}.")
+    lines.push("Original cause: {describe_origin(day, calls, cause.origin)}.")
   }
 
   // Mending the cause wouldn't be enough while these stand.
@@ -86,8 +108,23 @@ fn describe_link(day: Day, sale: SaleId, link: Link) -> Text {
   }
 }
 
-fn describe_origin(day: Day, origin: Origin) -> Text {
-  "at {day.sales[origin.sale].home}, {describe_trouble(day, origin)}"
+fn describe_origin(day: Day, calls: [List<CallTimes>], origin: Origin) -> Text {
+  words = "at {day.sales[origin.sale].home}, {describe_trouble(day, origin)}"
+  sent = awaited_call(day, calls, origin) else return words
+  "{words}, and was waiting for a top-up called for at {clock_text(sent)}"
+}
+
+// If a household lacked money, and had a call out at the end of that minute, returns its time.
+fn awaited_call(day: Day, calls: [List<CallTimes>], origin: Origin) -> Minute? {
+  household = match origin.trouble {
+    :buyer_short(_) | :circle(_) => day.sales[origin.sale].buyer
+    :seller_short(_) => day.sales[origin.sale].seller
+    :missing(_) | :expiring(_) | :renewing(_) | :refused(_, _) => return none
+    :uncertain | :rejected(_) | :too_long(_) => return none
+  }
+
+  call = try calls[household].last_where(one => one.sent <= origin.as_of)
+  if call.answered is some(at) and at <= origin.as_of { none } else { call.sent }
 }
 
 fn describe_trouble(day: Day, origin: Origin) -> Text {
