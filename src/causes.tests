@@ -1,7 +1,7 @@
 import ./day { Day, clock_text }
 import ./day_file { DayFile }
 import ./runner
-import ./samples { row_file, scripted, signs_at, with_loan }
+import ./samples { row_file, scripted, signs_at, with_loan, with_reserve }
 
 const refusing: Str = `{"figures": [{"answer": "no", "reason": "lien"}]}`
 
@@ -309,4 +309,50 @@ test "a shortfall isn't traced to a renewal that only approved more than was app
   file = scripted(with_loan(row_file("rp"), 0, 50), 0, offices)
   expect delay_of(file, 0) == "none"
   expect blame(file, 0) == (0, :buyer_short(1))
+}
+
+// From 09:00 to 10:00, with forty minutes allowed for each closing. Two in one group don't fit.
+fn tight(letters: Str) -> DayFile {
+  file = row_file(letters)
+  DayFile { ..file, day: Day { ..file.day, cutoff: 10 * 60, closing_time: 40 } }
+}
+
+const owing: Str = `{"figures": [{"payoff": 101}]}`
+const slow_bank: Str = `[{"takes": "25m"}]`
+
+test "a chain that a top-up would have shortened is blamed on the shortfall, at its last chance" {
+  bank = each(slow_bank, `[{"takes": "9h"}]`, `[{"answer": "lost"}]`)
+  file = with_reserve(scripted(tight("rpp"), 0, owing), 1, 101, bank)
+  expect cause_of(file, 0).origin == Origin { sale: 0, trouble: :seller_short(1), as_of: 559 }
+  expect cause_of(file, 1).origin == Origin { sale: 1, trouble: :buyer_short(101), as_of: 560 }
+}
+
+test "figures that would have led to that top-up are blamed if they're late, or never come" {
+  late = `{"figures": [{"payoff": 101, "takes": "TIME"}]}`.replace("TIME", each("25m", "9h"))
+  file = with_reserve(scripted(tight("rpp"), 0, late), 1, 101)
+  expect cause_of(file, 1).origin == Origin { sale: 0, trouble: :missing(:figures), as_of: 560 }
+}
+
+test "a chain isn't lengthened by a closing that its purchase followed only for want of a top-up" {
+  first = `{"figures": [{"payoff": 100}], "closing": [{"takes": "30m"}]}`
+  file = with_reserve(scripted(tight("rPp"), 0, first), 1, 100, `[{"takes": "9h"}]`)
+  expect blame(file, 1) == (1, :buyer_short(100))
+}
+
+test "a delay is blamed for a renewal whose fees made the chain too long" {
+  second = `{"seller_signature": [{"takes": "30m"}],`
+    + `"figures": [{"lasts": "45m"}, {"from": "09:01", "lasts": "9h", "buyer_fees": 1}]}`
+  expect blame(scripted(tight("rrp"), 1, second), each(0, 1)) == (1, :missing(:seller_signature))
+}
+
+test "a chain is blamed on its length if no top-up would have made it fit" {
+  file = scripted(tight("rpp"), 0, owing)
+  expect blame(with_reserve(file, 1, 100.99, slow_bank), 0) == (0, :too_long(80))
+  expect blame(with_reserve(file, 1, 101, `[{"answer": "no"}]`), 0) == (0, :too_long(80))
+
+  // A reserve doesn't stand in for proceeds.
+  expect blame(with_reserve(tight("rpp"), 1, 500), 0) == (0, :too_long(80))
+
+  longer = with_reserve(scripted(tight("rppp"), 0, owing), 1, 101, `[{"takes": "9h"}]`)
+  expect blame(longer, 1) == (1, :too_long(80))
 }

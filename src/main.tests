@@ -1537,3 +1537,50 @@ test "a cause says that a top-up was on its way, but not one that was refused" w
     `
   expect_report(file, 1, report)
 }
+
+test "a chain that only a late top-up stopped isn't blamed on its length" with scenarios {
+  file = `
+    {
+      "opens": "15:00",
+      "closing_time": "40m",
+      "households": [
+        {"name": "Ames", "cash": 100000},
+        {"name": "Bell", "reserve": 61000, "bank": [{"takes": "25m"}]},
+        {"name": "Cruz"}
+      ],
+      "sales": [
+        {"home": "Alder", "buyer": "Ames", "seller": "Bell", "price": 100000, "offices": {
+          "figures": [{"payoff": 101000}]
+        }},
+        {"home": "Birch", "buyer": "Bell", "seller": "Cruz", "price": 60000}
+      ]
+    }
+    `
+  report = `
+    Plan, before final figures
+      Together: Alder; Birch
+
+    The day
+      15:05 Alder: got the buyer's signature
+      15:05 Alder: got the seller's signature
+      15:05 Alder: got the statement of final figures (buyer's fees $0.00, seller's fees $0.00, payoff $101,000.00)
+      15:05 Birch: got the buyer's signature
+      15:05 Birch: got the seller's signature
+      15:05 Birch: got the statement of final figures (buyer's fees $0.00, seller's fees $0.00, payoff $0.00)
+      15:05 Bell: calling for a top-up of $61,000.00
+      15:30 Bell: the top-up of $61,000.00 ARRIVED
+
+    Postponed
+      Alder
+        Original cause: at Alder, Bell was $1,000.00 short of the payoff and the fees, and was waiting for a top-up called for at 15:05.
+      Birch
+        Original cause: at Birch, Bell was $61,000.00 short, and was waiting for a top-up called for at 15:05.
+
+    Top-ups
+      Bell: $61,000.00 arrived, and $61,000.00 goes back.
+
+    0 completed, 2 postponed, 0 unresolved
+
+    `
+  expect_report(file, 1, report)
+}
