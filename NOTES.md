@@ -50,6 +50,7 @@
     its purchase, and a day on which nobody asks for one is reported as if there were no payouts.
 16. No purchase is paid with cash that the figures in hand show its buyer's own sale still needs.
 17. Nobody borrows more than it applied for, or more than was approved.
+18. A chain that would have fitted the day with no waits is never blamed on its length.
 
 ## Other rules
 - Proceeds count as confirmed funds only once their sale has closed. So a circle in which every
@@ -98,8 +99,15 @@
   it came out of a renewal, the delay that led to the renewal is given as the original cause.
 - A sale still has a chance if it could start in time were each closing that it follows to take a
   minute. A closing that becomes uncertain has held it since the instruction.
-- A chain is blamed on its length only if it wouldn't have fitted the day with no waits at all. The
-  minutes given are the fewest that it could have needed, going by the closings that came on time.
+- A chain is blamed on its length only if it wouldn't have fitted the day with no waits at all, and
+  waiting for a top-up is a wait. The minutes given are the fewest that it could have needed, going
+  by the closings that came on time. A length is never given as what led to a renewal.
+- With no waits, each sale would have had its first amounts, and each bank would have sent what
+  those call for, unless it has refused. If that plan fits and the day's own doesn't, a sale's last
+  chance is by that plan.
+- The length isn't blamed while an answer that hasn't come could show that the chain fits. That's
+  figures that could lead to a top-up for all that a purchase lacks, or, in a ring where a reserve
+  could do that, any amount or any bank that it would have called.
 - An uncertain closing is the delay behind a renewal that's asked for once its status is known, if
   it held that sale, and nothing but renewals has held the sale since. The time given is the last
   minute at which it was uncertain. For a renewal that's asked for during a delay, it's the last

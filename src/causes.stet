@@ -2,9 +2,11 @@
 // cutoff, a late signature may have come, and every sale looks merely out of time.
 import ./day { Minute, SaleId }
 import ./ledger { Ledger }
-import ./papers { Kind }
+import ./no_waits { Minimums, NoWaits }
+import ./papers { Confirmation, Kind }
 import ./plan { Link, Plan, dependents }
 import ./requests { Requests }
+import ./reserves { BankAnswer }
 import ./troubles { Review, Trouble }
 
 pub data Origin { sale: SaleId, trouble: Trouble, as_of: Minute }
@@ -21,6 +23,7 @@ pub type Tracer {
   pub readonly causes: List<Cause?>,  // the latest thing to hold each sale while it still had time
   delays: List<Origin?>,              // the last delay to hold it, if only renewals have since
   spent_ahead: List<Int>,             // the minutes taken by the closings that it had to follow
+  no_waits: NoWaits,
   renewed_during: Map<(SaleId, Kind), Origin> = Map(),
   renewed_at: Map<(SaleId, Kind), Minute> = Map(),
   revised: Set<(SaleId, Kind)> = Set(),
@@ -46,6 +49,7 @@ pub fn Tracer.new(sale_count: Size) -> Tracer {
     causes: List.filled(sale_count, none),
     delays: List.filled(sale_count, none),
     spent_ahead: List.filled(sale_count, 0),
+    no_waits: NoWaits.new(sale_count),
   }
 }
 
@@ -60,8 +64,7 @@ pub fn Tracer.update(
   var current = trace(plan, review.troubles, now)
   @follow_delays(books, plan, review, current, now)
 
-  in_all = plan.fewest_minutes(@spent_ahead)
-  from_now = plan.fewest_minutes(List.filled(current.size, 0))
+  Minimums { in_all, from_now } = @minimums(books, plan)
   for sale, edit cause in current {
     if books.stages[sale] is not :open { continue }
     if in_all[sale] > books.day.cutoff - books.day.opens {
@@ -80,6 +83,24 @@ pub fn Tracer.update(
     if is_about_renewal(held.origin.trouble) { @note_lapses(requests, sale, review.troubles[sale]) }
     @causes[sale] = held
   }
+}
+
+// Where the plan is too long for the day, a wait may have made it so. Such a sale is judged by the
+// plan that it would have had with none.
+fn Tracer.minimums(edit self, books: Ledger, plan: Plan) -> Minimums {
+  var in_all = plan.fewest_minutes(@spent_ahead)
+  var from_now = plan.fewest_minutes(List.filled(in_all.size, 0))
+  hours = books.day.cutoff - books.day.opens
+  if in_all.any(minutes => minutes > hours) {
+    prompt = @no_waits.minimums(books)
+    for sale, edit minutes in in_all {
+      if minutes <= hours { continue }
+      minutes = min(minutes, prompt.in_all[sale])
+      from_now[sale] = min(from_now[sale], prompt.from_now[sale])
+    }
+  }
+
+  Minimums { in_all, from_now }
 }
 
 // A closing that has just become uncertain has been holding its sales since it was instructed.
@@ -304,13 +325,30 @@ fn Tracer.note_circle(edit self, members: [SaleId]) {
 // how long the chain is.
 pub fn Tracer.note_closing(edit self, books: Ledger, sale: SaleId, now: Minute) {
   :instructed(given) = books.stages[sale] else panic("only an instructed sale closes")
-  spent = @spent_ahead[sale] + if now <= given.due { now - given.sent } else { 1 }
+  took = if now <= given.due { now - given.sent } else { 1 }
+  @no_waits.note_closing(sale, took)
+  spent = @spent_ahead[sale] + took
   for other in dependents(books, sale) { @spent_ahead[other] = max(@spent_ahead[other], spent) }
 }
 
 pub fn Tracer.note_late(edit self, sale: SaleId, kind: Kind) { @late.add((sale, kind)) }
 
-pub fn Tracer.note_revision(edit self, sale: SaleId, kind: Kind) { @revised.add((sale, kind)) }
+// Call this before the confirmation is booked.
+pub fn Tracer.note_confirmation(
+  edit self,
+  books: Ledger,
+  sale: SaleId,
+  kind: Kind,
+  confirmation: Confirmation,
+) {
+  if books.papers[sale].is_revised_by(books.day.sales[sale], confirmation.terms) {
+    @revised.add((sale, kind))
+  }
+
+  @no_waits.note_confirmation(sale, kind, confirmation)
+}
+
+pub fn Tracer.note_bank_answer(edit self, answer: BankAnswer) { @no_waits.note_bank_answer(answer) }
 
 // If a trouble came out of a renewal, returns the delay that led to that renewal.
 pub fn Tracer.delay_behind(self, books: Ledger, origin: Origin) -> Origin? {
@@ -332,6 +370,9 @@ pub fn Tracer.delay_behind(self, books: Ledger, origin: Origin) -> Origin? {
     }
     :missing(_) | :uncertain | :rejected(_) | :too_long(_) => return none
   }
+
+  // Another chain's length is no delay, and this one may have fitted the day.
+  if delay.trouble is :too_long(_) { return none }
 
   // A circle that was there before the renewal is its own cause, whichever sale it was seen at.
   if delay.trouble is :circle(_) and origin.trouble is :circle(_) { return none }

@@ -312,8 +312,8 @@ test "a shortfall isn't traced to a renewal that only approved more than was app
 }
 
 // From 09:00 to 10:00, with forty minutes allowed for each closing. Two in one group don't fit.
-fn tight(letters: Str) -> DayFile {
-  file = row_file(letters)
+fn tight(letters: Str, is_ring: Bool = false) -> DayFile {
+  file = row_file(letters, is_ring)
   DayFile { ..file, day: Day { ..file.day, cutoff: 10 * 60, closing_time: 40 } }
 }
 
@@ -355,4 +355,43 @@ test "a chain is blamed on its length if no top-up would have made it fit" {
 
   longer = with_reserve(scripted(tight("rppp"), 0, owing), 1, 101, `[{"takes": "9h"}]`)
   expect blame(longer, 1) == (1, :too_long(80))
+}
+
+test "a circle that's too long once it's started is blamed on its length" {
+  expect blame(with_reserve(tight("pp", is_ring: true), 0, 100, slow_bank), 0) == (0, :too_long(80))
+}
+
+// Household 2 is asked to start it, and its bank refuses. By then household 0 has had a top-up, and
+// lacks no more than household 3, so it's asked next. Its sale can go alone.
+fn circle_with_a_refusal(takes: Str) -> DayFile {
+  var file = scripted(tight("pPPp", is_ring: true), 3, `{"figures": [{"payoff": 50}]}`)
+  file = with_loan(with_loan(file, 2, 50), 3, 50)
+  file = with_reserve(with_reserve(file, 0, 100), 3, 100)
+  with_reserve(file, 2, 100, `[{"answer": "no", "takes": "TIME"}]`.replace("TIME", takes))
+}
+
+test "a circle isn't blamed on its length when a bank's late refusal held it" {
+  expect runner.run(circle_with_a_refusal("5m")).books.stages[0] is :closed(_)
+  expect blame(circle_with_a_refusal("25m"), 0).1 is :circle(_)
+}
+
+test "nor if late figures let another buyer start it, and a bank that mattered was never asked" {
+  // Household 1 has its own top-up by the time that the figures come, and then lacks least.
+  var file = scripted(circle_with_a_refusal("5m"), 0, `{"figures": [{"payoff": 50}]}`)
+  file = with_reserve(with_loan(file, 1, 49), 1, 100)
+  expect runner.run(file).books.stages[0] is :closed(_)
+
+  late = scripted(file, 3, `{"figures": [{"payoff": 50, "takes": "15m"}]}`)
+  expect blame(late, 0) == (0, :buyer_short(50))
+}
+
+test "a chain's length isn't blamed for what its renewals do to a sale that would have fitted" {
+  // Sales 0 to 2 are too long. Household 3 buys on its own if its bank is prompt.
+  first = `{"figures": [{"payoff": 101, "lasts": "45m"}, {"from": "09:01", "payoff": 0}]}`
+  file = scripted(scripted(tight("rpPPp"), 2, first), 3, `{"figures": [{"buyer_fees": 1}]}`)
+  expect runner.run(with_reserve(file, 3, 200)).books.stages[3] is :closed(_)
+
+  late = with_reserve(file, 3, 200, slow_bank)
+  expect blame(late, 3) == (3, :buyer_short(1))
+  expect delay_of(late, 3) == "none"
 }

@@ -219,10 +219,7 @@ fn Desk.record_reply(edit self, sale: SaleId, kind: Kind, sent: Minute, reply: R
 
   match reply {
     :confirmed(confirmation) => {
-      if @books.papers[sale].is_revised_by(@books.day.sales[sale], confirmation.terms) {
-        @tracer.note_revision(sale, kind)
-      }
-
+      @tracer.note_confirmation(@books, sale, kind, confirmation)
       @books.confirm(sale, confirmation)
     }
     :refused(_) => @books.withdraw(sale, kind)
@@ -254,6 +251,7 @@ fn Desk.record_outcome(edit self, sale: SaleId, outcome: Outcome?, now: Minute) 
 fn Desk.record_bank_answer(edit self, household: HouseholdId, answer: BankAnswer?, now: Minute) {
   known = answer else return
   call = @books.settle_call(household, known)
+  @tracer.note_bank_answer(known)
   @note(now, :bank_answered(call, known))
 }
 

@@ -33,7 +33,7 @@ fn day_with_no_waits(edit rng: random.Rng, closings_take: [Int]) -> DayFile {
   var file = DayFile { day, scripts }
   for id in 0..day.households.size {
     file = with_reserve(file, id, pick_amount(edit rng, [0, 1, 50, 100, 200, 200]))
-    file.banks[id] = [at_once]
+    file.banks[id] = [Change { ..at_once, answer: if rng.below(8) == 0 { :no } else { :yes } }]
   }
 
   file
@@ -44,8 +44,8 @@ fn slow_down(edit rng: random.Rng, edit changes: List<Change>, takes: [Int]) {
   if rng.below(3) > 0 { return }
   changes[0].takes = pick_length(edit rng, takes)
   if rng.below(4) == 0 {
+    changes.push(Change { from: ClockTime { minute: 570 }, answer: changes[0].answer else :yes })
     changes[0].answer = Answer.lost
-    changes.push(Change { from: ClockTime { minute: 570 }, answer: :yes })
   }
 }
 
@@ -104,6 +104,11 @@ test "a row that's too long anyway is blamed for the same minutes, however late 
     prompt = runner.run(file)
     for _, edit bank in file.banks { slow_down(edit rng, edit bank, [5, 25, 70, 600]) }
     slow = runner.run(file)
+
+    // A refusal that the desk never hears is just a wait.
+    refusals =
+      [prompt, slow].map(desk => desk.books.reserves.count(one => one.standing is :refused(_, _)))
+    if refusals[0] != refusals[1] { continue }
     for sale in 0..file.day.sales.size {
       expect blamed_length(slow, sale) == blamed_length(prompt, sale)
     }
