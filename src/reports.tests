@@ -247,7 +247,7 @@ pub fn audit_shortfalls(file: DayFile, report: Str) {
     }
 
     if cost > cash {
-      circles.push("{household.name} lacked {money(cost - cash)} to start it.")
+      circles.push("{household.name} lacked {money(cost - cash - min(proceeds, 0))} to start it.")
     }
   }
 

@@ -1,5 +1,8 @@
+import ./day { Amount }
 import ./papers { Confirmation, Figures, Terms }
-import ./samples { confirm_all, row }
+import ./ledger { Turns }
+import ./reserves { Lack }
+import ./samples { confirm_all, row, row_file, with_reserve }
 
 fn review(books: Ledger, now: Minute = 0) -> Review {
   Review.new(books, Requests.new(books.stages.size), Plan.new(books, now), now)
@@ -54,4 +57,21 @@ test "an overdue closing holds those that need it, and a rejected one stops them
 
 test "a circle says how much cash would let each buyer go first" {
   expect review(confirm_all(row("pp", is_ring: true))).troubles == [[:circle(100)], [:circle(100)]]
+}
+
+// Whether the ledger lets household 0 go first in a swap, with so much cash.
+fn can_start(take books: Ledger, cash: Money) -> Bool {
+  _ = books.call(Lack { household: 0, amount: cash }, 0)
+  _ = books.settle_call(0, :arrived)
+  turns: Turns = Map.of_pairs([(0, 0), (1, 1)])
+  _ = books.instruct(turns, 0) catch _ { return false }
+  true
+}
+
+test "the amount that's given for a circle is the least that starts it" (fees: u16, payoff: u16) {
+  var books = confirm_all(Ledger.new(with_reserve(row_file("pp", is_ring: true), 0, 9_999).day))
+  set_figures(edit books, 0, Figures { buyer_fees: Amount.units(fees) })
+  set_figures(edit books, 1, Figures { payoff: Amount.units(payoff) })
+  [.., :circle(amount)] = review(books).troubles[0] else panic("it isn't in a circle")
+  expect can_start(books, amount) and not can_start(books, amount - 0.01)
 }
