@@ -136,8 +136,9 @@
   least, of those that can call for it, and the first listed household on a tie. No other buyer is
   asked to start it while that call is out. It's asked even if another buyer's ordinary call would
   start the circle anyway, and its money may then only go back.
-- What a buyer lacks to start a circle includes any shortfall of its own, and any cash that's kept
-  back for its sale. The circle's other households still call for their own shortfalls.
+- What a buyer lacks to start a circle, in a call or anywhere in the report, includes any shortfall
+  of its own, and any cash that's kept back for its sale. The circle's other households still call
+  for their own shortfalls.
 - A top-up is cash from the minute that it arrives. Until then the household is short, and renewals
   go on. Banks are heard through an hour after the cutoff, and a postponement's "Also" lines leave
   out a shortfall that has been made up by then.

@@ -35,13 +35,16 @@ pub fn cash_gap(books: Ledger, sale: SaleId) -> Money {
   books.papers[sale].estimate(deal).from_cash - books.cash[deal.buyer] - books.paid_out[deal.buyer]
 }
 
+// What the buyer lacks to buy before it sells. It can't use the cash that's kept back for its sale.
+pub fn gap_to_go_first(books: Ledger, purchase: SaleId) -> Money {
+  cash_gap(books, purchase) + books.still_owed(books.day.sales[purchase].buyer)
+}
+
 // Whether the buyer can't pay until its own sale has closed. If that sale's debt has risen since it
 // was instructed, the cash for the rise is free only once the instruction can't have been lost.
 fn needs_own_sale(books: Ledger, purchase: SaleId, own: SaleId) -> Bool {
-  gap = cash_gap(books, purchase)
-  gap > 0
-    or (books.stages[own] is :instructed(_)
-      and gap + books.still_owed(books.day.sales[purchase].buyer) > 0)
+  cash_gap(books, purchase) > 0
+    or (books.stages[own] is :instructed(_) and gap_to_go_first(books, purchase) > 0)
 }
 
 fn links_of(books: Ledger, sale: SaleId, keeps_its_turn: Bool = false) -> List<Link> {

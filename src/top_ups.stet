@@ -1,7 +1,7 @@
 // Decides which households to call for a top-up, and for how much, and what one may not disturb.
 import ./day { SaleId }
-import ./ledger { Ledger, deficit }
-import ./plan { Group, Plan, cash_gap }
+import ./ledger { Ledger }
+import ./plan { Group, Plan, gap_to_go_first }
 import ./reserves { Lack }
 import ./troubles { Review }
 
@@ -44,11 +44,9 @@ fn starter(books: Ledger, circle: Group) -> Lack? {
   for purchase, _ in circle.turns {
     household = books.day.sales[purchase].buyer
     if books.reserves[household].standing is :out(call) and call.starts_circle { return none }
+    if books.statement(purchase) is none { return none }
 
-    // If it owes more than its own sale brings, it can't buy with the cash that's kept back for
-    // that.
-    own = books.day.buyer(purchase).sale else panic("every buyer in a circle has a sale in it")
-    amount = cash_gap(books, purchase) + deficit(try books.statement(own))
+    amount = gap_to_go_first(books, purchase)
     lacks.push(Lack { household, amount, starts_circle: true })
   }
 

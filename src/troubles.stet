@@ -2,7 +2,7 @@
 import ./day { Minute, Money, SaleId }
 import ./ledger { Ledger, deficit }
 import ./papers { Kind, needed_by }
-import ./plan { Group, Plan, cash_gap }
+import ./plan { Group, Plan, cash_gap, gap_to_go_first }
 import ./requests { Requests }
 
 pub type Trouble =
@@ -98,7 +98,7 @@ fn money_troubles(books: Ledger, sale: SaleId, group: Group) -> List<Trouble> {
   seller = books.day.sales[sale].seller
   seller_gap = books.still_owed(seller) - books.cash[seller]
   if seller_gap > 0 { found.push(:seller_short(seller_gap)) }
-  if is_priced and group.is_circle { found.push(:circle(gap)) }
+  if is_priced and group.is_circle { found.push(:circle(gap_to_go_first(books, sale))) }
   found
 }
 
