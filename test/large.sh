@@ -67,3 +67,23 @@ awk 'BEGIN {
 }' > circle.json
 "$PROGRAM" circle.json > out || [ $? = 1 ]
 [ "$(grep -c 'its bank refused' out)" = 415 ]
+
+# 5,000 pairs on a day of an hour. Each is too long for it only while it waits for a late top-up.
+awk 'BEGIN {
+  printf "{\"opens\": \"15:00\", \"closing_time\": \"40m\", \"households\": ["
+  for (i = 0; i < 5000; i++) {
+    printf "%s{\"name\": \"a%d\", \"cash\": 100}, {\"name\": \"c%d\"}, ", (i ? "," : ""), i, i
+    printf "{\"name\": \"b%d\", \"reserve\": 61, \"bank\": [{\"takes\": \"%dm\"}]}", i, 25 + i % 60
+  }
+
+  printf "], \"sales\": ["
+  for (i = 0; i < 5000; i++) {
+    printf "%s{\"home\": \"x%d\", \"price\": 100, \"buyer\": \"a%d\", \"seller\": \"b%d\", ", (i ? "," : ""), i, i, i
+    printf "\"offices\": {\"figures\": [{\"payoff\": 101}]}}, "
+    printf "{\"home\": \"y%d\", \"price\": 60, \"buyer\": \"b%d\", \"seller\": \"c%d\"}", i, i, i
+  }
+
+  print "]}"
+}' > tight.json
+"$PROGRAM" tight.json > out || [ $? = 1 ]
+[ "$(grep -c 'Original cause: .* short.*, and was waiting for a top-up called for at 15:05' out)" = 10000 ]
