@@ -1,13 +1,10 @@
 # Notes
 
 ## Open questions
-- **Should a seller that's also buying be paid its whole balance when its sale closes?** The ticket
-  says so, but that would take the money that made its purchase ready, and leave it with no home,
-  against rule 2. With a gap, it would postpone a purchase that only a delay had held, against rule
-  10. So what the purchase may still need is kept back, and what it doesn't use is paid out later.
-- **Should a purchase whose amounts may still change hold up the whole payout?** A renewal can raise
-  them by any amount, and a payout is final, so it does. That can be until the last time to instruct
-  the purchase, if its figures or its approval never come.
+- **Should a debt that first shows after its sale is instructed hold the seller's purchase?** The
+  sale closes on the figures that it was instructed with, but needs the new amount if the
+  instruction was lost. To keep rule 16, the purchase waits for the outcome, which can cost it the
+  day if that stays uncertain.
 
 ## Rules that must always hold
 1. No purchase is instructed unless confirmed funds cover it to the cent, and no cent is spent twice.
@@ -154,8 +151,9 @@
 - A household that asks is paid out in the minute that its sale is known to have closed, even after
   the cutoff. It gets its balance, less every top-up that has arrived and what's kept back for its
   purchase. A payout of nothing isn't made.
-- While its purchase may still be instructed, or instructed again, the cash for that is kept back.
-  That's the whole balance unless the figures and any approval are good through the cutoff.
+- While its purchase may still be instructed, or instructed again, what that may still need is kept
+  back. That's the whole balance while its amounts may change, which is until the figures and any
+  approval are good through the cutoff. If they never come, it's until the last time to instruct it.
 - Nothing is kept back for a purchase that a refusal or a rejection has stopped, that has no time
   left for a closing, or whose amounts are good through the cutoff and are more than the balance and
   the reserve could cover.

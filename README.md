@@ -54,7 +54,7 @@ the two close together, once Cruz has signed.
 | `reason` | | What the office says with a no |
 | `takes` | `"5m"` | How long the answer takes. For a closing, how long until its status can be learned |
 | `lasts` | `"24h"` | How long a confirmation is good for |
-| `loan` | as applied for | What an approval is for |
+| `loan` | as applied for | What an approval is for. More than was applied for counts as just that |
 | `buyer_fees`, `seller_fees`, `payoff` | 0 | The final figures |
 
 ## How it decides
@@ -67,7 +67,9 @@ group is checked again each time.
 When confirmed amounts show that a household is short, the desk calls its bank for exactly that, if
 what's left of its reserve covers it. A reserve stands in for proceeds only to start a circle. The
 money counts once it has arrived. The report's `Top-ups` section says what arrived, what goes back,
-what was refused and what may still arrive.
+what was refused and what may still arrive, and a cause says if its household was waiting for one.
+If a seller owes more than the price, that cash is kept back from its purchase as soon as the
+figures show it.
 
 A payout is made in the minute that a sale is known to have closed, and leaves out any top-up that's
 to go back. If the seller is also buying, what its purchase may still need is kept back, which is
@@ -75,14 +77,23 @@ everything while the purchase's amounts may change. What the purchase doesn't us
 `Paid out` section has each household's total. [NOTES.md](NOTES.md) has the rules and the open
 questions.
 
+## Limits
+- **A refusal of a request that an instruction dropped is never seen.** Instructing a sale drops its
+  group's overdue requests. If a lender then refuses one, a later sale in the group can still draw
+  the loan on the approval that it has, with nothing in the log.
+- **An approval's script is ignored if the sale has no `loan`.** No lender is asked, so even a `no`
+  has no effect, and there's no warning.
+
 ## What's proved
 The *ledger* (src/ledger.stet) keeps the books, and is the only part that can make an instruction to
 close. The *desk* (src/desk.stet) decides each minute what to send. A sale is *open* until it's
 instructed, and opens again only on word that the instruction never arrived.
 
 **Money**
-- The buyer's loan and cash add up to the price and the fees, to the cent. The loan is within what
-  was approved and is used first, and the cash is in hand.
+- The buyer's loan and cash add up to the price and the fees, to the cent. The loan is within both
+  what was applied for and what was approved, and is used first. The cash is in hand.
+- A purchase leaves its buyer the cash that the latest figures show its own sale still needs, unless
+  that sale is recorded as refused or rejected.
 - A household's balance is its opening cash, plus the top-ups that have arrived and the proceeds of
   a closed sale, less its payouts and every payment that may have been made. An uncertain closing
   adds nothing, and nor does a call that's still out.
@@ -139,7 +150,7 @@ a postponed sale has no cause. None of those is proved impossible, and no genera
   two answers in one minute, and dropping overdue requests at an instruction or the cutoff.
 - **Closings:** finding the groups, holding one while a renewal is out, keeping its order when a
   top-up arrives, and handing each instruction or call to one task.
-- **Top-ups:** choosing who calls, and for how much.
+- **Top-ups:** choosing who calls, and for how much, and the amount that would start a circle.
 - **Payouts:** when they're made, marking a purchase as stopped, keeping money back for one that's
   uncertain, is waiting for a top-up or has amounts that may change, and passing what's kept back to
   the ledger.
@@ -147,12 +158,12 @@ a postponed sale has no cause. None of those is proved impossible, and no genera
 Besides examples, these are the tests:
 - An independent auditor replays thousands of generated days, with varied hours, prices and fees. It
   checks the log against the calls that reached the offices and against their scripts, and then
-  checks rules 1 to 5 of NOTES.md at each instruction.
+  checks rules 1 to 5, 16 and 17 of NOTES.md at each instruction.
 - On days with reserves, a slow model works out each minute's calls, which have to be just those
   that reached the banks. A top-up that arrives halfway up a group has to strand nobody.
-- Such days go through the command too, and the report's amounts, endings and exit code are checked.
-  The size of a shortfall is checked only on days with no reserves, whose offices never change
-  their amounts.
+- Such days go through the command too, and the report's amounts, endings and exit code are checked,
+  as is the top-up that each cause names. The size of a shortfall is checked only on days with no
+  reserves, whose offices never change their amounts.
 - Days are run with and without payouts. A slow model works out each minute's payouts, and the rest
   of the two reports has to be the same, so no purchase is lost and the same top-ups go back.
 - A model that tries every subset of sales checks that all that could close did, at one price.
@@ -163,6 +174,9 @@ Besides examples, these are the tests:
 - One delay is added to days that would have closed, with or without renewals or top-ups, and has to
   get all the blame. So does a delay, a refusal or a rejection on a day with tight hours. These
   tests leave out the exceptions to rule 10 in NOTES.md.
+- Tight days are run with and without waits. A sale that closes with none is never blamed on its
+  chain's length, and a row that's too long anyway is given the same minutes if its banks are late.
+  An office's first amounts, and a bank's yes or no, are the same in both runs.
 - A day is run with its tasks in many orders.
 - A script runs 10,000 sales, with and without top-ups or payouts, each in about two seconds and
-  135 MB.
+  under 150 MB.
