@@ -17,7 +17,7 @@ pub type NoWaits {
   forecast: Forecast? = none,  // kept until there are more first amounts, or a bank says yes or no
 }
 
-// The plan for the whole day, and the sales whose order there's no telling.
+// The plan for the whole day, and the sales whose order in it can't be known yet.
 data Forecast { plan: Plan, unsure: List<SaleId> }
 
 // The fewest minutes that each sale could have needed since the day opened, and could need still.
