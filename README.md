@@ -37,10 +37,11 @@ the two close together, once Cruz has signed.
 - **The day** may set `opens` (`"09:00"`), `cutoff` (`"16:00"`), `closing_time` (`"15m"`), which is
   the time allowed for each closing before it's uncertain, and `patience` (`"1h"`), which is how
   long to wait for a confirmation before asking again. A later answer still counts.
-- **A household** has a `name`, and may have cleared `cash` and `"agrees_to_gap": true`. It sells at
-  most one home and buys at most one. It may also have a `reserve` (0), which is the most that it
-  will send during the day, and a `bank`, which is scripted like a closing office. With
-  `"pay_out": true`, it's paid its balance as soon as its home is sold.
+- **A household** has a `name`, and may have cleared `cash` and `"agrees_to_gap": true`. It may also
+  have a `reserve` (0), which is the most that it will send during the day, and a `bank`, which is
+  scripted like a closing office. With `"pay_out": true`, it's paid its balance as soon as its home
+  is sold. It sells at most one home and buys at most one, and a second is refused as bad input, so
+  list a builder or an estate once for each home.
 - **A sale** has a `home`, a `buyer`, a `seller` and a `price`, and may have the `loan` that was
   applied for. Amounts are dollars with up to two decimals, and at most a trillion.
 - **A sale's `offices`** may script its `buyer_signature`, `seller_signature`, `approval`, `figures`
@@ -68,14 +69,13 @@ When confirmed amounts show that a household is short, the desk calls its bank f
 what's left of its reserve covers it. A reserve stands in for proceeds only to start a circle. The
 money counts once it has arrived. The report's `Top-ups` section says what arrived, what goes back,
 what was refused and what may still arrive, and a cause says if its household was waiting for one.
-If a seller owes more than the price, that cash is kept back from its purchase as soon as the
-figures show it.
+A seller who owes more than the price brings the rest in cash. That debt is set aside from the
+minute that the figures show it, so the seller's purchase can't use it.
 
 A payout is made in the minute that a sale is known to have closed, and leaves out any top-up that's
 to go back. If the seller is also buying, what its purchase may still need is kept back, which is
 everything while the purchase's amounts may change. What the purchase doesn't use is paid later. The
-`Paid out` section has each household's total. [NOTES.md](NOTES.md) has the rules and the open
-questions.
+`Paid out` section has each household's total. [NOTES.md](NOTES.md) has the rest of the rules.
 
 ## Limits
 - **A refusal of a request that an instruction dropped is never seen.** Instructing a sale drops its
