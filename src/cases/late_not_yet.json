@@ -1,0 +1,11 @@
+{
+  "households": [{"name": "Ames", "cash": 20000}, {"name": "Bell"}],
+  "sales": [
+    {"home": "Alder", "buyer": "Ames", "seller": "Bell", "price": 100000, "loan": 80000, "offices": {
+      "approval": [
+        {"takes": "90m", "answer": "not_yet", "lasts": "2h"},
+        {"from": "10:00", "answer": "yes"}
+      ]
+    }}
+  ]
+}
