@@ -17,6 +17,16 @@ fn expect_case(name: Str, exit_code: u8) {
   })
 }
 
+// Groups
+
+test "two slow, short-lived statements of figures are renewed until they meet" with scenarios {
+  expect_case("short_lived_figures", exit_code: 0)
+}
+
+test "a ring of buyers who all have the cash closes at once" with scenarios {
+  expect_case("ring_with_cash", exit_code: 0)
+}
+
 // Late answers
 
 test "an approval that comes after patience has run out still counts" with scenarios {
@@ -69,6 +79,11 @@ test "what a buyer lacks to start a circle includes the cash that's set aside fo
   expect_case("debt_in_circle", exit_code: 1)
 }
 
+test "a debt that shows after its sale is instructed holds the purchase until the outcome"
+    with scenarios {
+  expect_case("debt_after_instruction", exit_code: 0)
+}
+
 // Top-ups
 
 test "a buyer calls once its own sale's amounts are confirmed, and the chain closes"
@@ -107,6 +122,11 @@ test "a circle is started by the buyer that lacks least, of those that can call"
   expect_case("circle_starter", exit_code: 0)
 }
 
+test "a circle whose starter's bank never answers is postponed, and the call is named"
+    with scenarios {
+  expect_case("circle_with_silent_bank", exit_code: 1)
+}
+
 // Payouts
 
 test "a seller is paid its proceeds and its cash, and a buyer with no sale is paid nothing"
@@ -136,6 +156,10 @@ test "a top-up that's to go back isn't paid out" with scenarios {
   expect_case("payout_without_top_up", exit_code: 0)
 }
 
+test "what was kept back for a purchase is paid out once that's rejected" with scenarios {
+  expect_case("payout_after_rejection", exit_code: 1)
+}
+
 // Causes
 
 test "a refused renewal is traced to the lost instruction that made it necessary" with scenarios {
@@ -157,4 +181,12 @@ test "a cause says that a top-up was on its way, but not one that was refused" w
 
 test "a chain that only a late top-up stopped isn't blamed on its length" with scenarios {
   expect_case("late_top_up_not_length", exit_code: 1)
+}
+
+test "a chain that's too long with no waits is blamed on its length" with scenarios {
+  expect_case("too_long", exit_code: 1)
+}
+
+test "a refused renewal is traced to the late signature that made it necessary" with scenarios {
+  expect_case("late_signature_refusal", exit_code: 1)
 }

@@ -63,6 +63,22 @@ test "a pay_out that isn't true or false is bad input" with scenarios {
   })
 }
 
+test "a household with a second purchase is bad input" with scenarios {
+  file = `
+    {
+      "households": [{"name": "Ames", "cash": 200000}, {"name": "Bell"}, {"name": "Cruz"}],
+      "sales": [
+        {"home": "Alder", "buyer": "Ames", "seller": "Bell", "price": 100000},
+        {"home": "Birch", "buyer": "Ames", "seller": "Cruz", "price": 100000}
+      ]
+    }
+    `
+  complaint = "close-chain: Birch: Ames already has a purchase\n"
+  with_tool(() => {
+    expect run_command("-", input: file) == CommandResult { exit_code: 2, stderr: complaint }
+  })
+}
+
 const friday: [u8] = embed "../examples/friday.json"
 const friday_report: [u8] = embed "../examples/friday.txt"
 
