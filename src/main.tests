@@ -6,7 +6,7 @@ import ./calls { day_with_reserves }
 import ./paying { pair_of_days, payouts_due }
 import ./reports { audit_payouts, audit_report, audit_shortfalls, to_json }
 import ./varied { fickle_day, steady_day }
-import ./watch { watch }
+import ./watch { Watched, watch }
 
 const one_sale: Str = `
   {
@@ -101,42 +101,27 @@ test "a day with no sales has nothing to report" with scenarios {
   })
 }
 
-test "a generated day's report has the right amounts, endings and exit code" (seed: u64)
-    with scenarios {
-  var rng = random.new(seed)
-  runs = List.filled_by(5, _ => watch(fickle_day(edit rng, closings_go_well: false)))
-  with_tool(
-    () => for run in runs {
-      audit(run)
-      result = run_command("-", input: to_json(run.file))
-      audit_report(run, result.stdout, result.exit_code)
-    }
-  )
+// Audits the day, and then what the command prints for it. Returns the report.
+fn audited_report(run: Watched) -> Text {
+  audit(run)
+  result = run_command("-", input: to_json(run.file))
+  audit_report(run, result.stdout, result.exit_code)
+  result.stdout
 }
 
-test "a generated day's report accounts for every top-up" (seed: u64) with scenarios {
+test "a generated day's report has the right amounts, top-ups, endings and exit code" (seed: u64)
+    with scenarios {
   var rng = random.new(seed)
-  runs = List.filled_by(5, _ => watch(day_with_reserves(edit rng, closings_go_well: false)))
-  with_tool(
-    () => for run in runs {
-      audit(run)
-      result = run_command("-", input: to_json(run.file))
-      audit_report(run, result.stdout, result.exit_code)
-    }
-  )
+  files = List.filled_by(5, _ => fickle_day(edit rng, closings_go_well: false))
+    + List.filled_by(5, _ => day_with_reserves(edit rng, closings_go_well: false))
+  runs = files.map(file => watch(file))
+  with_tool(() => for run in runs { _ = audited_report(run) })
 }
 
 test "a generated day's report gives each shortfall to the cent" (seed: u64) with scenarios {
   var rng = random.new(seed)
   runs = List.filled_by(5, _ => watch(steady_day(edit rng)))
-  with_tool(
-    () => for run in runs {
-      audit(run)
-      result = run_command("-", input: to_json(run.file))
-      audit_report(run, result.stdout, result.exit_code)
-      audit_shortfalls(run.file, result.stdout)
-    }
-  )
+  with_tool(() => for run in runs { audit_shortfalls(run.file, audited_report(run)) })
 }
 
 test "a generated day's payouts add their own lines to its report, and nothing else" (seed: u64)
