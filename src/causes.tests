@@ -375,7 +375,7 @@ test "a circle isn't blamed on its length when a bank's late refusal held it" {
   expect blame(circle_with_a_refusal("25m"), 0).1 is :circle(_)
 }
 
-test "nor if late figures let another buyer start it, and a bank that mattered was never asked" {
+test "a circle isn't blamed on its length when late figures changed which banks were asked" {
   // Household 1 has its own top-up by the time that the figures come, and then lacks least.
   var file = scripted(circle_with_a_refusal("5m"), 0, `{"figures": [{"payoff": 50}]}`)
   file = with_reserve(with_loan(file, 1, 49), 1, 100)

@@ -21,7 +21,7 @@ test "proceeds that a purchase needs aren't paid out, with or without a gap" {
     == "09:05 0 goes, 11:05 1 goes, 11:10 2 gets 100.00"
 }
 
-test "nor are they while the purchase is uncertain, since it may have to be instructed again" {
+test "proceeds aren't paid out while the purchase is uncertain, and may be instructed again" {
   lost = `{"closing": [{"answer": "lost", "takes": "1h"}, {"from": "09:11", "answer": "yes", "takes": "5m"}]}`
   expect sent(scripted(row_file("rpp"), 1, lost))
     == "09:05 0 goes, 09:10 1 goes, 10:14 1 goes, 10:19 2 gets 100.00"
@@ -91,7 +91,7 @@ test "the whole balance waits while a purchase's figures or approval could still
     == "09:05 0 goes, 09:10 1 goes, 09:15 1 gets 50.00, 09:15 2 gets 60.00"
 }
 
-test "so fees that rise after the sale has closed don't leave the seller without a home" {
+test "fees that rise after the sale has closed don't leave the seller without a home" {
   rising = `{"figures": [{"lasts": "1h"}, {"from": "09:01", "lasts": "9h", "buyer_fees": 39}]}`
   expect sent(scripted(moving_down("rpp", rising), 0, `{"closing": [{"takes": "2h"}]}`))
     == "09:05 0 goes, 11:09 1 gets 1.00, 11:09 1 goes, 11:14 2 gets 60.00"

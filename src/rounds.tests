@@ -158,7 +158,7 @@ test "the round leaves time for the sales that follow" {
   expect runner.run(file).books.stages.all(stage => stage is :closed(_))
 }
 
-test "they meet soon enough for every group that follows" (seed: u64) {
+test "short-lived confirmations meet soon enough for every group that follows" (seed: u64) {
   var rng = random.new(seed)
   for _ in 0..10 {
     // The day has time for each of three groups to wait for one answer, and then for another.
