@@ -1,22 +1,22 @@
 // Runs generated days with slow offices, and compares all that the desk heard with a model. The
 // model is told only when each request was sent, and works out the rest from the scripts.
 import random
-import ./audit { audit, pick_length, random_changes, random_day }
+import ./audit { audit }
 import ./day { Day, Minute, Sale, SaleId }
 import ./day_file { DayFile }
 import ./desk { Entry }
-import ./file_values { ClockTime, Length }
+import ./file_values { ClockTime }
+import ./generators { length, pick, random_changes, random_day }
 import ./ledger { Ledger }
 import ./papers { Kind }
 import ./plan { Plan }
 import ./samples { row_file }
 import ./script { Answer, Change, Script }
-import ./varied { pick }
 import ./watch { Watched, scripted_reply, watch }
 
 // The lengths are picked so that answers often meet each other, or a deadline, in one minute.
 fn slow_day(edit rng: random.Rng) -> DayFile {
-  day = Day { ..random_day(edit rng), patience: pick_length(edit rng, [1, 20, 60]).minutes }
+  day = Day { ..random_day(edit rng), patience: pick(edit rng, [1, 20, 60]) }
   answers: List<Answer> = List.filled(12, Answer.yes) + [:not_yet, :not_yet, :lost, :lost, :no]
   scripts = List.filled_by(day.sales.size, _ => {
     var offices = List.filled_by(4, _ => {
@@ -25,7 +25,7 @@ fn slow_day(edit rng: random.Rng) -> DayFile {
 
     for edit changes in offices {
       // No two changes last as long, so an expiry shows which of them an answer came from.
-      for at, edit change in changes { change.lasts = pick_length(edit rng, [60 + at, 100 + at]) }
+      for at, edit change in changes { change.lasts = length(pick(edit rng, [60 + at, 100 + at])) }
     }
 
     Script {
@@ -147,8 +147,8 @@ fn slow_office(edit rng: random.Rng, minutes_to_last_start: Int) -> List<Change>
   var changes = random_changes(edit rng, [:yes, :yes, :yes, :not_yet, :lost], takes)
   if not changes.is_empty() and rng.below(3) == 0 {
     for edit change in changes { change.from = ClockTime { minute: change.from.minute + 1 } }
-    changes[0].lasts = Length { minutes: 24 * 60 }
-    changes.insert(0, Change { lasts: Length { minutes: 1 } })
+    changes[0].lasts = length(24 * 60)
+    changes.insert(0, Change { lasts: length(1) })
   }
 
   changes
@@ -172,7 +172,7 @@ fn last_yes(run: Watched) -> Minute? {
 test "a group starts in the minute of its last yes, if that leaves time to close" (seed: u64) {
   var rng = random.new(seed)
   for _ in 0..10 {
-    var file = row_file(["rp", "rpp", "rppp"][rng.below(3)])
+    var file = row_file(pick(edit rng, ["rp", "rpp", "rppp"]))
     file.day = Day {
       ..file.day,
       patience: pick(edit rng, [1, 20, 60]),

@@ -3,101 +3,15 @@
 // log, and shares no arithmetic with the program.
 import random
 import ./calls { audit_banks, expect_calls }
-import ./day { Amount, Day, Household, HouseholdId, Minute, Sale, SaleId }
+import ./day { Amount, Day, HouseholdId, Minute, SaleId }
 import ./day_file { DayFile }
 import ./desk { Desk, Entry, Event }
-import ./file_values { ClockTime, Length }
-import ./papers { Confirmation, Figures, Kind }
+import ./generators { length, one_price_day, pick, random_day }
+import ./papers { Confirmation, Kind }
 import ./runner
 import ./script { Answer, Change, Script }
 import ./summary { Summary }
 import ./watch { Watched, scripted_outcome, scripted_reply, watch }
-
-// Every home costs 100, and the other amounts are picked to land on either side of that by a cent.
-pub fn pick_amount(edit rng: random.Rng, amounts: [Amount]) -> Amount {
-  amounts[rng.below(amounts.size)]
-}
-
-pub fn pick_length(edit rng: random.Rng, minutes: [Int]) -> Length {
-  Length { minutes: minutes[rng.below(minutes.size)] }
-}
-
-// Up to six households in a row or a ring, each buying the next one's home.
-pub fn random_day(edit rng: random.Rng) -> Day {
-  count = 2 + rng.below(5)
-  sale_count = count - rng.below(2)
-  var households = List<Household>(), sales = List<Sale>()
-  for id in 0..count {
-    previous = (id + count - 1) % count
-    households.push(Household {
-      name: "{id}",
-      cash: pick_amount(
-        edit rng,
-        if id == 0 { [100.01, 100.01, 100, 0] } else { [0, 0.01, 50, 100.01] },
-      ),
-      agrees_to_gap: rng.below(3) == 0,
-      sale: if previous < sale_count { previous } else { none },
-      purchase: if id < sale_count { id } else { none },
-    })
-  }
-
-  for id in 0..sale_count {
-    loan = pick_amount(edit rng, [0, 50])
-    sales.push(Sale { home: "{id}", buyer: id, seller: (id + 1) % count, price: 100, loan })
-  }
-
-  Day { opens: 540, cutoff: 840, closing_time: 15, patience: 60, households, sales }
-}
-
-// An office that changes its ways up to twice. `answers` is what it may say.
-pub fn random_changes(edit rng: random.Rng, answers: [Answer], takes: [Int]) -> List<Change> {
-  var changes = List<Change>(), minute = 540
-  for _ in 0..rng.below(4) {
-    changes.push(Change {
-      from: ClockTime { minute },
-      answer: answers[rng.below(answers.size)],
-      takes: pick_length(edit rng, takes),
-    })
-
-    minute += 1 + rng.below(150)
-  }
-
-  changes
-}
-
-fn fickle_script(edit rng: random.Rng, closings_go_well: Bool) -> Script {
-  answers: List<Answer> = List.filled(12, Answer.yes) + [:not_yet, :not_yet, :lost, :no]
-  var offices = List.filled_by(4, _ => random_changes(edit rng, answers, [1, 5, 20, 45]))
-  for edit changes in offices {
-    for edit change in changes { change.lasts = pick_length(edit rng, [30, 60, 100, 600]) }
-  }
-
-  for edit change in offices[2] { change.loan = pick_amount(edit rng, [49.99, 50, 50, 200]) }
-  for edit change in offices[3] {
-    change.buyer_fees = pick_amount(edit rng, [0, 0, 0.01])
-    change.payoff = pick_amount(edit rng, [0, 0, 0, 0.01, 50, 100.01])
-  }
-
-  Script {
-    buyer_signature: offices[0],
-    seller_signature: offices[1],
-    approval: offices[2],
-    figures: offices[3],
-    closing: if closings_go_well {
-      random_changes(edit rng, [:yes], [1, 5, 15])
-    } else {
-      random_changes(edit rng, [:yes, :yes, :yes, :lost, :no], [5, 15, 16, 90, 600])
-    },
-  }
-}
-
-pub fn fickle_day(edit rng: random.Rng, closings_go_well: Bool) -> DayFile {
-  day = random_day(edit rng)
-  DayFile {
-    scripts: List.filled_by(day.sales.size, _ => fickle_script(edit rng, closings_go_well)),
-    day,
-  }
-}
 
 pub type Status = open | in_doubt | closed | rejected
 
@@ -374,13 +288,15 @@ const days_per_seed = 40
 
 test "whatever the offices do, every instruction keeps the rules" (seed: u64) {
   var rng = random.new(seed)
-  for _ in 0..days_per_seed { audit(watch(fickle_day(edit rng, closings_go_well: false))) }
+  for _ in 0..days_per_seed {
+    audit(watch(one_price_day(edit rng, closings_go_well: false)))
+  }
 }
 
 test "if every closing succeeds on time, nobody is left without a home unwillingly" (seed: u64) {
   var rng = random.new(seed)
   for _ in 0..days_per_seed {
-    run = watch(fickle_day(edit rng, closings_go_well: true))
+    run = watch(one_price_day(edit rng, closings_go_well: true))
     audit(run)
     expect_nobody_stranded(run.desk)
   }
@@ -406,20 +322,20 @@ fn compare_with_the_model(edit rng: random.Rng) {
   fees = List.filled_by(day.sales.size, _ => rng.below(2))
   is_stalled = List.filled_by(day.sales.size, _ => rng.below(6) == 0)
   scripts = List.filled_by(day.sales.size, id => {
-    stall = [Answer.no, :not_yet, :lost][rng.below(3)]
+    stall = pick(edit rng, [Answer.no, :not_yet, :lost])
     Script {
       buyer_signature: [Change { answer: if is_stalled[id] { stall } else { :yes } }],
       seller_signature: [
         Change {
-          takes: pick_length(edit rng, [1, 20, 60]),
-          lasts: pick_length(edit rng, [95, 120]),
+          takes: length(pick(edit rng, [1, 20, 60])),
+          lasts: length(pick(edit rng, [95, 120])),
         },
       ],
       figures: [
         Change {
           buyer_fees: Amount.units(fees[id]),
-          takes: pick_length(edit rng, [1, 20, 45]),
-          lasts: pick_length(edit rng, [95, 120]),
+          takes: length(pick(edit rng, [1, 20, 45])),
+          lasts: length(pick(edit rng, [95, 120])),
         },
       ],
     }

@@ -1,11 +1,11 @@
 // Takes generated days on which every sale closes, adds one delay, and checks that the report
 // blames each postponement on it.
 import random
-import ./audit { pick_amount, pick_length, random_day }
 import ./day { Day, Minute, SaleId }
 import ./day_file { DayFile }
 import ./desk { Desk, Entry }
 import ./file_values { ClockTime, Length }
+import ./generators { length, pick, random_day }
 import ./ledger { Ledger }
 import ./papers { needed_by }
 import ./plan { Plan }
@@ -13,14 +13,13 @@ import ./runner
 import ./samples { row_file, with_reserve }
 import ./script { Answer, Change, Script }
 import ./summary { Summary }
-import ./varied { pick }
 import ./watch { Watched, scripted_reply, watch }
 
 // An office that confirms promptly at first, but may do anything when it's asked to renew.
 fn wary_office(edit rng: random.Rng) -> List<Change> {
   first = Change {
-    takes: pick_length(edit rng, [1, 5]),
-    lasts: pick_length(edit rng, [60, 100, 150, 600]),
+    takes: length(pick(edit rng, [1, 5])),
+    lasts: length(pick(edit rng, [60, 100, 150, 600])),
   }
 
   var changes: List<Change> = [first], minute = 540
@@ -28,8 +27,8 @@ fn wary_office(edit rng: random.Rng) -> List<Change> {
     minute += 1 + rng.below(150)
     changes.push(Change {
       from: ClockTime { minute },
-      answer: (List.filled(7, Answer.yes) + [:no, :not_yet, :lost])[rng.below(10)],
-      takes: pick_length(edit rng, [1, 5, 20, 45, 90]),
+      answer: pick(edit rng, List.filled(7, Answer.yes) + [:no, :not_yet, :lost]),
+      takes: length(pick(edit rng, [1, 5, 20, 45, 90])),
     })
   }
 
@@ -38,10 +37,10 @@ fn wary_office(edit rng: random.Rng) -> List<Change> {
 
 fn wary_script(edit rng: random.Rng) -> Script {
   var offices = List.filled_by(4, _ => wary_office(edit rng))
-  for edit change in offices[2][1..] { change.loan = pick_amount(edit rng, [49.99, 50, 50, 200]) }
+  for edit change in offices[2][1..] { change.loan = pick(edit rng, [49.99, 50, 50, 200]) }
   for edit change in offices[3][1..] {
-    change.buyer_fees = pick_amount(edit rng, [0, 0, 0.01, 1])
-    change.payoff = pick_amount(edit rng, [0, 0, 0, 0.01, 100.01])
+    change.buyer_fees = pick(edit rng, [0, 0, 0.01, 1])
+    change.payoff = pick(edit rng, [0, 0, 0, 0.01, 100.01])
   }
 
   Script {
@@ -71,7 +70,7 @@ fn good_day_with_top_ups(edit rng: random.Rng) -> (DayFile, Desk) {
     day = random_day(edit rng)
     var file = DayFile { scripts: List.filled_by(day.sales.size, _ => wary_script(edit rng)), day }
     for id in 0..day.households.size {
-      file = with_reserve(file, id, pick_amount(edit rng, [0, 1, 50, 100]))
+      file = with_reserve(file, id, pick(edit rng, [0, 1, 50, 100]))
     }
 
     desk = runner.run(file)
@@ -102,9 +101,9 @@ fn good_day_with_renewals(edit rng: random.Rng) -> (DayFile, Desk) {
     day = random_day(edit rng)
     var file = DayFile { scripts: List.filled_by(day.sales.size, _ => wary_script(edit rng)), day }
     for edit script in file.scripts {
-      script.buyer_signature[0].takes = pick_length(edit rng, [1, 5, 20, 45])
-      script.figures[0].takes = pick_length(edit rng, [1, 5, 20])
-      script.figures[0].lasts = pick_length(edit rng, [30, 60, 100, 600])
+      script.buyer_signature[0].takes = length(pick(edit rng, [1, 5, 20, 45]))
+      script.figures[0].takes = length(pick(edit rng, [1, 5, 20]))
+      script.figures[0].lasts = length(pick(edit rng, [30, 60, 100, 600]))
     }
 
     run = watch(file)
@@ -124,19 +123,12 @@ fn original_causes(desk: Desk) -> List<Text> {
 
 fn try_uncertain_closings(edit rng: random.Rng, good: DayFile, on_time: Desk, sales: [SaleId]) {
   for _ in 0..20 {
-    sale = sales[rng.below(sales.size)]
+    sale = pick(edit rng, sales)
     :closed(given) = on_time.books.stages[sale] else panic("every sale closed")
     var file = copy good
     file.scripts[sale].closing = [
-      Change {
-        answer: [Answer.lost, :yes][rng.below(2)],
-        takes: Length { minutes: 16 + rng.below(300) },
-      },
-      Change {
-        from: ClockTime { minute: given.sent + 1 },
-        answer: :yes,
-        takes: Length { minutes: 5 },
-      },
+      Change { answer: pick(edit rng, [Answer.lost, :yes]), takes: length(16 + rng.below(300)) },
+      Change { from: ClockTime { minute: given.sent + 1 }, answer: :yes, takes: length(5) },
     ]
 
     for cause in original_causes(runner.run(file)) {
@@ -153,11 +145,11 @@ fn try_late_confirmations(
   for _ in 0..20 {
     sale = rng.below(good.day.sales.size)
     kinds = needed_by(good.day.sales[sale])
-    kind = kinds[rng.below(kinds.size)]
+    kind = pick(edit rng, kinds)
     minutes = 61 + rng.below(240)
-    stall = [Answer.not_yet, :lost, :yes][rng.below(3)]
+    stall = pick(edit rng, [Answer.not_yet, :lost, :yes])
     changes: List<Change> = if stall is :yes {
-      [Change { takes: Length { minutes } }]
+      [Change { takes: length(minutes) }]
     } else {
       [Change { answer: stall }, Change { from: ClockTime { minute: 540 + minutes }, answer: :yes }]
     }
@@ -256,7 +248,7 @@ fn tight_day(edit rng: random.Rng) -> DayFile {
     if groups.all(group => group.finish() + allowed <= cutoff) { continue }
 
     scripts = List.filled_by(day.sales.size, _ => {
-      Script { closing: [Change { takes: pick_length(edit rng, [1, 5, 10, allowed]) }] }
+      Script { closing: [Change { takes: length(pick(edit rng, [1, 5, 10, allowed])) }] }
     })
 
     file = DayFile { day, scripts }
@@ -292,7 +284,7 @@ fn try_each_fault(edit rng: random.Rng, good: DayFile) {
   for sale in 0..good.day.sales.size {
     for fault in Fault.all {
       var file = copy good
-      takes = Length { minutes: good.day.closing_time + 1 + rng.below(150) }
+      takes = length(good.day.closing_time + 1 + rng.below(150))
       words = add_fault(edit file.scripts[sale], fault, takes)
       for cause in original_causes(runner.run(file)) {
         expect cause.contains(": at {sale}, {words}")
@@ -312,16 +304,13 @@ test "however tight the hours, a day's one fault gets all the blame" (seed: u64)
 // A row of several groups, whose first confirmations all come before they'd be chased. Some offices
 // refuse any renewal.
 fn prompt_row(edit rng: random.Rng) -> DayFile {
-  var file = row_file(["rPp", "rrp", "rPpp", "rprp", "rpPPp"][rng.below(5)])
+  var file = row_file(pick(edit rng, ["rPp", "rrp", "rPpp", "rprp", "rpPPp"]))
   file.day = Day { ..file.day, closing_time: pick(edit rng, [15, 30]) }
   for edit script in file.scripts {
-    script.buyer_signature = [Change { takes: pick_length(edit rng, [1, 5, 5, 20, 45]) }]
+    script.buyer_signature = [Change { takes: length(pick(edit rng, [1, 5, 5, 20, 45])) }]
     script.figures = [
-      Change {
-        takes: pick_length(edit rng, [5, 20]),
-        lasts: Length { minutes: 15 + rng.below(90) },
-      },
-      Change { from: ClockTime { minute: 541 }, answer: [Answer.yes, :no][rng.below(2)] },
+      Change { takes: length(pick(edit rng, [5, 20])), lasts: length(15 + rng.below(90)) },
+      Change { from: ClockTime { minute: 541 }, answer: pick(edit rng, [Answer.yes, :no]) },
     ]
   }
 

@@ -1,14 +1,14 @@
 // Audits generated days on which households have reserves. A slow model works out from the
 // auditor's books which calls each minute should bring, and shares no code with the desk.
 import random
-import ./audit as auditing { Auditor, audit, expect_nobody_stranded, pick_length }
-import ./day { Amount, Day, HouseholdId, Minute, SaleId }
+import ./audit { Auditor, audit, expect_nobody_stranded }
+import ./day { HouseholdId, Minute, SaleId }
 import ./day_file { DayFile }
 import ./desk { Entry, Event }
-import ./file_values { ClockTime, Length }
+import ./file_values { ClockTime }
+import ./generators { day_with_reserves, length, pick }
 import ./samples { row_file, with_reserve }
-import ./script { Answer, Change }
-import ./varied { pick }
+import ./script { Change }
 import ./watch { Watched, scripted_bank_answer, watch }
 
 // The cash that the buyer has to bring, and the seller's proceeds, by the latest amounts.
@@ -187,46 +187,6 @@ pub fn audit_banks(run: Watched) {
     == entries.sorted_by(entry => (entry.at, place(entry.event)))
 }
 
-// Gives most households a reserve, and a bank that changes its ways up to twice. Some lose cash.
-pub fn with_reserves(edit rng: random.Rng, take file: DayFile) -> DayFile {
-  var households = copy file.day.households
-  answers: List<Answer> = List.filled(5, Answer.yes) + [:lost, :lost, :no]
-  for id, edit household in households {
-    lost = pick(edit rng, [0, 0, 0, 1, 5_000, household.cash.units])
-    household.cash = Amount.units(max(household.cash.units - lost, 0))
-    plenty = 100_000_000_000_000
-    household.reserve =
-      Amount.units(pick(edit rng, [0, 1, lost, 5_000, 10_001, plenty, plenty, plenty]))
-
-    var changes = List<Change>(), minute = file.day.opens
-    for _ in 0..rng.below(4) {
-      changes.push(Change {
-        from: ClockTime { minute },
-        answer: answers[rng.below(answers.size)],
-        takes: pick_length(edit rng, [1, 5, 20, 45, 70, 150, 300]),
-      })
-
-      minute += 1 + rng.below(90)
-    }
-
-    file.banks[id] = changes
-  }
-
-  file.day = Day { ..file.day, households }
-  file
-}
-
-// Days of both kinds: at one price, and with varied hours and amounts.
-pub fn day_with_reserves(edit rng: random.Rng, closings_go_well: Bool) -> DayFile {
-  file = if rng.below(2) == 0 {
-    auditing.fickle_day(edit rng, closings_go_well)
-  } else {
-    varied.fickle_day(edit rng, closings_go_well)
-  }
-
-  with_reserves(edit rng, file)
-}
-
 const days_per_seed = 30
 
 test "whatever the offices and the banks do, the desk makes just the calls that are due" (
@@ -252,17 +212,17 @@ test "whatever the banks do, closings that go well strand nobody" (seed: u64) {
 fn day_of_needless_top_ups(edit rng: random.Rng) -> DayFile {
   var file = row_file("r".repeat(3 + rng.below(4)), is_ring: rng.below(2) == 0)
   for id, edit script in file.scripts {
-    script.closing = [Change { takes: pick_length(edit rng, [1, 10, 15, 15]) }]
+    script.closing = [Change { takes: length(pick(edit rng, [1, 10, 15, 15])) }]
     script.figures = [
       Change {
         buyer_fees: if id == 0 or rng.below(6) == 0 { 0 } else { 1 },
         payoff: 100,
-        lasts: Length { minutes: 1 },
+        lasts: length(1),
       },
       Change {
         from: ClockTime { minute: 541 },
         payoff: 0,
-        lasts: Length { minutes: 15 * (id + 1 + rng.below(4)) },
+        lasts: length(15 * (id + 1 + rng.below(4))),
       },
       Change { from: ClockTime { minute: 550 }, answer: :no },
     ]

@@ -1,17 +1,16 @@
 // Runs generated days with tight hours twice: once with every answer in a minute, and once with
 // waits. Only the first run says whether a chain is too long.
 import random
-import ./audit { pick_amount, pick_length, random_day }
 import ./day { Day, SaleId }
 import ./day_file { DayFile }
 import ./desk { Desk }
-import ./file_values { ClockTime, Length }
+import ./file_values { ClockTime }
+import ./generators { length, pick, random_day }
 import ./runner
 import ./samples { with_reserve }
 import ./script { Answer, Change, Script }
-import ./varied { pick }
 
-const at_once = Change { takes: Length { minutes: 1 } }
+const at_once = Change { takes: length(1) }
 
 fn day_with_no_waits(edit rng: random.Rng, closings_take: [Int]) -> DayFile {
   cutoff = 540 + pick(edit rng, [60, 100, 140, 180])
@@ -19,20 +18,20 @@ fn day_with_no_waits(edit rng: random.Rng, closings_take: [Int]) -> DayFile {
   scripts = List.filled_by(day.sales.size, _ => Script {
     buyer_signature: [at_once],
     seller_signature: [at_once],
-    approval: [Change { ..at_once, loan: pick_amount(edit rng, [49.99, 50, 50, 200]) }],
+    approval: [Change { ..at_once, loan: pick(edit rng, [49.99, 50, 50, 200]) }],
     figures: [
       Change {
         ..at_once,
-        buyer_fees: pick_amount(edit rng, [0, 0, 0.01, 1]),
-        payoff: pick_amount(edit rng, [0, 0, 0, 50, 100, 100.01]),
+        buyer_fees: pick(edit rng, [0, 0, 0.01, 1]),
+        payoff: pick(edit rng, [0, 0, 0, 50, 100, 100.01]),
       },
     ],
-    closing: [Change { takes: pick_length(edit rng, closings_take) }],
+    closing: [Change { takes: length(pick(edit rng, closings_take)) }],
   })
 
   var file = DayFile { day, scripts }
   for id in 0..day.households.size {
-    file = with_reserve(file, id, pick_amount(edit rng, [0, 1, 50, 100, 200, 200]))
+    file = with_reserve(file, id, pick(edit rng, [0, 1, 50, 100, 200, 200]))
     file.banks[id] = [Change { ..at_once, answer: if rng.below(8) == 0 { :no } else { :yes } }]
   }
 
@@ -42,7 +41,7 @@ fn day_with_no_waits(edit rng: random.Rng, closings_take: [Int]) -> DayFile {
 // Slows about one office or bank in three. The answers stay the same.
 fn slow_down(edit rng: random.Rng, edit changes: List<Change>, takes: [Int]) {
   if rng.below(3) > 0 { return }
-  changes[0].takes = pick_length(edit rng, takes)
+  changes[0].takes = length(pick(edit rng, takes))
   if rng.below(4) == 0 {
     changes.push(Change { from: ClockTime { minute: 570 }, answer: changes[0].answer else :yes })
     changes[0].answer = Answer.lost
@@ -58,11 +57,11 @@ fn with_waits(edit rng: random.Rng, take file: DayFile) -> DayFile {
     slow_down(edit rng, edit script.approval, [5, 25, 70])
     slow_down(edit rng, edit script.figures, [5, 25, 70, 600])
     if script.figures.size == 1 and rng.below(3) == 0 {
-      script.figures[0].lasts = pick_length(edit rng, [45, 90])
+      script.figures[0].lasts = length(pick(edit rng, [45, 90]))
       script.figures.push(Change {
         from: ClockTime { minute: 541 },
-        buyer_fees: pick_amount(edit rng, [0, 1, 50]),
-        payoff: pick_amount(edit rng, [0, 100]),
+        buyer_fees: pick(edit rng, [0, 1, 50]),
+        payoff: pick(edit rng, [0, 100]),
       })
     }
   }

@@ -2,10 +2,9 @@
 import random
 import server/scenarios { CommandResult, run_command }
 import ./audit { audit }
-import ./calls { day_with_reserves }
-import ./paying { pair_of_days, payouts_due }
+import ./generators { day_with_reserves, pair_of_days, steady_day, varied_day }
+import ./paying { payouts_due }
 import ./reports { audit_payouts, audit_report, audit_shortfalls, to_json }
-import ./varied { fickle_day, steady_day }
 import ./watch { Watched, watch }
 
 const one_sale: Str = `
@@ -112,7 +111,7 @@ fn audited_report(run: Watched) -> Text {
 test "a generated day's report has the right amounts, top-ups, endings and exit code" (seed: u64)
     with scenarios {
   var rng = random.new(seed)
-  files = List.filled_by(5, _ => fickle_day(edit rng, closings_go_well: false))
+  files = List.filled_by(5, _ => varied_day(edit rng, closings_go_well: false))
     + List.filled_by(5, _ => day_with_reserves(edit rng, closings_go_well: false))
   runs = files.map(file => watch(file))
   with_tool(() => for run in runs { _ = audited_report(run) })

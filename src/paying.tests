@@ -1,15 +1,14 @@
 // Runs generated days with and without payouts. A slow model works out from the auditor's books for
 // the day without them which payouts each minute should bring, and shares no code with the desk.
 import random
-import ./audit as auditing { Auditor, audit }
-import ./calls { amounts, day_with_reserves, place }
-import ./day { Day, Household, HouseholdId, Minute, Money, SaleId }
-import ./day_file { DayFile }
+import ./audit { Auditor, audit }
+import ./calls { amounts, place }
+import ./day { Household, HouseholdId, Minute, Money, SaleId }
 import ./desk { Entry }
+import ./generators { pair_of_days }
 import ./papers { Kind }
 import ./runner
 import ./summary { Summary }
-import ./varied { fickle_day, steady_day }
 import ./watch { Watched, watch }
 
 // Whether the purchase, or one that it has to wait for up the chain, is refused or rejected.
@@ -76,20 +75,6 @@ pub fn payouts_due(plain: Watched, households: [Household]) -> List<Entry> {
   }
 
   due
-}
-
-// A day of any kind, and the same day with most of its households asking to be paid out.
-pub fn pair_of_days(edit rng: random.Rng) -> (DayFile, DayFile) {
-  closings_go_well = rng.below(3) == 0
-  plain = match rng.below(4) {
-    0 => steady_day(edit rng)
-    1 => fickle_day(edit rng, closings_go_well)
-    else => day_with_reserves(edit rng, closings_go_well)
-  }
-
-  var households = copy plain.day.households
-  for edit household in households { household.pay_out = rng.below(5) > 0 }
-  (plain, DayFile { ..plain, day: Day { ..plain.day, households } })
 }
 
 const days_per_seed = 20

@@ -1,13 +1,13 @@
 import random
-import ./audit { audit, expect_nobody_stranded, pick_amount, pick_length }
+import ./audit { audit, expect_nobody_stranded }
 import ./day { Day }
 import ./day_file { DayFile }
-import ./file_values { ClockTime, Length }
+import ./file_values { ClockTime }
+import ./generators { length, pick }
 import ./papers { Confirmation }
 import ./plan { Plan }
 import ./samples { confirm_all, row, row_file }
 import ./script { Answer, Change }
-import ./varied { pick }
 import ./watch { Watched, watch }
 
 // Whether to renew now, for a group that hopes to start at its last chance, minute 100. The office
@@ -49,26 +49,26 @@ test "a group's renewals aim for the last of those that are out" {
 // Each closing takes all of its time, so an answer has every chance to come between two of them.
 fn held_group(edit rng: random.Rng) -> DayFile {
   (letters, is_ring) =
-    [("rpp", false), ("rppp", false), ("rpp", true), ("rprp", true)][rng.below(4)]
+    pick(edit rng, [("rpp", false), ("rppp", false), ("rpp", true), ("rprp", true)])
   var file = row_file(letters, is_ring)
   for edit script in file.scripts {
-    script.closing = [Change { takes: Length { minutes: 15 } }]
+    script.closing = [Change { takes: length(15) }]
     script.figures = [
       Change {
-        takes: pick_length(edit rng, [10, 20, 45]),
-        lasts: pick_length(edit rng, [90, 120, 600]),
+        takes: length(pick(edit rng, [10, 20, 45])),
+        lasts: length(pick(edit rng, [90, 120, 600])),
       },
       Change {
         from: ClockTime { minute: 541 },
-        answer: [Answer.yes, :yes, :no, :not_yet, :lost][rng.below(5)],
-        takes: pick_length(edit rng, [10, 20, 45, 70]),
-        buyer_fees: pick_amount(edit rng, [0, 0.01]),
+        answer: pick(edit rng, [Answer.yes, :yes, :no, :not_yet, :lost]),
+        takes: length(pick(edit rng, [10, 20, 45, 70])),
+        buyer_fees: pick(edit rng, [0, 0.01]),
       },
     ]
   }
 
   held = rng.below(file.scripts.size)
-  file.scripts[held].buyer_signature = [Change { takes: Length { minutes: 1 + rng.below(150) } }]
+  file.scripts[held].buyer_signature = [Change { takes: length(1 + rng.below(150)) }]
   file
 }
 
@@ -83,17 +83,17 @@ test "a renewal that goes wrong never leaves a group half closed" (seed: u64) {
 
 // A group whose offices may be slow, and may never answer a renewal. None takes back its word.
 fn unrenewable_group(edit rng: random.Rng) -> DayFile {
-  var file = row_file(["rpp", "rppp"][rng.below(2)])
+  var file = row_file(pick(edit rng, ["rpp", "rppp"]))
   file.day = Day { ..file.day, patience: pick(edit rng, [20, 60]) }
   for edit script in file.scripts {
     offices: List<List<Change>> = List.filled_by(2, _ => [
       Change {
-        takes: pick_length(edit rng, [45, 90, 120, 150]),
-        lasts: pick_length(edit rng, [90, 120, 150, 180]),
+        takes: length(pick(edit rng, [45, 90, 120, 150])),
+        lasts: length(pick(edit rng, [90, 120, 150, 180])),
       },
       Change {
         from: ClockTime { minute: 541 },
-        answer: [Answer.yes, :lost, :not_yet][rng.below(3)],
+        answer: pick(edit rng, [Answer.yes, :lost, :not_yet]),
       },
     ])
 

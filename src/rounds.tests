@@ -2,14 +2,13 @@ import random
 import ./audit { audit }
 import ./day { Day }
 import ./day_file { DayFile }
-import ./file_values { Length }
+import ./generators { length, pick }
 import ./offices { Reply }
 import ./papers { Confirmation, Figures, Terms }
 import ./plan { Plan }
 import ./runner
 import ./samples { confirm_all, row, row_file, scripted }
 import ./script { Change }
-import ./varied { pick }
 import ./watch { watch }
 
 // Two sales that close together, which can start until minute 930.
@@ -121,7 +120,7 @@ test "offices that are slower than the desk's patience get a round too" {
 // A row whose offices always say yes at the same pace, of up to `slowest` minutes. Each
 // confirmation lasts through its sale's turn, but many have little to spare.
 fn short_lived_day(edit rng: random.Rng, rows: [Str], slowest: Int) -> DayFile {
-  var file = row_file(rows[rng.below(rows.size)])
+  var file = row_file(pick(edit rng, rows))
   file.day = Day { ..file.day, patience: pick(edit rng, [1, 20, 60, 600]) }
   groups = Plan.new(Ledger.new(file.day), 0).groups
   for (sale, turn) in groups.flat_map(group => group.turns.map((sale, turn) => (sale, turn))) {
@@ -130,7 +129,7 @@ fn short_lived_day(edit rng: random.Rng, rows: [Str], slowest: Int) -> DayFile {
       takes = 1 + rng.below(slowest)
       spare = pick(edit rng, [0, 1, 5, 20, 50, 600, 600, 600])
       lasts = 15 * (turn + 1) + spare
-      [Change { takes: Length { minutes: takes }, lasts: Length { minutes: lasts } }]
+      [Change { takes: length(takes), lasts: length(lasts) }]
     })
 
     script.buyer_signature = offices[0]
