@@ -6,12 +6,12 @@ import ./day { Day, Minute, Sale, SaleId }
 import ./day_file { DayFile }
 import ./desk { Entry }
 import ./file_values { ClockTime }
-import ./generators { length, pick, random_changes, random_day }
+import ./generators { confirming_offices, length, pick, random_changes, random_day }
 import ./ledger { Ledger }
 import ./papers { Kind }
 import ./plan { Plan }
 import ./samples { row_file }
-import ./script { Answer, Change, Script }
+import ./script { Answer, Change }
 import ./watch { Watched, scripted_reply, watch }
 
 // The lengths are picked so that answers often meet each other, or a deadline, in one minute.
@@ -19,22 +19,16 @@ fn slow_day(edit rng: random.Rng) -> DayFile {
   day = Day { ..random_day(edit rng), patience: pick(edit rng, [1, 20, 60]) }
   answers: List<Answer> = List.filled(12, Answer.yes) + [:not_yet, :not_yet, :lost, :lost, :no]
   scripts = List.filled_by(day.sales.size, _ => {
-    var offices = List.filled_by(4, _ => {
-      random_changes(edit rng, answers, [1, 5, 20, 21, 30, 45, 70, 125, 300])
-    })
+    var script = confirming_offices(_ => {
+      var changes = random_changes(edit rng, answers, [1, 5, 20, 21, 30, 45, 70, 125, 300])
 
-    for edit changes in offices {
       // No two changes last as long, so an expiry shows which of them an answer came from.
       for at, edit change in changes { change.lasts = length(pick(edit rng, [60 + at, 100 + at])) }
-    }
+      changes
+    })
 
-    Script {
-      buyer_signature: offices[0],
-      seller_signature: offices[1],
-      approval: offices[2],
-      figures: offices[3],
-      closing: random_changes(edit rng, [:yes, :yes, :lost], [5, 15, 90]),
-    }
+    script.closing = random_changes(edit rng, [:yes, :yes, :lost], [5, 15, 90])
+    script
   })
 
   DayFile { day, scripts }
@@ -181,13 +175,7 @@ test "a group starts in the minute of its last yes, if that leaves time to close
 
     last_start = file.day.cutoff - 15 * file.day.sales.size
     for edit script in file.scripts {
-      offices = List.filled_by(4, _ => slow_office(edit rng, last_start - file.day.opens))
-      script = Script {
-        buyer_signature: offices[0],
-        seller_signature: offices[1],
-        approval: offices[2],
-        figures: offices[3],
-      }
+      script = confirming_offices(_ => slow_office(edit rng, last_start - file.day.opens))
     }
 
     run = watch(file)

@@ -5,7 +5,7 @@ import ./day { Day, Minute, SaleId }
 import ./day_file { DayFile }
 import ./desk { Desk, Entry }
 import ./file_values { ClockTime, Length }
-import ./generators { length, pick, random_day }
+import ./generators { confirming_offices, length, pick, random_day }
 import ./ledger { Ledger }
 import ./papers { needed_by }
 import ./plan { Plan }
@@ -36,19 +36,14 @@ fn wary_office(edit rng: random.Rng) -> List<Change> {
 }
 
 fn wary_script(edit rng: random.Rng) -> Script {
-  var offices = List.filled_by(4, _ => wary_office(edit rng))
-  for edit change in offices[2][1..] { change.loan = pick(edit rng, [49.99, 50, 50, 200]) }
-  for edit change in offices[3][1..] {
+  var script = confirming_offices(_ => wary_office(edit rng))
+  for edit change in script.approval[1..] { change.loan = pick(edit rng, [49.99, 50, 50, 200]) }
+  for edit change in script.figures[1..] {
     change.buyer_fees = pick(edit rng, [0, 0, 0.01, 1])
     change.payoff = pick(edit rng, [0, 0, 0, 0.01, 100.01])
   }
 
-  Script {
-    buyer_signature: offices[0],
-    seller_signature: offices[1],
-    approval: offices[2],
-    figures: offices[3],
-  }
+  script
 }
 
 // A day on which every sale closes on its first confirmations, and the desk at the end of it.

@@ -3,6 +3,7 @@ import random
 import ./day { Amount, Day, Household, Sale }
 import ./day_file { DayFile }
 import ./file_values { ClockTime, Length }
+import ./papers { Kind }
 import ./script { Answer, Change, Script }
 
 pub fn pick<T: Copy>(edit rng: random.Rng, choices: [T]) -> T {
@@ -10,6 +11,16 @@ pub fn pick<T: Copy>(edit rng: random.Rng, choices: [T]) -> T {
 }
 
 pub fn length(minutes: Int) -> Length { Length { minutes } }
+
+// A script for the four offices that confirm a sale. Its closing goes as usual.
+pub fn confirming_offices(changes_for: fn(Kind) -> List<Change>) -> Script {
+  Script {
+    buyer_signature: changes_for(:buyer_signature),
+    seller_signature: changes_for(:seller_signature),
+    approval: changes_for(:approval),
+    figures: changes_for(:figures),
+  }
+}
 
 // Up to six households in a row or a ring, each buying the next one's home. Every home costs 100,
 // and the other amounts are picked to land on either side of that by a cent.
@@ -54,28 +65,25 @@ pub fn random_changes(edit rng: random.Rng, answers: [Answer], takes: [Int]) -> 
 
 fn fickle_script(edit rng: random.Rng, closings_go_well: Bool) -> Script {
   answers: List<Answer> = List.filled(12, Answer.yes) + [:not_yet, :not_yet, :lost, :no]
-  var offices = List.filled_by(4, _ => random_changes(edit rng, answers, [1, 5, 20, 45]))
-  for edit changes in offices {
+  var script = confirming_offices(_ => {
+    var changes = random_changes(edit rng, answers, [1, 5, 20, 45])
     for edit change in changes { change.lasts = length(pick(edit rng, [30, 60, 100, 600])) }
-  }
+    changes
+  })
 
-  for edit change in offices[2] { change.loan = pick(edit rng, [49.99, 50, 50, 200]) }
-  for edit change in offices[3] {
+  for edit change in script.approval { change.loan = pick(edit rng, [49.99, 50, 50, 200]) }
+  for edit change in script.figures {
     change.buyer_fees = pick(edit rng, [0, 0, 0.01])
     change.payoff = pick(edit rng, [0, 0, 0, 0.01, 50, 100.01])
   }
 
-  Script {
-    buyer_signature: offices[0],
-    seller_signature: offices[1],
-    approval: offices[2],
-    figures: offices[3],
-    closing: if closings_go_well {
-      random_changes(edit rng, [:yes], [1, 5, 15])
-    } else {
-      random_changes(edit rng, [:yes, :yes, :yes, :lost, :no], [5, 15, 16, 90, 600])
-    },
+  script.closing = if closings_go_well {
+    random_changes(edit rng, [:yes], [1, 5, 15])
+  } else {
+    random_changes(edit rng, [:yes, :yes, :yes, :lost, :no], [5, 15, 16, 90, 600])
   }
+
+  script
 }
 
 // A `random_day` whose offices change their answers, their pace and their amounts.
@@ -188,45 +196,49 @@ fn nudged(edit rng: random.Rng, amount: Amount) -> Amount? {
 // A `steady_day` whose offices change. It varies what `one_price_day` holds still: the hours,
 // the prices, the fees, the number of chains, and the order in which everything is listed.
 pub fn varied_day(edit rng: random.Rng, closings_go_well: Bool) -> DayFile {
-  DayFile { day, scripts: steady, banks: _ } = steady_day(edit rng)
+  var file = steady_day(edit rng)
+  day = copy file.day
   allowed = day.closing_time
   answers: List<Answer> = List.filled(20, Answer.yes) + [:not_yet, :not_yet, :lost, :no]
-  var scripts = List<Script>()
-  for id, script in steady {
-    var offices = [script.buyer_signature, script.seller_signature, script.approval, script.figures]
-    for edit changes in offices {
+  for id, edit script in file.scripts {
+    steady = copy script
+    script = confirming_offices(kind => {
+      var changes = List<Change>()
+      if kind is :approval { changes = steady.approval }
+      if kind is :figures { changes = steady.figures }
       unsettle(edit rng, edit changes, day, answers, [1, 5, 20, 45])
       for edit change in changes {
         change.lasts = length(pick(edit rng, [2 * allowed, 3 * allowed + 20, 100, 600]))
       }
-    }
 
-    first = script.figures[0]
-    for edit change in offices[2][1..] { change.loan = nudged(edit rng, day.sales[id].loan) }
-    for edit change in offices[3][1..] {
+      changes
+    })
+
+    first = steady.figures[0]
+    for edit change in script.approval[1..] { change.loan = nudged(edit rng, day.sales[id].loan) }
+    for edit change in script.figures[1..] {
       change.buyer_fees = nudged(edit rng, first.buyer_fees else 0)
       change.seller_fees = nudged(edit rng, first.seller_fees else 0)
       change.payoff = nudged(edit rng, first.payoff else 0)
     }
 
-    var closing: List<Change> = [Change { takes: length(pick(edit rng, [1, allowed])) }]
+    script.closing = [Change { takes: length(pick(edit rng, [1, allowed])) }]
     if closings_go_well {
-      unsettle(edit rng, edit closing, day, [:yes], [1, allowed / 2 + 1, allowed])
+      unsettle(edit rng, edit script.closing, day, [:yes], [1, allowed / 2 + 1, allowed])
     } else {
       outcomes: List<Answer> = [:yes, :yes, :yes, :lost, :lost, :no]
-      unsettle(edit rng, edit closing, day, outcomes, [1, allowed, allowed + 1, 90, 200, 600])
+      unsettle(edit rng, edit script.closing, day, outcomes, [
+        1,
+        allowed,
+        allowed + 1,
+        90,
+        200,
+        600,
+      ])
     }
-
-    scripts.push(Script {
-      buyer_signature: offices[0],
-      seller_signature: offices[1],
-      approval: offices[2],
-      figures: offices[3],
-      closing,
-    })
   }
 
-  DayFile { day, scripts }
+  file
 }
 
 // Gives most households a reserve, and a bank that changes its ways up to twice. Some lose cash.

@@ -2,7 +2,7 @@ import random
 import ./audit { audit }
 import ./day { Day }
 import ./day_file { DayFile }
-import ./generators { length, pick }
+import ./generators { confirming_offices, length, pick }
 import ./offices { Reply }
 import ./papers { Confirmation, Figures, Terms }
 import ./plan { Plan }
@@ -124,17 +124,10 @@ fn short_lived_day(edit rng: random.Rng, rows: [Str], slowest: Int) -> DayFile {
   file.day = Day { ..file.day, patience: pick(edit rng, [1, 20, 60, 600]) }
   groups = Plan.new(Ledger.new(file.day), 0).groups
   for (sale, turn) in groups.flat_map(group => group.turns.map((sale, turn) => (sale, turn))) {
-    edit script = file.scripts[sale]
-    offices: List<List<Change>> = List.filled_by(3, _ => {
-      takes = 1 + rng.below(slowest)
+    file.scripts[sale] = confirming_offices(_ => {
       spare = pick(edit rng, [0, 1, 5, 20, 50, 600, 600, 600])
-      lasts = 15 * (turn + 1) + spare
-      [Change { takes: length(takes), lasts: length(lasts) }]
+      [Change { takes: length(1 + rng.below(slowest)), lasts: length(15 * (turn + 1) + spare) }]
     })
-
-    script.buyer_signature = offices[0]
-    script.seller_signature = offices[1]
-    script.figures = offices[2]
   }
 
   file
