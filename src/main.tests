@@ -1,10 +1,10 @@
 // These tests run the real main on a simulated machine. cases.tests has more whole reports.
 import random
 import server/scenarios { CommandResult, run_command }
-import ./audit { audit }
+import ./auditor { audit }
 import ./generators { day_with_reserves, pair_of_days, steady_day, varied_day }
-import ./paying { payouts_due }
-import ./reports { audit_payouts, audit_report, audit_shortfalls, to_json }
+import ./payout_model { payouts_due }
+import ./report_model { audit_payouts, audit_report, audit_shortfalls, to_json }
 import ./watch { Watched, watch }
 
 const one_sale: Str = `

@@ -1,5 +1,5 @@
 import random
-import ./audit { audit, expect_nobody_stranded }
+import ./auditor { audit, expect_nobody_stranded }
 import ./day { Day }
 import ./day_file { DayFile }
 import ./file_values { ClockTime }

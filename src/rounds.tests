@@ -1,5 +1,5 @@
 import random
-import ./audit { audit }
+import ./auditor { audit }
 import ./day { Day }
 import ./day_file { DayFile }
 import ./generators { confirming_offices, length, pick }

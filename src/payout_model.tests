@@ -1,8 +1,8 @@
 // Runs generated days with and without payouts. A slow model works out from the auditor's books for
 // the day without them which payouts each minute should bring, and shares no code with the desk.
 import random
-import ./audit { Auditor, audit }
-import ./calls { amounts, place }
+import ./auditor { audit, place }
+import ./auditor_books { Auditor, latest_amounts }
 import ./day { Household, HouseholdId, Minute, Money, SaleId }
 import ./desk { Entry }
 import ./generators { pair_of_days }
@@ -37,7 +37,7 @@ fn spare(books: Auditor, id: HouseholdId, to_come: Int, now: Minute) -> Int {
   if books.day.sales[purchase].loan > 0 and may_change(books, purchase, :approval) { return 0 }
 
   // What it would have left if any instruction were lost, and it bought at the latest amounts.
-  left = cents + (books.paid.get(purchase)?.0 else 0) - amounts(books, purchase).cost
+  left = cents + (books.paid.get(purchase)?.0 else 0) - latest_amounts(books, purchase).cost
   if left + to_come < 0 { cents } else { min(left, cents) }
 }
 

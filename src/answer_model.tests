@@ -1,7 +1,7 @@
 // Runs generated days with slow offices, and compares all that the desk heard with a model. The
 // model is told only when each request was sent, and works out the rest from the scripts.
 import random
-import ./audit { audit }
+import ./auditor { audit }
 import ./day { Day, Minute, Sale, SaleId }
 import ./day_file { DayFile }
 import ./desk { Entry }
