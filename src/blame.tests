@@ -46,37 +46,6 @@ fn wary_script(edit rng: random.Rng) -> Script {
   script
 }
 
-// A day on which every sale closes on its first confirmations, and the desk at the end of it.
-fn good_day(edit rng: random.Rng) -> (DayFile, Desk) {
-  loop {
-    day = random_day(edit rng)
-    file = DayFile { scripts: List.filled_by(day.sales.size, _ => wary_script(edit rng)), day }
-    desk = runner.run(file)
-    if desk.books.stages.all(stage => stage is :closed(_))
-        and not desk.log.any(entry => entry.event is :renewing(_, _, _)) {
-      return (file, desk)
-    }
-  }
-}
-
-// The same, but it takes a top-up, and every bank sends one in five minutes.
-fn good_day_with_top_ups(edit rng: random.Rng) -> (DayFile, Desk) {
-  loop {
-    day = random_day(edit rng)
-    var file = DayFile { scripts: List.filled_by(day.sales.size, _ => wary_script(edit rng)), day }
-    for id in 0..day.households.size {
-      file = with_reserve(file, id, pick(edit rng, [0, 1, 50, 100]))
-    }
-
-    desk = runner.run(file)
-    if desk.books.stages.all(stage => stage is :closed(_))
-        and desk.log.any(entry => entry.event is :calling(_))
-        and not desk.log.any(entry => entry.event is :renewing(_, _, _)) {
-      return (file, desk)
-    }
-  }
-}
-
 // Whether every request got a yes, with the amounts of the first. If not, the day had bad news
 // already, which it only outran, and rule 10 in NOTES.md has an exception for that.
 fn has_only_good_news(run: Watched) -> Bool {
@@ -90,22 +59,45 @@ fn has_only_good_news(run: Watched) -> Bool {
   })
 }
 
-// A day on which every sale closes, though ordinary waits make some renew on the way.
-fn good_day_with_renewals(edit rng: random.Rng) -> (DayFile, Desk) {
-  loop {
-    day = random_day(edit rng)
-    var file = DayFile { scripts: List.filled_by(day.sales.size, _ => wary_script(edit rng)), day }
-    for edit script in file.scripts {
+// What a good day needs on the way. Every bank sends a top-up in five minutes, and renewals come of
+// ordinary waits.
+type Need = nothing | top_ups | renewals
+
+fn wary_day(edit rng: random.Rng, need: Need) -> DayFile {
+  day = random_day(edit rng)
+  var file = DayFile { scripts: List.filled_by(day.sales.size, _ => wary_script(edit rng)), day }
+  match need {
+    :nothing => {}
+    :top_ups => for id in 0..day.households.size {
+      file = with_reserve(file, id, pick(edit rng, [0, 1, 50, 100]))
+    }
+    :renewals => for edit script in file.scripts {
       script.buyer_signature[0].takes = length(pick(edit rng, [1, 5, 20, 45]))
       script.figures[0].takes = length(pick(edit rng, [1, 5, 20]))
       script.figures[0].lasts = length(pick(edit rng, [30, 60, 100, 600]))
     }
+  }
 
-    run = watch(file)
-    if run.desk.books.stages.all(stage => stage is :closed(_))
-        and run.desk.log.any(entry => entry.event is :renewing(_, _, _))
-        and has_only_good_news(run) {
-      return (file, run.desk)
+  file
+}
+
+fn calls_made(desk: Desk) -> List<Entry> { desk.log.filter(entry => entry.event is :calling(_)) }
+
+fn needed_just(run: Watched, need: Need) -> Bool {
+  has_renewed = run.desk.log.any(entry => entry.event is :renewing(_, _, _))
+  match need {
+    :nothing => not has_renewed
+    :top_ups => not has_renewed and not calls_made(run.desk).is_empty()
+    :renewals => has_renewed and has_only_good_news(run)
+  }
+}
+
+// A day on which every sale closes, and the desk at the end of it.
+fn good_day(edit rng: random.Rng, needing: Need) -> (DayFile, Desk) {
+  loop {
+    run = watch(wary_day(edit rng, needing))
+    if run.desk.books.stages.all(stage => stage is :closed(_)) and needed_just(run, needing) {
+      return (run.file, run.desk)
     }
   }
 }
@@ -168,27 +160,25 @@ fn try_late_confirmations(
 
 test "if an uncertain closing is the only delay, every postponement is blamed on it" (seed: u64) {
   var rng = random.new(seed)
-  (good, on_time) = good_day(edit rng)
+  (good, on_time) = good_day(edit rng, needing: :nothing)
   try_uncertain_closings(edit rng, good, on_time, List.filled_by(good.day.sales.size, sale => sale))
 }
 
 test "if a late confirmation is the only delay, every postponement is blamed on it" (seed: u64) {
   var rng = random.new(seed)
-  (good, _) = good_day(edit rng)
+  (good, _) = good_day(edit rng, needing: :nothing)
   try_late_confirmations(edit rng, good, (_, _) => false)
 }
 
 test "an uncertain closing gets the blame on a day that needed top-ups" (seed: u64) {
   var rng = random.new(seed)
-  (good, on_time) = good_day_with_top_ups(edit rng)
+  (good, on_time) = good_day(edit rng, needing: :top_ups)
   try_uncertain_closings(edit rng, good, on_time, List.filled_by(good.day.sales.size, sale => sale))
 }
 
-fn calls_made(desk: Desk) -> List<Entry> { desk.log.filter(entry => entry.event is :calling(_)) }
-
 test "a late confirmation gets the blame on a day that needed top-ups" (seed: u64) {
   var rng = random.new(seed)
-  (good, on_time) = good_day_with_top_ups(edit rng)
+  (good, on_time) = good_day(edit rng, needing: :top_ups)
 
   // If the delay puts off a call, the shortfall or the circle can take its place, as rule 10 says.
   try_late_confirmations(edit rng, good, (desk, _) => {
@@ -199,7 +189,7 @@ test "a late confirmation gets the blame on a day that needed top-ups" (seed: u6
 
 test "an uncertain closing gets the blame on a day that needed renewals anyway" (seed: u64) {
   var rng = random.new(seed)
-  (good, on_time) = good_day_with_renewals(edit rng)
+  (good, on_time) = good_day(edit rng, needing: :renewals)
 
   // An ordinary wait that's still going on may take the blame, as NOTES.md says. The last sale to
   // be instructed never has one.
@@ -229,7 +219,7 @@ fn is_refused_early(desk: Desk, late: SaleId) -> Bool {
 
 test "a late confirmation gets the blame on a day that needed renewals anyway" (seed: u64) {
   var rng = random.new(seed)
-  (good, _) = good_day_with_renewals(edit rng)
+  (good, _) = good_day(edit rng, needing: :renewals)
   try_late_confirmations(edit rng, good, is_refused_early)
 }
 
