@@ -1,46 +1,38 @@
 import ./day { clock_text }
-import ./samples { row_file, scripted, signs_at }
-
-// When each sale was instructed, as in "0@09:05".
-fn instructions(file: DayFile) -> Text {
-  run(file).log
-    .filter_map(entry => {
-      if entry.event is :instructed(given) { "{given.sale}@{clock_text(entry.at)}" } else { none }
-    })
-    .join(" ")
-}
+import ./samples { row_file, scripted, sent, signs_at }
 
 test "all the offices are asked at once, and each closing follows the one that funds it" {
-  expect instructions(row_file("rppp")) == "0@09:05 1@09:10 2@09:15"
+  expect sent(row_file("rppp")) == "09:05 0 goes, 09:10 1 goes, 09:15 2 goes"
 }
 
 test "independent sales close side by side" {
-  expect instructions(row_file("rRRp")) == "0@09:05 1@09:05 2@09:05"
+  expect sent(row_file("rRRp")) == "09:05 0 goes, 09:05 1 goes, 09:05 2 goes"
 }
 
 test "a late signature holds the group, but not the sale below a gap" {
-  expect instructions(scripted(row_file("rPpp"), 2, signs_at("11:00"))) == "0@09:05 1@11:05 2@11:10"
+  expect sent(scripted(row_file("rPpp"), 2, signs_at("11:00")))
+    == "09:05 0 goes, 11:05 1 goes, 11:10 2 goes"
 }
 
 test "a request that's lost is sent again" {
   lost = `{"figures": [{"answer": "lost"}, {"from": "09:01", "answer": "yes"}]}`
-  expect instructions(scripted(row_file("rp"), 0, lost)) == "0@10:10"
+  expect sent(scripted(row_file("rp"), 0, lost)) == "10:10 0 goes"
 }
 
 test "a refusal at the top stops the whole group before anything is instructed" {
-  expect instructions(scripted(row_file("rppp"), 2, `{"figures": [{"answer": "no"}]}`)) == ""
+  expect sent(scripted(row_file("rppp"), 2, `{"figures": [{"answer": "no"}]}`)) == ""
 }
 
 test "final figures can tie a purchase to a sale that it didn't seem to need" {
   file = scripted(row_file("rrp"), 1, `{"figures": [{"buyer_fees": 0.01}]}`)
-  expect instructions(row_file("rrp")) == "1@09:05 0@09:10"
-  expect instructions(file) == "0@09:05 1@09:10"
+  expect sent(row_file("rrp")) == "09:05 1 goes, 09:10 0 goes"
+  expect sent(file) == "09:05 0 goes, 09:10 1 goes"
 }
 
 test "a group isn't started unless all of it can finish by the cutoff" {
   late = `{"figures": [{"answer": "not_yet"}, {"from": "15:20", "answer": "yes", "takes": "10m"}]}`
-  expect instructions(scripted(row_file("rpp"), 1, late)) == "0@15:30 1@15:35"
-  expect instructions(scripted(row_file("rpp"), 1, late.replace("10m", "11m"))) == ""
+  expect sent(scripted(row_file("rpp"), 1, late)) == "15:30 0 goes, 15:35 1 goes"
+  expect sent(scripted(row_file("rpp"), 1, late.replace("10m", "11m"))) == ""
 }
 
 test "the day is the same in whatever order the tasks run" {
@@ -50,18 +42,18 @@ test "the day is the same in whatever order the tasks run" {
 
 test "after an uncertain closing, the sale that it funds waits to learn that it closed" {
   file = scripted(row_file("rppRp"), 0, `{"closing": [{"takes": "2h"}]}`)
-  expect instructions(file) == "0@09:05 3@09:05 1@11:09 2@11:14"
+  expect sent(file) == "09:05 0 goes, 09:05 3 goes, 11:09 1 goes, 11:14 2 goes"
 }
 
 test "a sale waits while its seller's purchase is uncertain, and stays put if that was rejected" {
   file = scripted(row_file("rrp"), 1, `{"closing": [{"answer": "no", "takes": "2h"}]}`)
-  expect instructions(file) == "1@09:05"
+  expect sent(file) == "09:05 1 goes"
   expect run(file).books.stages[1] is :rejected(_)
 }
 
 test "a lost instruction is given again only once the office says that it never arrived" {
   lost = `{"closing": [{"answer": "lost", "takes": "1h"}, {"from": "09:06", "answer": "yes", "takes": "5m"}]}`
-  expect instructions(scripted(row_file("rpp"), 0, lost)) == "0@09:05 0@10:09 1@10:14"
+  expect sent(scripted(row_file("rpp"), 0, lost)) == "09:05 0 goes, 10:09 0 goes, 10:14 1 goes"
 }
 
 test "the desk asks for an hour past the cutoff, and then leaves the closing unresolved" {
@@ -89,35 +81,35 @@ test "a confirmation that lasts long enough isn't renewed" {
 test "a held group renews ahead, so that it can start as soon as it's freed" {
   file = stalled_pair("11:30", `{"figures": [{"takes": "20m", "lasts": "2h"}]}`)
   expect renewals(file) == ["10:31"]
-  expect instructions(file) == "0@11:35 1@11:40"
+  expect sent(file) == "11:35 0 goes, 11:40 1 goes"
 }
 
 test "a group isn't held for a renewal that would be back too late" {
   // The figures of 15:20 are good for a start until 15:25, and the last start is at 15:30.
   file = stalled_pair("15:20", `{"figures": [{"takes": "20m", "lasts": "35m"}]}`)
   expect renewals(file).last() == "15:00"
-  expect instructions(file) == "0@15:25 1@15:30"
+  expect sent(file) == "15:25 0 goes, 15:30 1 goes"
 }
 
 test "a group waits for a renewal that's out, so that a refusal strands nobody" {
   refusing = `{"figures": [{"takes": "20m", "lasts": "2h"}, {"from": "10:00", "answer": "no"}]}`
-  expect instructions(stalled_pair("10:20", refusing)) == "0@10:25 1@10:30"
-  expect instructions(stalled_pair("10:30", refusing)) == ""
+  expect sent(stalled_pair("10:20", refusing)) == "10:25 0 goes, 10:30 1 goes"
+  expect sent(stalled_pair("10:30", refusing)) == ""
 }
 
 test "renewed figures replace the old ones" {
   rising = `{"figures": [{"lasts": "1h"}, {"from": "09:30", "buyer_fees": 0.01}]}`
-  expect instructions(stalled_pair("12:00", rising)) == ""
+  expect sent(stalled_pair("12:00", rising)) == ""
 }
 
 test "a slow renewal and a short-lived one are timed to meet" {
   awkward = `{"figures": [{"takes": "50m", "lasts": "35m"}], "buyer_signature": [{"lasts": "40m"}]}`
-  expect instructions(stalled_pair("12:00", awkward)) == "0@12:20 1@12:25"
+  expect sent(stalled_pair("12:00", awkward)) == "12:20 0 goes, 12:25 1 goes"
 }
 
 test "a confirmation that can never last through its turn is renewed only as it lapses" {
   file = scripted(row_file("rpp"), 1, `{"figures": [{"lasts": "29m"}]}`)
-  expect instructions(file) == ""
+  expect sent(file) == ""
   expect renewals(file)[..2] == ["09:35", "10:10"]
 }
 
@@ -128,7 +120,7 @@ test "nothing is renewed for a group that has been refused" {
 
 test "an overdue request is answered although the office told a later one 'not yet'" {
   slow = `{"figures": [{"takes": "90m"}, {"from": "10:00", "answer": "not_yet", "takes": "5m"}]}`
-  expect instructions(scripted(row_file("rp"), 0, slow)) == "0@10:30"
+  expect sent(scripted(row_file("rp"), 0, slow)) == "10:30 0 goes"
 }
 
 test "how long an office took is measured from the request that it answered" {
@@ -140,12 +132,12 @@ test "how long an office took is measured from the request that it answered" {
 test "an overdue renewal doesn't hold its group, and is dropped when the group starts" {
   // The renewal of 11:31 is overdue at 12:31, and its refusal would come between the two closings.
   refusing = `{"figures": [{"takes": "90m", "lasts": "3h"}, {"from": "11:00", "answer": "no", "takes": "62m"}]}`
-  expect instructions(stalled_pair("11:40", refusing)) == "0@12:31 1@12:36"
+  expect sent(stalled_pair("11:40", refusing)) == "12:31 0 goes, 12:36 1 goes"
 }
 
 test "an answer counts in the last minute that leaves time to close, and none after the cutoff" {
   taking = `{"figures": [{"takes": "TIME"}]}`
-  expect instructions(scripted(row_file("rp"), 0, taking.replace("TIME", "6h45m"))) == "0@15:45"
+  expect sent(scripted(row_file("rp"), 0, taking.replace("TIME", "6h45m"))) == "15:45 0 goes"
   expect run(scripted(row_file("rp"), 0, taking.replace("TIME", "7h"))).log.last()?.at == 16 * 60
   expect run(scripted(row_file("rp"), 0, taking.replace("TIME", "7h1m"))).log.last()?.at == 10 * 60
 }
@@ -176,7 +168,7 @@ test "renewals are timed to meet a slow office's answer, and not its latest chas
   // The seller's signature is good for a start only in the minute that it comes.
   offices = `{"buyer_signature": [{"takes": "2h"}], "figures": [{"lasts": "30m"}],`
     + `"seller_signature": [{"takes": "90m", "lasts": "15m"}]}`
-  expect instructions(scripted(row_file("rp"), 0, offices)) == "0@12:00"
+  expect sent(scripted(row_file("rp"), 0, offices)) == "12:00 0 goes"
 }
 
 test "a group that has all it needs isn't held again by another renewal" {
@@ -184,5 +176,5 @@ test "a group that has all it needs isn't held again by another renewal" {
   // and holds the group only until it's overdue.
   lost = `{"figures": [{"takes": "90m", "lasts": "2h"}, {"from": "09:01", "answer": "lost"}]}`
   slow = `{"figures": [{"takes": "2h", "lasts": "90m"}]}`
-  expect instructions(scripted(scripted(row_file("rpp"), 0, lost), 1, slow)) == "0@11:46 1@11:51"
+  expect sent(scripted(scripted(row_file("rpp"), 0, lost), 1, slow)) == "11:46 0 goes, 11:51 1 goes"
 }

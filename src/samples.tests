@@ -1,9 +1,10 @@
-// Days for the tests of several modules.
+// Days that are written by hand, for the tests of several modules, and what the desk sends on them.
 import json
-import ./day { Amount, Day, Household }
+import ./day { Amount, Day, Household, clock_text }
 import ./day_file { DayFile }
 import ./ledger { Ledger }
 import ./papers { Confirmation, Figures, Terms }
+import ./runner
 import ./script { BankScript, Script }
 
 // A row of households, in which each buys the next one's home for 100. A letter says whether it has
@@ -75,4 +76,17 @@ pub fn confirm_all(take books: Ledger) -> Ledger {
   }
 
   books
+}
+
+// Runs the day, and lists each call, instruction and payout, as in "09:05 0 calls 0.01, 09:10 0
+// goes, 09:15 1 gets 100.00". A sale goes, and a household calls or gets.
+pub fn sent(file: DayFile) -> Text {
+  runner.run(file).log
+    .filter_map(entry => match entry.event {
+      :calling(call) => "{clock_text(entry.at)} {call.household} calls {call.amount}"
+      :instructed(given) => "{clock_text(entry.at)} {given.sale} goes"
+      :paid_out(household, amount) => "{clock_text(entry.at)} {household} gets {amount}"
+      else => none
+    })
+    .join(", ")
 }

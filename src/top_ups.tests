@@ -1,18 +1,7 @@
-import ./day { Amount, clock_text }
+import ./day { Amount }
 import ./day_file { DayFile }
 import ./runner
-import ./samples { row_file, scripted, with_loan, with_reserve }
-
-// Each call and each instruction, as in "09:05 0 calls 0.01" and "09:10 0 goes".
-fn sent(file: DayFile) -> Text {
-  runner.run(file).log
-    .filter_map(entry => match entry.event {
-      :calling(call) => "{clock_text(entry.at)} {call.household} calls {call.amount}"
-      :instructed(given) => "{clock_text(entry.at)} {given.sale} goes"
-      else => none
-    })
-    .join(", ")
-}
+import ./samples { row_file, scripted, sent, with_loan, with_reserve }
 
 const dollar_fee: Str = `{"figures": [{"buyer_fees": 1}]}`
 
