@@ -1,89 +1,131 @@
 #!/bin/sh
-# Runs a day of 10,000 sales in chains of five, which has 30,000 calls to offices out at once. The
-# top of each chain is signed at 13:00 or not at all, so every chain has to renew its figures.
+# Runs six days of 10,000 sales through the built program, $PROGRAM. Each is a function below, which
+# lists its households and sales, runs them, and checks the report.
 set -eu
 
-awk 'BEGIN {
-  printf "{\"households\": ["
-  for (chain = 0; chain < 2000; chain++)
-    for (i = 0; i <= 5; i++)
-      printf "%s{\"name\": \"%d-%d\", \"cash\": %d}", (chain + i ? "," : ""), chain, i, (i ? 0 : 100)
+fail() {
+  echo "$day: $1"
+  exit 1
+}
 
-  printf "], \"sales\": ["
-  for (chain = 0; chain < 2000; chain++)
-    for (i = 0; i < 5; i++) {
-      printf "%s{\"home\": \"%d-%d\", \"price\": 100, ", (chain + i ? "," : ""), chain, i
-      printf "\"buyer\": \"%d-%d\", \"seller\": \"%d-%d\", ", chain, i, chain, i + 1
-      printf "\"offices\": {\"figures\": [{\"lasts\": \"3h\"}]"
-      if (i == 4) {
-        printf ", \"seller_signature\": [{\"answer\": \"not_yet\"}, "
-        printf "{\"from\": \"%s\", \"answer\": \"yes\"}]", (chain % 2 ? "13:00" : "17:00")
-      }
-      printf "}}"
-    }
+# household NAME [FIELDS]
+household() {
+  echo "{\"name\": \"$1\"${2:+, $2}}" >> households
+}
 
-  print "]}"
-}' > day.json
+# sale HOME BUYER SELLER PRICE [OFFICES]
+sale() {
+  echo "{\"home\": \"$1\", \"buyer\": \"$2\", \"seller\": \"$3\", \"price\": $4," \
+    "\"offices\": {${5:-}}}" >> sales
+}
 
-code=0
-"$PROGRAM" day.json > out || code=$?
-[ "$code" = 1 ]
-[ "$(tail -n 1 out)" = "5000 completed, 5000 postponed, 0 unresolved" ]
-[ "$(grep -c "Original cause: at [0-9]*-4, the seller's signature" out)" = 5000 ]
+# Runs the households and the sales that have been listed, with any other fields of the day. Every
+# one of these days has postponements.
+run_day() {
+  {
+    echo "{${1:+$1, }\"households\": ["
+    paste -s -d , households
+    echo '], "sales": ['
+    paste -s -d , sales
+    echo ']}'
+  } > "$day.json"
+  rm households sales
 
-# The same day, with figures that take three hours and are chased every quarter of an hour.
-sed 's/"lasts": "3h"/"takes": "3h"/g; s/^{/{"patience": "10m", /' day.json > slow.json
-"$PROGRAM" slow.json > out || [ $? = 1 ]
-[ "$(tail -n 1 out)" = "5000 completed, 5000 postponed, 0 unresolved" ]
-[ "$(grep -c "got the statement of final figures" out)" = 10000 ]
+  code=0
+  "$PROGRAM" "$day.json" > report || code=$?
+  [ "$code" = 1 ] || fail "expected exit code 1, but got $code"
+}
 
-# The first day, with every buyer a cent short and its bank slow, so 10,000 calls are out at once.
-sed 's/"lasts": "3h"/&, "buyer_fees": 0.01/g; s/"cash"/"reserve": 1, "bank": [{"takes": "2h"}], &/g' \
-  day.json > short.json
-"$PROGRAM" short.json > out || [ $? = 1 ]
-[ "$(tail -n 1 out)" = "5000 completed, 5000 postponed, 0 unresolved" ]
-[ "$(grep -c 'calling for a top-up' out)" = 10000 ]
-[ "$(grep -c '$0.01 arrived, and $0.01 goes back' out)" = 5000 ]
+# expect_lines COUNT PATTERN
+expect_lines() {
+  found=$(grep -c -- "$2" report) || true
+  [ "$found" = "$1" ] || fail "expected $1 lines that match '$2', but got $found"
+}
 
-# The first day, with every seller asking to be paid out, and a dollar more than it needs.
-sed 's/"cash": 0/"cash": 1, "pay_out": true/g' day.json > paying.json
-"$PROGRAM" paying.json > out || [ $? = 1 ]
-[ "$(tail -n 1 out)" = "5000 completed, 5000 postponed, 0 unresolved" ]
-[ "$(grep -c 'PAID OUT' out)" = 5000 ]
-[ "$(grep -c ': $1.00 in all' out)" = 4000 ]
-[ "$(grep -c ': $101.00 in all' out)" = 1000 ]
+expect_half_completed() {
+  totals=$(tail -n 1 report)
+  [ "$totals" = "5000 completed, 5000 postponed, 0 unresolved" ] ||
+    fail "expected half of the sales to complete, but got: $totals"
+}
 
-# One circle of 10,000, whose banks refuse in turn, each after a minute, until the cutoff.
-awk 'BEGIN {
-  printf "{\"households\": ["
-  for (i = 0; i < 10000; i++)
-    printf "%s{\"name\": \"%d\", \"reserve\": 100, \"bank\": [{\"answer\": \"no\", \"takes\": \"1m\"}]}", (i ? "," : ""), i
+# chains FIRST_BUYER SELLERS FIGURES
+# Lists 2,000 chains of five sales at $100, with those fields for each chain's first household, for
+# its others and for its figures. Half of the chains are signed at the top at 13:00, and half never.
+chains() {
+  for chain in $(seq 0 1999); do
+    household "$chain-0" "$1"
+    for i in 1 2 3 4 5; do household "$chain-$i" "$2"; done
 
-  printf "], \"sales\": ["
-  for (i = 0; i < 10000; i++)
-    printf "%s{\"home\": \"%d\", \"price\": 100, \"buyer\": \"%d\", \"seller\": \"%d\"}", (i ? "," : ""), i, i, (i + 1) % 10000
+    figures="\"figures\": [{$3}]"
+    for i in 0 1 2 3; do sale "$chain-$i" "$chain-$i" "$chain-$((i + 1))" 100 "$figures"; done
 
-  print "]}"
-}' > circle.json
-"$PROGRAM" circle.json > out || [ $? = 1 ]
-[ "$(grep -c 'its bank refused' out)" = 415 ]
+    if [ $((chain % 2)) = 1 ]; then signed=13:00; else signed=17:00; fi
+    signature="[{\"answer\": \"not_yet\"}, {\"from\": \"$signed\", \"answer\": \"yes\"}]"
+    sale "$chain-4" "$chain-4" "$chain-5" 100 "$figures, \"seller_signature\": $signature"
+  done
+}
 
-# 5,000 pairs on a day of an hour. Each is too long for it only while it waits for a late top-up.
-awk 'BEGIN {
-  printf "{\"opens\": \"15:00\", \"closing_time\": \"40m\", \"households\": ["
-  for (i = 0; i < 5000; i++) {
-    printf "%s{\"name\": \"a%d\", \"cash\": 100}, {\"name\": \"c%d\"}, ", (i ? "," : ""), i, i
-    printf "{\"name\": \"b%d\", \"reserve\": 61, \"bank\": [{\"takes\": \"%dm\"}]}", i, 25 + i % 60
-  }
+# There are 30,000 requests out at once, and every chain has to renew its figures.
+late_signatures() {
+  chains '"cash": 100' '"cash": 0' '"lasts": "3h"'
+  run_day
+  expect_half_completed
+  expect_lines 5000 "Original cause: at [0-9]*-4, the seller's signature"
+}
 
-  printf "], \"sales\": ["
-  for (i = 0; i < 5000; i++) {
-    printf "%s{\"home\": \"x%d\", \"price\": 100, \"buyer\": \"a%d\", \"seller\": \"b%d\", ", (i ? "," : ""), i, i, i
-    printf "\"offices\": {\"figures\": [{\"payoff\": 101}]}}, "
-    printf "{\"home\": \"y%d\", \"price\": 60, \"buyer\": \"b%d\", \"seller\": \"c%d\"}", i, i, i
-  }
+# The figures take three hours, and are chased every quarter of an hour.
+slow_figures() {
+  chains '"cash": 100' '"cash": 0' '"takes": "3h"'
+  run_day '"patience": "10m"'
+  expect_half_completed
+  expect_lines 10000 'got the statement of final figures'
+}
 
-  print "]}"
-}' > tight.json
-"$PROGRAM" tight.json > out || [ $? = 1 ]
-[ "$(grep -c 'Original cause: .* short.*, and was waiting for a top-up called for at 15:05' out)" = 10000 ]
+# Every buyer is a cent short and its bank is slow, so 10,000 calls are out at once.
+short_buyers() {
+  reserve='"reserve": 1, "bank": [{"takes": "2h"}]'
+  chains "\"cash\": 100, $reserve" "\"cash\": 0, $reserve" '"lasts": "3h", "buyer_fees": 0.01'
+  run_day
+  expect_half_completed
+  expect_lines 10000 'calling for a top-up'
+  expect_lines 5000 '$0.01 arrived, and $0.01 goes back'
+}
+
+# Every seller asks to be paid out, and has a dollar more than it needs.
+payouts() {
+  chains '"cash": 100' '"cash": 1, "pay_out": true' '"lasts": "3h"'
+  run_day
+  expect_half_completed
+  expect_lines 5000 'PAID OUT'
+  expect_lines 4000 ': $1.00 in all'
+  expect_lines 1000 ': $101.00 in all'
+}
+
+# The sales are one circle, whose banks refuse in turn, each after a minute, until the cutoff.
+refused_circle() {
+  for i in $(seq 0 9999); do
+    household "$i" '"reserve": 100, "bank": [{"answer": "no", "takes": "1m"}]'
+    sale "$i" "$i" $(((i + 1) % 10000)) 100
+  done
+
+  run_day
+  expect_lines 415 'its bank refused'
+}
+
+# There are 5,000 pairs on a day of an hour. Each is too long only while it waits for a top-up.
+late_top_ups() {
+  for i in $(seq 0 4999); do
+    household "a$i" '"cash": 100'
+    household "c$i"
+    household "b$i" "\"reserve\": 61, \"bank\": [{\"takes\": \"$((25 + i % 60))m\"}]"
+    sale "x$i" "a$i" "b$i" 100 '"figures": [{"payoff": 101}]'
+    sale "y$i" "b$i" "c$i" 60
+  done
+
+  run_day '"opens": "15:00", "closing_time": "40m"'
+  expect_lines 10000 'Original cause: .* short.*, and was waiting for a top-up called for at 15:05'
+}
+
+for day in late_signatures slow_figures short_buyers payouts refused_circle late_top_ups; do
+  "$day"
+done
