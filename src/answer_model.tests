@@ -8,7 +8,7 @@ import ./desk { Entry }
 import ./file_values { ClockTime }
 import ./generators { confirming_offices, length, pick, random_changes, random_day }
 import ./ledger { Ledger }
-import ./papers { Kind }
+import ./papers { Kind, Refusal }
 import ./plan { Plan }
 import ./samples { row_file }
 import ./script { Answer, Change }
@@ -43,7 +43,7 @@ fn group_instructions(day: Day, log: [Entry]) -> Set<(SaleId, Minute)> {
     for entry in minute {
       match entry.event {
         :heard(sale, _, :confirmed(confirmation)) => books.confirm(sale, confirmation)
-        :heard(sale, kind, :refused(_)) => books.withdraw(sale, kind)
+        :heard(sale, kind, :refused(reason)) => books.record_refusal(sale, Refusal { kind, reason })
         :settled(sale, outcome) => books.settle(sale, outcome)
         :instructed(given) => instructed.push(given.sale)
         else => {}

@@ -4,7 +4,7 @@ import ./causes { Tracer }
 import ./day { Day, HouseholdId, Minute, Money, SaleId }
 import ./ledger { Instruction, Ledger, Outcome, Stage }
 import ./offices { Reply }
-import ./papers { Kind }
+import ./papers { Kind, Refusal }
 import ./payouts
 import ./plan { Group, Plan }
 import ./renewals
@@ -222,7 +222,7 @@ fn Desk.record_reply(edit self, sale: SaleId, kind: Kind, sent: Minute, reply: R
       @tracer.note_confirmation(@books, sale, kind, confirmation)
       @books.confirm(sale, confirmation)
     }
-    :refused(_) => @books.withdraw(sale, kind)
+    :refused(reason) => @books.record_refusal(sale, Refusal { kind, reason })
     :not_yet | :no_answer => {
       if was_stalled { return }  // Once in the log is enough.
       if @books.papers[sale].expiry(kind) is none { @tracer.note_late(sale, kind) }

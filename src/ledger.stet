@@ -1,7 +1,7 @@
 // The books: where each sale stands, and what each household may spend. Only this module can make
 // an Instruction, and it makes one only when the rules allow it, whatever the planner proposes.
 import ./day { Day, HouseholdId, Minute, Money, SaleId }
-import ./papers { Confirmation, Kind, Papers, Statement, held, kind_of }
+import ./papers { Confirmation, Kind, Papers, Refusal, Statement, held, kind_of }
 import ./reserves { BankAnswer, Call, Lack, Reserve }
 
 pub type Instruction {
@@ -95,7 +95,7 @@ pub fn Ledger.new(take day: Day) -> Ledger {
   claim every reserve in result.reserves { reserve.arrived == 0 and reserve.standing is :idle }
   claim every paid in result.paid_out { paid == 0 }
   claim every papers in result.papers {
-    not papers.is_refused and every kind: Kind { held(papers, kind) is none }
+    not papers.is_refused() and every kind: Kind { held(papers, kind) is none }
   }
 
   Ledger {
@@ -110,7 +110,7 @@ pub fn Ledger.new(take day: Day) -> Ledger {
 
 pub fn Ledger.confirm(edit self, sale: SaleId, confirmation: Confirmation) {
   claim @stages == old @stages
-  claim every id, papers in @papers { papers.is_refused == (old @papers)[id].is_refused }
+  claim every id, papers in @papers { papers.is_refused() == (old @papers)[id].is_refused() }
   claim every id in 0..@papers.size {
     every kind: Kind {
       held(@papers[id], kind)
@@ -125,20 +125,20 @@ pub fn Ledger.confirm(edit self, sale: SaleId, confirmation: Confirmation) {
   @papers[sale].add(confirmation)
 }
 
-pub fn Ledger.withdraw(edit self, sale: SaleId, kind: Kind) {
+pub fn Ledger.record_refusal(edit self, sale: SaleId, refusal: Refusal) {
   claim @stages == old @stages
   claim every id, papers in @papers {
-    papers.is_refused == (id == sale or (old @papers)[id].is_refused)
+    papers.is_refused() == (id == sale or (old @papers)[id].is_refused())
   }
 
   claim every id in 0..@papers.size {
     every other: Kind {
       held(@papers[id], other)
-        == if id == sale and other == kind { none } else { held((old @papers)[id], other) }
+        == if id == sale and other == refusal.kind { none } else { held((old @papers)[id], other) }
     }
   }
 
-  @papers[sale].withdraw(kind)
+  @papers[sale].record_refusal(refusal)
 }
 
 pub fn Ledger.statement(self, sale: SaleId) -> Statement? {
@@ -151,7 +151,7 @@ pub fn Ledger.still_owed(self, household: HouseholdId) -> Money {
   claim result.units == cents_still_needed(self, household)
 
   own = @day.households[household].sale else return 0
-  if @papers[own].is_refused { return 0 }
+  if @papers[own].is_refused() { return 0 }
   owed = deficit(@papers[own].estimate(@day.sales[own]))
   match @stages[own] {
     :open => owed
@@ -166,7 +166,7 @@ spec fn may_close(books: Ledger, sale: SaleId, turn: Size, turns: Turns, now: Mi
   seller = books.day.households[deal.seller]
   due = now + (turn + 1) * books.day.closing_time
   books.stages[sale] is :open
-    and not books.papers[sale].is_refused
+    and not books.papers[sale].is_refused()
     and due <= books.day.cutoff
     and books.papers[sale].last_until(deal, due)
     and books.papers[sale].statement(deal) is some(money)
@@ -198,7 +198,7 @@ spec fn cents_still_needed(books: Ledger, household: HouseholdId) -> Int {
   own = books.day.households.get(household)?.sale else return 0
   figures = books.papers[own].figures?.value else return 0
   owed = figures.payoff.units + figures.seller_fees.units - books.day.sales[own].price.units
-  if books.papers[own].is_refused { return 0 }
+  if books.papers[own].is_refused() { return 0 }
   match books.stages[own] {
     :open => max(owed, 0)
     :instructed(given) => max(owed + min(given.money.proceeds.units, 0), 0)
@@ -212,7 +212,7 @@ fn Ledger.is_ready(self, sale: SaleId, turn: Size, turns: Turns, now: Minute) ->
 
   due = now + (turn + 1) * @day.closing_time
   @stages[sale] is :open
-    and not @papers[sale].is_refused
+    and not @papers[sale].is_refused()
     and due <= @day.cutoff
     and @papers[sale].last_until(@day.sales[sale], due)
     and @is_funded(sale, turn, turns)

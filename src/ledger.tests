@@ -117,7 +117,7 @@ test "cash is kept back for a sale that's outside the group, until that's refuse
   books.confirm(alder, Confirmation { terms: :figures(Figures { payoff: 100.01 }), expires: 2000 })
   expect books.instruct(only(birch), noon) fails NotReady {}
 
-  books.withdraw(alder, each(Kind.all))
+  books.record_refusal(alder, Refusal { kind: each(Kind.all), reason: "no" })
   expect books.instruct(only(birch), noon).size == 1
 }
 

@@ -15,13 +15,16 @@ pub type Terms = buyer_signature | seller_signature | approval(loan: Amount) | f
 // An office's word, which is good up to and including the minute that it expires.
 pub data Confirmation { terms: Terms, expires: Minute }
 
-// A sale's latest confirmation of each kind.
+// An office's no. It's final, and stops the whole sale.
+pub data Refusal { kind: Kind, reason: Text }
+
+// A sale's latest confirmation of each kind, and any refusals.
 pub data Papers {
   buyer_signature: Minute? = none,
   seller_signature: Minute? = none,
   approval: Expiring<Amount>? = none,
   figures: Expiring<Figures>? = none,
-  is_refused: Bool = false,  // an office has said no, which is final
+  refusals: List<Refusal> = [],
 }
 
 pub data Expiring<T> { value: T, expires: Minute }
@@ -78,7 +81,7 @@ pub fn Papers.add(edit self, confirmation: Confirmation) {
       == if kind == kind_of(confirmation.terms) { confirmation } else { held(old self, kind) }
   }
 
-  claim @is_refused == old @is_refused
+  claim @refusals == old @refusals
 
   expires = confirmation.expires
   match confirmation.terms {
@@ -99,15 +102,17 @@ pub fn Papers.is_revised_by(self, sale: Sale, terms: Terms) -> Bool {
   }
 }
 
-// Records a refusal.
-pub fn Papers.withdraw(edit self, kind: Kind) {
-  claim @expiry(kind) is none and @is_refused
+pub fn Papers.is_refused(self) -> Bool { not @refusals.is_empty() }
+
+// Marks the sale as refused, and withdraws any confirmation that the office gave before.
+pub fn Papers.record_refusal(edit self, refusal: Refusal) {
+  claim @expiry(refusal.kind) is none and @is_refused()
   claim every other: Kind {
-    held(self, other) == if other == kind { none } else { held(old self, other) }
+    held(self, other) == if other == refusal.kind { none } else { held(old self, other) }
   }
 
-  @is_refused = true
-  match kind {
+  @refusals.push(refusal)
+  match refusal.kind {
     :buyer_signature => @buyer_signature = none
     :seller_signature => @seller_signature = none
     :approval => @approval = none

@@ -18,7 +18,7 @@ test "a confirmation is good in the minute that it expires, and not after" {
 test "every kind is needed, except an approval for a cash buyer" {
   kind = each(Kind.all)
   var papers = complete_papers(80)
-  papers.withdraw(kind)
+  papers.record_refusal(Refusal { kind, reason: "no" })
   expect not papers.last_until(with_loan, 0)
   expect papers.last_until(Sale { ..with_loan, loan: 0 }, 0) == (kind == :approval)
 }

@@ -40,6 +40,7 @@ pub fn to_ask(
   round_end = last_renewal_back(books, requests, group, now)
   var wanted = List<(SaleId, Kind)>()
   for sale, turn in group.turns {
+    if books.papers[sale].is_refused() { continue }
     for kind in needed_by(books.day.sales[sale]) {
       if not requests.may_ask(sale, kind, now) { continue }
       expires = books.papers[sale].expiry(kind) else {

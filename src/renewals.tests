@@ -4,7 +4,7 @@ import ./day { Day }
 import ./day_file { DayFile }
 import ./file_values { ClockTime }
 import ./generators { length, pick }
-import ./papers { Confirmation }
+import ./papers { Confirmation, Refusal }
 import ./plan { Plan }
 import ./samples { confirm_all, row, row_file }
 import ./script { Answer, Change }
@@ -43,6 +43,14 @@ test "a group's renewals aim for the last of those that are out" {
 
   expect last_renewal_back(books, requests, group, 30) == 38
   expect last_renewal_back(books, requests, group, 40) == 40
+}
+
+test "after a refusal, nothing more is asked about that sale" {
+  var books = row("rpp")
+  books.record_refusal(0, Refusal { kind: each(Kind.all), reason: "no" })
+  group = Plan.new(books, 99).groups[0]
+  expect to_ask(books, Requests.new(2), group, :stopped, 99)
+    == [(1, :buyer_signature), (1, :seller_signature), (1, :figures)]
 }
 
 // A slow buyer holds the group for a while, and any renewal of the figures may sink it.

@@ -8,7 +8,7 @@ import ./papers { Kind }
 // How long to leave an office alone after it has had nothing to say.
 pub const retry_pause = 5
 
-pub type State = idle(until: Minute) | out(since: Minute) | refused(reason: Text)
+pub type State = idle(until: Minute) | out(since: Minute)
 
 pub data Request {
   state: State = :idle(0),
@@ -67,12 +67,7 @@ fn Request.receive(edit self, sent: Minute, reply: Reply, now: Minute) -> Bool {
   if is_answer { @overdue.clear() }
   if reply is :no_answer { @overdue.push(sent) }
   @is_stalled = not is_answer
-  @state = match reply {
-    :confirmed(_) => :idle(now)
-    :refused(reason) => :refused(reason)
-    :not_yet | :no_answer => :idle(now + retry_pause)
-  }
-
+  @state = :idle(if is_answer { now } else { now + retry_pause })
   true
 }
 
@@ -84,16 +79,13 @@ pub fn Requests.new(sale_count: Size) -> Requests {
 
 pub fn Requests.get(self, sale: SaleId, kind: Kind) -> read Request { @by_sale[sale][Int(kind)] }
 
-pub fn Requests.is_refused(self, sale: SaleId) -> Bool {
-  @by_sale[sale].any(request => request.state is :refused(_))
-}
-
 pub fn Requests.has_overdue(self) -> Bool {
   @by_sale.any(requests => requests.any(request => not request.overdue.is_empty()))
 }
 
+// Whether the office is free to be asked: it isn't answering, or being left alone.
 pub fn Requests.may_ask(self, sale: SaleId, kind: Kind, now: Minute) -> Bool {
-  @get(sale, kind).state is :idle(until) and until <= now and not @is_refused(sale)
+  @get(sale, kind).state is :idle(until) and until <= now
 }
 
 pub fn Requests.send(edit self, sale: SaleId, kind: Kind, now: Minute) {
@@ -122,11 +114,4 @@ test "an office is asked again after a pause, but not while it's answering" {
 
   expect requests.receive(0, :figures, 0, each(Reply.not_yet, :no_answer), 10)
   expect not requests.may_ask(0, :figures, 14) and requests.may_ask(0, :figures, 15)
-}
-
-test "after a refusal, nothing more is asked about that sale" {
-  var requests = Requests.new(2)
-  requests.send(0, :approval, 0)
-  expect requests.receive(0, :approval, 0, :refused("no"), 10)
-  expect not requests.may_ask(0, each(Kind.all), 99) and requests.may_ask(1, :approval, 99)
 }

@@ -42,7 +42,9 @@ pub fn Review.new(books: Ledger, requests: Requests, plan: Plan, now: Minute) ->
     for sale, turn in group.turns {
       due = now + (turn + 1) * books.day.closing_time
       troubles[sale] = paper_troubles(books, requests, sale, group, due)
-      if not requests.is_refused(sale) { troubles[sale].append(money_troubles(books, sale, group)) }
+      if not books.papers[sale].is_refused() {
+        troubles[sale].append(money_troubles(books, sale, group))
+      }
 
       outlook = worse(outlook, outlook_of(troubles[sale]))
     }
@@ -72,12 +74,15 @@ fn paper_troubles(
   group: Group,
   due: Minute,
 ) -> List<Trouble> {
-  needed_by(books.day.sales[sale]).filter_map(kind => {
-    if requests.get(sale, kind).state is :refused(reason) { return Trouble.refused(kind, reason) }
+  // After a refusal nobody asks for the rest, so their absence is no office's fault.
+  papers = books.papers[sale]
+  if papers.is_refused() {
+    refusals = papers.refusals.sorted_by(refusal => Int(refusal.kind))
+    return refusals.map(refusal => Trouble.refused(refusal.kind, refusal.reason))
+  }
 
-    // After a refusal nobody asks for the rest, so their absence is no office's fault.
-    if requests.is_refused(sale) { return none }
-    expires = books.papers[sale].expiry(kind) else return Trouble.missing(kind)
+  needed_by(books.day.sales[sale]).filter_map(kind => {
+    expires = papers.expiry(kind) else return Trouble.missing(kind)
     if expires < due { return Trouble.expiring(kind) }
 
     // The office may say no, or change its figures. Halfway through a group, that would leave a
@@ -111,7 +116,7 @@ fn still_to_come(books: Ledger, purchase: SaleId) -> Money? {
     :closed(_) => 0
     :instructed(given) => given.money.proceeds + deficit(given.money)
     :open if owed > 0 => -owed
-    :open if not books.papers[own].is_refused => books.statement(own)?.proceeds
+    :open if not books.papers[own].is_refused() => books.statement(own)?.proceeds
     :open | :rejected(_) => none
   }
 }

@@ -1,5 +1,5 @@
 import ./day { Amount }
-import ./papers { Confirmation, Figures, Terms }
+import ./papers { Confirmation, Figures, Refusal, Terms }
 import ./ledger { Turns }
 import ./reserves { Lack }
 import ./samples { confirm_all, row, row_file, with_reserve }
@@ -13,10 +13,26 @@ fn set_figures(edit books: Ledger, sale: SaleId, figures: Figures) {
 }
 
 test "a missing confirmation holds only the sales that depend on it" {
-  var books = confirm_all(row("rpPpp"))
-  books.withdraw(2, :figures)
+  var books = row("rpPpp")
+  for sale in 0..4 {
+    for terms in [Terms.buyer_signature, :seller_signature] {
+      books.confirm(sale, Confirmation { terms, expires: 2000 })
+    }
+
+    if sale != 2 { set_figures(edit books, sale, Figures {}) }
+  }
+
   expect review(books).troubles == [[], [], [:missing(:figures)], []]
   expect review(books).outlooks == [:on_track, :on_track, :held, :held]
+}
+
+test "a refused sale's troubles are just its refusals, in the order of their kinds" {
+  var books = row("rpp")
+  books.record_refusal(0, Refusal { kind: :figures, reason: "lien" })
+  books.record_refusal(0, Refusal { kind: :buyer_signature, reason: "ill" })
+  expect review(books).troubles[0]
+    == [:refused(:buyer_signature, "ill"), :refused(:figures, "lien")]
+  expect review(books).outlooks == [:stopped, :stopped]
 }
 
 test "a confirmation has to last through its own sale's turn" {
