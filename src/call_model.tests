@@ -76,8 +76,8 @@ fn circle_lacks(books: Auditor, first: HouseholdId) -> List<(Int, HouseholdId)> 
     purchase = books.day.households[buyer].purchase else return []
     own = funding(books, purchase) else return []
     if not is_live(books, purchase) { return [] }
-    kept_back = max(-latest_amounts(books, own).proceeds, 0)
-    lacks.push((latest_amounts(books, purchase).cost + kept_back - books.cents[buyer], buyer))
+    set_aside = max(-latest_amounts(books, own).proceeds, 0)
+    lacks.push((latest_amounts(books, purchase).cost + set_aside - books.cents[buyer], buyer))
     buyer = books.day.sales[own].buyer
     if buyer == first { return lacks }
   }

@@ -145,9 +145,9 @@ pub fn Ledger.statement(self, sale: SaleId) -> Statement? {
   @papers[sale].statement(@day.sales[sale])
 }
 
-// The cash that's kept back for the household's sale. The figures alone show it, since the buyer's
-// loan can't change what the seller owes.
-pub fn Ledger.still_owed(self, household: HouseholdId) -> Money {
+// What the household has yet to bring to its own sale, which is set aside from its cash. The
+// figures alone show it, since the buyer's loan can't change what the seller owes.
+pub fn Ledger.unpaid_debt(self, household: HouseholdId) -> Money {
   claim result.units == cents_still_needed(self, household)
 
   own = @day.households[household].sale else return 0
@@ -228,7 +228,7 @@ fn Ledger.is_funded(self, sale: SaleId, turn: Size, turns: Turns) -> Bool {
       and @statement(own) is some(own_money) {
     own_money.proceeds
   } else {
-    -@still_owed(buyer)
+    -@unpaid_debt(buyer)
   }
 
   money.from_cash <= @cash[buyer] + expected and deficit(money) <= @cash[@day.sales[sale].seller]
@@ -331,7 +331,7 @@ pub fn Ledger.instruct(edit self, turns: Turns, now: Minute) -> List<Instruction
         is_covered(
           self,
           id,
-          kept_back: if @day.buyer(id).sale is some(own)
+          set_aside: if @day.buyer(id).sale is some(own)
               and turns.get(own) == 0
               and _rest.has(own) {
             cents_owed(self, own)
@@ -356,17 +356,17 @@ spec fn cents_owed(books: Ledger, sale: SaleId) -> Int {
 }
 
 // Whether the sale is open, and both sides have their part in hand, with some of the buyer's cents
-// kept back.
-spec fn is_covered(books: Ledger, sale: SaleId, kept_back: Int) -> Bool {
+// set aside.
+spec fn is_covered(books: Ledger, sale: SaleId, set_aside: Int) -> Bool {
   deal = books.day.sales.get(sale) else return false
   books.stages[sale] is :open
     and books.papers[sale].statement(deal) is some(money)
-    and money.from_cash.units + kept_back <= books.cash[deal.buyer].units
+    and money.from_cash.units + set_aside <= books.cash[deal.buyer].units
     and cents_owed(books, sale) <= books.cash[deal.seller].units
 }
 
 fn Ledger.commit(edit self, sale: SaleId, now: Minute) -> Instruction {
-  proved require is_covered(self, sale, kept_back: 0), now + @day.closing_time <= @day.cutoff
+  proved require is_covered(self, sale, set_aside: 0), now + @day.closing_time <= @day.cutoff
   claim never panics
 
   money = @statement(sale) else panic("a sale that's covered has a statement")

@@ -112,7 +112,7 @@ test "a household that buys and sells at once needs the cash for both" {
   expect books.cash == [0, 0]
 }
 
-test "cash is kept back for a sale that's outside the group, until that's refused" {
+test "cash is set aside for a sale that's outside the group, until that's refused" {
   var books = confirmed(chain.replace(`"cash": 50`, `"cash": 150`))
   books.confirm(alder, Confirmation { terms: :figures(Figures { payoff: 100.01 }), expires: 2000 })
   expect books.instruct(only(birch), noon) fails NotReady {}

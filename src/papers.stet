@@ -165,7 +165,7 @@ pub fn Papers.statement(self, sale: Sale) -> Statement? {
   work_out(sale, loan, (try @figures).value)
 }
 
-// The best guess so far, which is good for planning or keeping cash back, but never for paying.
+// The best guess so far, which is good for planning or setting cash aside, but never for paying.
 pub fn Papers.estimate(self, sale: Sale) -> Statement {
   work_out(sale, @approval?.value else sale.loan, @figures?.value else Figures {})
 }

@@ -1,8 +1,9 @@
 // Works out which sales depend on which, which must close together, and how soon each could. It's
 // worked out afresh whenever it's needed, since new figures or a closing can change it.
 import graph { Graph }
-import ./day { Minute, Money, SaleId }
+import ./day { Minute, SaleId }
 import ./ledger { Ledger, Turns }
+import ./shortfalls { needs_own_sale }
 
 pub type Need =
   | proceeds  // the buyer can't pay until its own sale has closed
@@ -27,25 +28,6 @@ pub data Plan {
 pub fn Group.first_sale(self) -> SaleId { @turns.keys()[0] }
 
 pub fn Group.finish(self) -> Minute { @start + @length }
-
-// How much more than its cash in hand the buyer needs, as far as anyone knows yet. A payout
-// takes only what the purchase can't use, so it doesn't count as making the buyer short.
-pub fn cash_gap(books: Ledger, sale: SaleId) -> Money {
-  deal = books.day.sales[sale]
-  books.papers[sale].estimate(deal).from_cash - books.cash[deal.buyer] - books.paid_out[deal.buyer]
-}
-
-// What the buyer lacks to buy before it sells. It can't use the cash that's kept back for its sale.
-pub fn gap_to_go_first(books: Ledger, purchase: SaleId) -> Money {
-  cash_gap(books, purchase) + books.still_owed(books.day.sales[purchase].buyer)
-}
-
-// Whether the buyer can't pay until its own sale has closed. If that sale's debt has risen since it
-// was instructed, the cash for the rise is free only once the instruction can't have been lost.
-fn needs_own_sale(books: Ledger, purchase: SaleId, own: SaleId) -> Bool {
-  cash_gap(books, purchase) > 0
-    or (books.stages[own] is :instructed(_) and gap_to_go_first(books, purchase) > 0)
-}
 
 fn links_of(books: Ledger, sale: SaleId, keeps_its_turn: Bool = false) -> List<Link> {
   var links = List<Link>()

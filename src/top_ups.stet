@@ -1,13 +1,14 @@
 // Decides which households to call for a top-up, and for how much, and what one may not disturb.
 import ./day { SaleId }
 import ./ledger { Ledger }
-import ./plan { Group, Plan, gap_to_go_first }
+import ./plan { Group, Plan }
 import ./reserves { Lack }
+import ./shortfalls
 import ./troubles { Review }
 
 // Returns one for each household at most, in the order of households.
 pub fn to_call(books: Ledger, plan: Plan, review: Review) -> List<Lack> {
-  var lacks = shortfalls(books, review).filter(lack => can_call(books, lack))
+  var lacks = own_lacks(books, review).filter(lack => can_call(books, lack))
   for group in plan.groups {
     if group.is_circle and review.outlook(group) is :held and starter(books, group) is some(lack) {
       lacks.push(lack)
@@ -25,7 +26,7 @@ fn can_call(books: Ledger, lack: Lack) -> Bool {
 }
 
 // Leaves out the sales that have been stopped, or that an uncertain closing holds.
-fn shortfalls(books: Ledger, review: Review) -> List<Lack> {
+fn own_lacks(books: Ledger, review: Review) -> List<Lack> {
   var found = List<Lack>()
   for id, sale in books.day.sales {
     if review.outlooks[id] is :in_doubt | :stopped { continue }
@@ -46,7 +47,7 @@ fn starter(books: Ledger, circle: Group) -> Lack? {
     if books.reserves[household].standing is :out(call) and call.starts_circle { return none }
     if books.statement(purchase) is none { return none }
 
-    amount = gap_to_go_first(books, purchase)
+    amount = shortfalls.to_buy_first(books, purchase)
     lacks.push(Lack { household, amount, starts_circle: true })
   }
 

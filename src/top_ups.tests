@@ -70,7 +70,7 @@ test "a call waits while an uncertain closing holds its sale, however far along 
     == "09:05 0 goes, 11:09 1 goes, 11:09 2 calls 1.00, 11:14 2 goes"
 }
 
-test "a purchase calls for the cash that's kept back for a sale that can't close" {
+test "a purchase calls for the cash that's set aside for a sale that can't close" {
   file = scripted(row_file("pRp"), 0, `{"figures": [{"payoff": 102}]}`)
   expect sent(with_reserve(file, 1, 9)) == "09:05 1 calls 2.00, 09:10 1 goes"
 }
@@ -135,7 +135,7 @@ test "a buyer that has another call out isn't the one to start a circle" {
     .starts_with("09:05 0 calls 1.00, 09:30 1 calls 102.00, 10:05 1 goes")
 }
 
-test "cash that's kept back for a buyer's sale is part of what it lacks to start a circle" {
+test "cash that's set aside for a buyer's sale is part of what it lacks to start a circle" {
   file =
     with_reserve(with_reserve(scripted(circle(), 2, `{"figures": [{"payoff": 102}]}`), 1, 0), 2, 0)
   expect sent(file).starts_with("09:05 0 calls 102.00, 09:10 0 goes")

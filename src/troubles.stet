@@ -1,9 +1,10 @@
 // Finds what stands in each sale's own way, and how far along the chain that reaches.
 import ./day { Minute, Money, SaleId }
-import ./ledger { Ledger, deficit }
+import ./ledger { Ledger }
 import ./papers { Kind, needed_by }
-import ./plan { Group, Plan, cash_gap, gap_to_go_first }
+import ./plan { Group, Plan }
 import ./requests { Requests }
+import ./shortfalls
 
 pub type Trouble =
   | missing(Kind)
@@ -95,28 +96,12 @@ fn paper_troubles(
 fn money_troubles(books: Ledger, sale: SaleId, group: Group) -> List<Trouble> {
   var found = List<Trouble>()
   is_priced = books.statement(sale) is not none
-  gap = cash_gap(books, sale)
-  if is_priced and still_to_come(books, sale) is some(coming) and gap > coming {
-    found.push(:buyer_short(gap - coming))
+  if is_priced and shortfalls.to_buy_after_selling(books, sale) is some(amount) and amount > 0 {
+    found.push(:buyer_short(amount))
   }
 
-  seller = books.day.sales[sale].seller
-  seller_gap = books.still_owed(seller) - books.cash[seller]
-  if seller_gap > 0 { found.push(:seller_short(seller_gap)) }
-  if is_priced and group.is_circle { found.push(:circle(gap_to_go_first(books, sale))) }
+  seller_lacks = shortfalls.to_sell(books, books.day.sales[sale].seller)
+  if seller_lacks > 0 { found.push(:seller_short(seller_lacks)) }
+  if is_priced and group.is_circle { found.push(:circle(shortfalls.to_buy_first(books, sale))) }
   found
-}
-
-// What the buyer's own sale will add to its cash, or take from it. Returns none if there's no
-// telling, since the amounts aren't known or that sale won't close.
-fn still_to_come(books: Ledger, purchase: SaleId) -> Money? {
-  own = books.day.buyer(purchase).sale else return 0
-  owed = books.still_owed(books.day.sales[purchase].buyer)
-  match books.stages[own] {
-    :closed(_) => 0
-    :instructed(given) => given.money.proceeds + deficit(given.money)
-    :open if owed > 0 => -owed
-    :open if not books.papers[own].is_refused() => books.statement(own)?.proceeds
-    :open | :rejected(_) => none
-  }
 }
