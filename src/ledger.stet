@@ -265,8 +265,8 @@ pub fn Ledger.instruct(edit self, turns: Turns, now: Minute) -> List<Instruction
     }
   }
 
-  // Each instruction is for a sale that was open, is paid from funds in hand, has the amounts that
-  // the offices confirmed, and is due before any confirmation expires.
+  // Each instruction is for a sale that was open, has the amounts that the offices confirmed, and
+  // is due before any confirmation expires.
   claim if succeeds {
     every given in result {
       turns.get(given.sale) == 0
@@ -274,7 +274,6 @@ pub fn Ledger.instruct(edit self, turns: Turns, now: Minute) -> List<Instruction
         and @stages[given.sale] == :instructed(given)
         and given.buyer == @day.sales[given.sale].buyer
         and given.seller == @day.sales[given.sale].seller
-        and given.money.from_cash <= (old @cash)[given.buyer]
         and @papers[given.sale].statement(@day.sales[given.sale]) == given.money
         and given.due == now + @day.closing_time
         and @papers[given.sale].last_until(@day.sales[given.sale], given.due)
@@ -289,7 +288,8 @@ pub fn Ledger.instruct(edit self, turns: Turns, now: Minute) -> List<Instruction
     }
   }
 
-  // No purchase is paid with cash that its buyer's own sale still needs.
+  // Each purchase is paid from cash in hand, and not with any that its buyer's own sale still
+  // needs.
   claim if succeeds {
     every given in result {
       given.money.from_cash.units + cents_still_needed(old self, given.buyer)
