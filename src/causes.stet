@@ -2,9 +2,9 @@
 // cutoff, a late signature may have come, and every sale looks merely out of time.
 import ./day { Minute, SaleId }
 import ./ledger { Ledger }
-import ./no_waits { Minimums, NoWaits }
+import ./lengths { Lengths }
 import ./papers { Confirmation, Kind }
-import ./plan { Link, Plan, dependents }
+import ./plan { Link, Plan }
 import ./requests { Requests }
 import ./reserves { BankAnswer }
 import ./troubles { Review, Trouble }
@@ -22,8 +22,7 @@ pub data Cause { origin: Origin, via: Link? }
 pub type Tracer {
   pub readonly causes: List<Cause?>,  // the latest thing to hold each sale while it still had time
   delays: List<Origin?>,              // the last delay to hold it, if only renewals have since
-  spent_ahead: List<Int>,             // the minutes taken by the closings that it had to follow
-  no_waits: NoWaits,
+  lengths: Lengths,
   renewed_during: Map<(SaleId, Kind), Origin> = Map(),
   renewed_at: Map<(SaleId, Kind), Minute> = Map(),
   revised: Set<(SaleId, Kind)> = Set(),
@@ -48,8 +47,7 @@ pub fn Tracer.new(sale_count: Size) -> Tracer {
   Tracer {
     causes: List.filled(sale_count, none),
     delays: List.filled(sale_count, none),
-    spent_ahead: List.filled(sale_count, 0),
-    no_waits: NoWaits.new(sale_count),
+    lengths: Lengths.new(sale_count),
   }
 }
 
@@ -64,17 +62,20 @@ pub fn Tracer.update(
   var current = trace(plan, review.troubles, now)
   @follow_delays(books, plan, review, current, now)
 
-  Minimums { in_all, from_now } = @minimums(books, plan)
-  for sale, edit cause in current {
+  for sale, fit in @lengths.measure(books, plan) {
     if books.stages[sale] is not :open { continue }
-    if in_all[sale] > books.day.cutoff - books.day.opens {
-      cause = Cause {
-        origin: Origin { sale, trouble: :too_long(in_all[sale]), as_of: now },
+    edit cause = current[sale]
+    match fit {
+      :too_long(minutes) => cause = Cause {
+        origin: Origin { sale, trouble: :too_long(minutes), as_of: now },
         via: none,
       }
-    } else if cause is some(held)
-        and held_since(books, held.origin) + from_now[sale] > books.day.cutoff {
-      cause = none  // Whatever happens to a sale after its last chance isn't why it was postponed.
+
+      // Whatever happens to a sale after its last chance isn't why it was postponed.
+      :fits(last_chance) => if cause is some(held)
+          and held_since(books, held.origin) > last_chance {
+        cause = none
+      }
     }
   }
 
@@ -83,24 +84,6 @@ pub fn Tracer.update(
     if is_about_renewal(held.origin.trouble) { @note_lapses(requests, sale, review.troubles[sale]) }
     @causes[sale] = held
   }
-}
-
-// Where the plan is too long for the day, a wait may have made it so. Such a sale is judged by the
-// plan that it would have had with none.
-fn Tracer.minimums(edit self, books: Ledger, plan: Plan) -> Minimums {
-  var in_all = plan.fewest_minutes(@spent_ahead)
-  var from_now = plan.fewest_minutes(List.filled(in_all.size, 0))
-  hours = books.day.cutoff - books.day.opens
-  if in_all.any(minutes => minutes > hours) {
-    prompt = @no_waits.minimums(books)
-    for sale, edit minutes in in_all {
-      if minutes <= hours { continue }
-      minutes = min(minutes, prompt.in_all[sale])
-      from_now[sale] = min(from_now[sale], prompt.from_now[sale])
-    }
-  }
-
-  Minimums { in_all, from_now }
 }
 
 // A closing that has just become uncertain has been holding its sales since it was instructed.
@@ -321,14 +304,9 @@ fn Tracer.note_circle(edit self, members: [SaleId]) {
   for sale in members { @behind_circle[sale] = delay }
 }
 
-// Call this before the closing is booked. One that was uncertain is a delay, and says nothing about
-// how long the chain is.
+// Call this before the closing is booked.
 pub fn Tracer.note_closing(edit self, books: Ledger, sale: SaleId, now: Minute) {
-  :instructed(given) = books.stages[sale] else panic("only an instructed sale closes")
-  took = if now <= given.due { now - given.sent } else { 1 }
-  @no_waits.note_closing(sale, took)
-  spent = @spent_ahead[sale] + took
-  for other in dependents(books, sale) { @spent_ahead[other] = max(@spent_ahead[other], spent) }
+  @lengths.note_closing(books, sale, now)
 }
 
 pub fn Tracer.note_late(edit self, sale: SaleId, kind: Kind) { @late.add((sale, kind)) }
@@ -345,10 +323,10 @@ pub fn Tracer.note_confirmation(
     @revised.add((sale, kind))
   }
 
-  @no_waits.note_confirmation(sale, kind, confirmation)
+  @lengths.note_confirmation(sale, kind, confirmation)
 }
 
-pub fn Tracer.note_bank_answer(edit self, answer: BankAnswer) { @no_waits.note_bank_answer(answer) }
+pub fn Tracer.note_bank_answer(edit self, answer: BankAnswer) { @lengths.note_bank_answer(answer) }
 
 // If a trouble came out of a renewal, returns the delay that led to that renewal.
 pub fn Tracer.delay_behind(self, books: Ledger, origin: Origin) -> Origin? {

@@ -1,6 +1,6 @@
-// Works out how long each chain would have needed if nobody had kept the desk waiting. The day's
-// own plan can be longer, since a purchase needs its proceeds while a top-up is on its way, or once
-// a renewal has raised its cost.
+// Works out the plan that the day would have had if nobody had kept the desk waiting. The day's own
+// plan can be longer, since a purchase needs its proceeds while a top-up is on its way, or once a
+// renewal has raised its cost.
 import graph { Graph }
 import ./day { Amount, Day, SaleId }
 import ./ledger { Ledger }
@@ -12,43 +12,33 @@ import ./top_ups
 import ./troubles { Review }
 
 pub type NoWaits {
-  first: List<Papers>,         // each sale's first amounts
-  took: List<Int>,             // the minutes that each closing took, or 1 unless it came on time
-  forecast: Forecast? = none,  // kept until there are more first amounts, or a bank says yes or no
+  first: List<Papers>,  // each sale's first amounts
+
+  // This is kept until there are more first amounts, or a bank says yes or no.
+  cached: Frozen<Forecast>? = none,
 }
 
 // The plan for the whole day, and the sales whose order in it can't be known yet.
-data Forecast { plan: Plan, unsure: List<SaleId> }
-
-// The fewest minutes that each sale could have needed since the day opened, and could need still.
-pub data Minimums { in_all: List<Int>, from_now: List<Int> }
+pub data Forecast { plan: Plan, unsure: List<SaleId> }
 
 pub fn NoWaits.new(sale_count: Size) -> NoWaits {
-  NoWaits { first: List.filled(sale_count, Papers {}), took: List.filled(sale_count, 1) }
+  NoWaits { first: List.filled(sale_count, Papers {}) }
 }
 
 pub fn NoWaits.note_confirmation(edit self, sale: SaleId, kind: Kind, confirmation: Confirmation) {
   if kind is not :approval | :figures or @first[sale].expiry(kind) is not none { return }
   @first[sale].add(confirmation)
-  @forecast = none
+  @cached = none
 }
 
 pub fn NoWaits.note_bank_answer(edit self, answer: BankAnswer) {
-  if answer is not :never_reached { @forecast = none }
+  if answer is not :never_reached { @cached = none }
 }
 
-pub fn NoWaits.note_closing(edit self, sale: SaleId, minutes: Int) { @took[sale] = minutes }
-
-pub fn NoWaits.minimums(edit self, books: Ledger) -> Minimums {
-  forecast = @forecast.take() else @make_forecast(books)
-  left = books.stages.map(stage => if stage is :open { 1 } else { 0 })
-  minimums = Minimums {
-    in_all: fewest_minutes(books, forecast, @took),
-    from_now: fewest_minutes(books, forecast, left),
-  }
-
-  @forecast = forecast
-  minimums
+pub fn NoWaits.forecast(edit self, books: Ledger) -> Frozen<Forecast> {
+  forecast = @cached.take() else Frozen.of(@make_forecast(books))
+  @cached = forecast
+  forecast
 }
 
 // Plans the day as it opens, with every call answered. A bank that has refused is taken to send no
@@ -128,35 +118,4 @@ fn top_up(edit books: Ledger, lacks: [Lack]) {
       _ = books.settle_call(lack.household, :arrived)
     }
   }
-}
-
-// The minutes that each sale needs by the forecast, if each closing takes so long.
-// A sale that's still open needs time for the rest of its group.
-fn fewest_minutes(books: Ledger, forecast: Forecast, takes: [Int]) -> List<Int> {
-  var closed_after = List.filled(takes.size, 0), fewest = List.filled(takes.size, 0)
-  for group in forecast.plan.groups {
-    var start = 0, needed = 0
-    for other in group.follows {
-      start = max(start, closed_after[other])
-      needed = max(needed, fewest[other])
-    }
-
-    for sale, turn in group.turns {
-      ready = if turn > 0 and books.day.buyer(sale).sale is some(own) {
-        closed_after[own]
-      } else {
-        start
-      }
-
-      closed_after[sale] = ready + takes[sale]
-      if books.stages[sale] is :open {
-        needed = max(needed, ready + group.length - turn * books.day.closing_time)
-      }
-    }
-
-    for sale, _ in group.turns { fewest[sale] = needed }
-  }
-
-  for sale in forecast.unsure { fewest[sale] = books.day.closing_time }
-  fewest
 }

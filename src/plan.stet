@@ -94,28 +94,6 @@ pub fn Plan.new(books: Ledger, now: Minute, queued: Set<SaleId> = Set()) -> Plan
   Plan { links, groups }
 }
 
-// The fewest minutes in which each open sale could go ahead, if each first has to wait so long. A
-// group needs its whole length, but the next can start as soon as the sales that it follows have
-// closed, which may take just a minute each.
-pub fn Plan.fewest_minutes(self, waits: [Int]) -> List<Int> {
-  var closed_after = copy waits, fewest = copy waits
-  for group in @groups {
-    var start = 0, needed = 0
-    for sale, _ in group.turns { start = max(start, waits[sale]) }
-    for other in group.follows {
-      start = max(start, closed_after[other])
-      needed = max(needed, fewest[other])
-    }
-
-    for sale, turn in group.turns {
-      closed_after[sale] = start + turn + 1
-      fewest[sale] = max(needed, start + group.length)
-    }
-  }
-
-  fewest
-}
-
 // Gives each sale the turn after the one that funds it. Returns no turns for a circle.
 fn order_by_funding(members: [SaleId], links: [List<Link>]) -> Turns {
   inside = Set.of(members)
