@@ -7,7 +7,7 @@ import ./papers { Confirmation, Kind }
 import ./plan { Link, Plan }
 import ./requests { Requests }
 import ./reserves { BankAnswer }
-import ./troubles { Review, Trouble }
+import ./troubles { Rank, Review, Trouble, is_about_renewal, rank }
 
 pub data Origin { sale: SaleId, trouble: Trouble, as_of: Minute }
 
@@ -29,19 +29,6 @@ pub type Tracer {
   late: Set<(SaleId, Kind)> = Set(),           // first confirmations that the desk had to chase
   behind_circle: Map<SaleId, Origin> = Map(),  // the delay that put each sale in a circle
 }
-
-// Where several troubles reach a sale, the one to blame is the first in this order.
-type Rank = final | money | waiting | renewal
-
-table rank(trouble: Trouble) -> Rank {
-  :refused(_, _) or :rejected(_) or :too_long(_)    => :final
-  :buyer_short(_) or :seller_short(_) or :circle(_) => :money
-  :missing(_) or :uncertain                         => :waiting
-  :expiring(_) or :renewing(_)                      => :renewal
-}
-
-// Such a trouble is usually the result of a delay, and not its cause.
-pub fn is_about_renewal(trouble: Trouble) -> Bool { rank(trouble) is :renewal }
 
 pub fn Tracer.new(sale_count: Size) -> Tracer {
   Tracer {

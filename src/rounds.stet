@@ -1,13 +1,12 @@
 // When two of a group's confirmations each go stale sooner than they can be renewed, renewing each
 // as it falls due can have them take turns all day. So one round is planned in which they all meet,
 // and as soon as they can, since other groups may have to follow.
-import ./causes { is_about_renewal }
 import ./day { Minute, SaleId }
 import ./ledger { Ledger }
 import ./papers { Kind, needed_by }
 import ./plan { Group }
 import ./requests { Requests }
-import ./troubles { Review }
+import ./troubles { Review, is_about_renewal }
 
 // A confirmation, and the starts of its group that it can be good for if its office keeps its pace.
 data Prospect {

@@ -1,10 +1,10 @@
 // Says how each sale ended, and why.
-import ./causes { Origin, is_about_renewal }
+import ./causes { Origin }
 import ./day { Day, HouseholdId, Minute, SaleId, clock_text, dollars }
 import ./desk { Desk }
 import ./ledger { Instruction, Ledger }
 import ./plan { Link }
-import ./troubles { Trouble }
+import ./troubles { Trouble, is_about_renewal }
 
 pub data Summary {
   completed: List<Text> = [],

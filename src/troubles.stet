@@ -18,6 +18,19 @@ pub type Trouble =
   | rejected(reason: Text)
   | too_long(minutes: Int)  // it and the closings before it need more than the whole day
 
+// Where several troubles reach a sale, the one to blame is the first in this order.
+pub type Rank = final | money | waiting | renewal
+
+pub table rank(trouble: Trouble) -> Rank {
+  :refused(_, _) or :rejected(_) or :too_long(_)    => :final
+  :buyer_short(_) or :seller_short(_) or :circle(_) => :money
+  :missing(_) or :uncertain                         => :waiting
+  :expiring(_) or :renewing(_)                      => :renewal
+}
+
+// Such a trouble is usually the result of a delay, and not its cause.
+pub fn is_about_renewal(trouble: Trouble) -> Bool { rank(trouble) is :renewal }
+
 // The worst of a sale's own troubles, and those of every sale that it depends on. It's in doubt
 // while an uncertain closing holds it.
 pub type Outlook = on_track | held | in_doubt | stopped
