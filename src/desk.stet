@@ -1,6 +1,5 @@
 // The brokerage's decisions. Each minute, the desk takes in the offices' answers and says what to
 // send next. It does no waiting of its own.
-import ./causes { Tracer }
 import ./day { Day, HouseholdId, Minute, Money, SaleId }
 import ./ledger { Instruction, Ledger, Outcome, Stage }
 import ./offices { Reply }
@@ -12,6 +11,7 @@ import ./requests { Requests, retry_pause }
 import ./reserves { BankAnswer, Call, Reserve }
 import ./rounds
 import ./top_ups
+import ./tracer { Tracer }
 import ./troubles { Review, Trouble }
 
 // How long after the cutoff the desk goes on asking about an uncertain closing, and hearing from

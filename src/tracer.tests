@@ -1,7 +1,9 @@
 import ./day { Day, clock_text }
 import ./day_file { DayFile }
+import ./plan { Link }
 import ./runner
 import ./samples { row_file, scripted, signs_at, with_loan, with_reserve }
+import ./troubles { Trouble }
 
 const refusing: Str = `{"figures": [{"answer": "no", "reason": "lien"}]}`
 
