@@ -2,6 +2,7 @@
 // cutoff, a late signature may have come, and every sale looks merely out of time.
 import ./causes { Cause, Origin, trace, trace_only }
 import ./day { Minute, SaleId }
+import ./histories { ConfirmationId, Grounds, Histories }
 import ./ledger { Ledger }
 import ./lengths { Lengths }
 import ./papers { Confirmation, Kind }
@@ -14,10 +15,7 @@ pub type Tracer {
   pub readonly causes: List<Cause?>,  // the latest thing to hold each sale while it still had time
   delays: List<Origin?>,              // the last delay to hold it, if only renewals have since
   lengths: Lengths,
-  renewed_during: Map<(SaleId, Kind), Origin> = Map(),
-  renewed_at: Map<(SaleId, Kind), Minute> = Map(),
-  revised: Set<(SaleId, Kind)> = Set(),
-  late: Set<(SaleId, Kind)> = Set(),           // first confirmations that the desk had to chase
+  histories: Histories = Histories.new(),
   behind_circle: Map<SaleId, Origin> = Map(),  // the delay that put each sale in a circle
 }
 
@@ -73,12 +71,6 @@ fn held_since(books: Ledger, origin: Origin) -> Minute {
   }
 }
 
-// Whether it's a wait that goes on being blamed once it's over, for the renewals that it leaves.
-fn Tracer.is_delay(self, origin: Origin) -> Bool {
-  origin.trouble is :uncertain
-    or (origin.trouble is :missing(kind) and @late.has((origin.sale, kind)))
-}
-
 // Remembers the delay that holds each sale, until something other than a renewal holds it instead.
 fn Tracer.follow_delays(
   edit self,
@@ -100,7 +92,7 @@ fn Tracer.follow_delays(
 
     // A shortfall that one of a delay's renewals brought is part of that delay.
     root = @delay_behind(books, origin) else origin
-    if not @is_delay(root) {
+    if not @histories.is_delay(root) {
       @delays[sale] = none
     } else if root == origin or not root.is_like(@delays[sale]) {
       @delays[sale] = root
@@ -121,8 +113,8 @@ fn Tracer.note_overdue_closings(edit self, books: Ledger, uncertain: [Cause?], n
     :instructed(given) = books.stages[delay.sale] else panic("an uncertain closing was instructed")
     if given.due != now { continue }
     for kind in Kind.all {
-      is_meanwhile = @renewed_at.get((sale, kind)) is some(at) and at > given.sent
-      if is_meanwhile { @blame_unless_delayed((sale, kind), delay) }
+      is_meanwhile = @histories.all.get((sale, kind))?.renewed_at is some(at) and at > given.sent
+      if is_meanwhile { @histories.suspect((sale, kind), delay, :hindsight) }
     }
   }
 }
@@ -141,23 +133,17 @@ fn Tracer.excuse_short_lived(edit self, review: Review, now: Minute) {
 // A late confirmation has been missing since the day opened. So if it outlasts an ordinary wait, it
 // takes the blame for the renewals that were asked for during both.
 fn Tracer.excuse_ordinary_waits(edit self, plan: Plan, review: Review, now: Minute) {
-  excused = @renewed_during.filter((_, wait) => {
-    wait.trouble is :missing(_)
-      and not @is_delay(wait)
-      and not review.troubles[wait.sale].has(wait.trouble)
+  outlasted = @histories.all.filter_map((id, history) => {
+    wait = try history.blamed
+    is_over = wait.trouble is :missing(_) and not review.troubles[wait.sale].has(wait.trouble)
+    if is_over and not @histories.is_delay(wait) { (id, wait.as_of) } else { none }
   })
 
-  if excused.is_empty() { return }
-  held = trace_only(
-    plan,
-    review,
-    now,
-    (sale, trouble) => trouble is :missing(kind) and @late.has((sale, kind)),
-  )
-  for (sale, kind), wait in excused {
-    if held[sale] is some(cause) {
-      @renewed_during[(sale, kind)] = Origin { ..cause.origin, as_of: wait.as_of }
-    }
+  if outlasted.is_empty() { return }
+  late = trace_only(plan, review, now, (sale, trouble) => @histories.is_late(sale, trouble))
+  for ((sale, kind), as_of) in outlasted {
+    delay = late[sale]?.origin else continue
+    @histories.suspect((sale, kind), Origin { ..delay, as_of }, :hindsight)
   }
 }
 
@@ -168,7 +154,7 @@ fn Tracer.note_lapses(edit self, requests: Requests, sale: SaleId, troubles: [Tr
     :expiring(kind) = trouble else continue
     request = requests.get(sale, kind)
     is_asked_for = request.state is :out(_) or request.is_stalled
-    if not is_asked_for { @blame((sale, kind), delay) }
+    if not is_asked_for { @histories.suspect((sale, kind), delay, :lingering) }
   }
 }
 
@@ -181,59 +167,55 @@ pub fn Tracer.note_renewal(
   is_chase: Bool,
   now: Minute,
 ) {
-  renewal = (sale, kind)
-  if not is_chase { @renewed_at[renewal] = now }
-  origin = @causes[sale]?.origin else return
+  if not is_chase { @histories.note_renewal((sale, kind), now) }
+  cause = @causes[sale]?.origin else return
+  (origin, grounds) = @reason_to_renew(books, sale, cause, is_chase, now) else return
+  @histories.suspect((sale, kind), origin, grounds)
+}
 
+// Why the desk is asking for one of the sale's renewals now, given the latest thing to hold it.
+fn Tracer.reason_to_renew(
+  self,
+  books: Ledger,
+  sale: SaleId,
+  cause: Origin,
+  is_chase: Bool,
+  now: Minute,
+) -> (Origin, Grounds)? {
   // A trouble that's over isn't why the desk is asking now, unless it was a delay.
-  holding: Rank = if origin.as_of == now { rank(origin.trouble) } else { :renewal }
+  holding: Rank = if cause.as_of == now { rank(cause.trouble) } else { :renewal }
   match (holding, @delays[sale]) {
-    (:money, _) => @note_renewal_while_short(books, renewal, origin)
+    (:money, _) => @reason_while_short(books, cause)
     (_, some(delay)) if delay.trouble is :uncertain and delay.as_of < now and not is_chase =>
-      @renewed_during[renewal] = delay
-    (:final | :waiting, _) => @renewed_during[renewal] = origin
-    (:renewal, some(delay)) => @blame(renewal, delay)
-    (:renewal, none) => {}
+      (delay, :direct)
+    (:final | :waiting, _) => (cause, :direct)
+    (:renewal, some(delay)) => (delay, :lingering)
+    (:renewal, none) => none
   }
 }
 
-// An earlier renewal may have brought the shortfall, so look to the delay that was behind that.
-fn Tracer.note_renewal_while_short(
-  edit self,
-  books: Ledger,
-  renewal: (SaleId, Kind),
-  shortfall: Origin,
-) {
+// An earlier renewal may have brought the shortfall, so look to what was behind that.
+fn Tracer.reason_while_short(self, books: Ledger, shortfall: Origin) -> (Origin, Grounds) {
   wait = @delay_behind(books, shortfall) else shortfall
-  if @is_delay(wait) { return @blame(renewal, wait) }
+  if @histories.is_delay(wait) { return (wait, :lingering) }
 
   // A confirmation that still hasn't come may yet turn out to be late.
   is_unfinished = wait.trouble is :missing(kind) and books.papers[wait.sale].expiry(kind) is none
-  _ = @renewed_during.get_or_insert(renewal, if is_unfinished { wait } else { shortfall })
-}
-
-// If the same delay is already behind an earlier renewal, that one's time stands.
-fn Tracer.blame(edit self, renewal: (SaleId, Kind), delay: Origin) {
-  if not delay.is_like(@renewed_during.get(renewal)) { @renewed_during[renewal] = delay }
-}
-
-fn Tracer.blame_unless_delayed(edit self, renewal: (SaleId, Kind), delay: Origin) {
-  has_delay = @renewed_during.get(renewal) is some(earlier) and @is_delay(earlier)
-  if not has_delay { @renewed_during[renewal] = delay }
+  (if is_unfinished { wait } else { shortfall }, :last_resort)
 }
 
 // The sale was ready, so a renewal that was already out could only stop it because of this delay.
 pub fn Tracer.note_lost_instruction(edit self, sale: SaleId) {
   delay = @delays[sale] else return
-  for kind in Kind.all { @blame_unless_delayed((sale, kind), delay) }
+  for kind in Kind.all { @histories.suspect((sale, kind), delay, :hindsight) }
 }
 
 // New amounts at any one of its sales can turn a ring into a circle.
 fn Tracer.note_circle(edit self, members: [SaleId]) {
-  amounts: List<(SaleId, Kind)> =
+  amounts: List<ConfirmationId> =
     members.flat_map(sale => [(sale, Kind.figures), (sale, Kind.approval)])
-  delay = @behind_revision(amounts) else return
-  if not @is_delay(delay) { return }
+  delay = @histories.behind_revision(amounts) else return
+  if not @histories.is_delay(delay) { return }
   for sale in members { @behind_circle[sale] = delay }
 }
 
@@ -242,7 +224,7 @@ pub fn Tracer.note_closing(edit self, books: Ledger, sale: SaleId, now: Minute) 
   @lengths.note_closing(books, sale, now)
 }
 
-pub fn Tracer.note_late(edit self, sale: SaleId, kind: Kind) { @late.add((sale, kind)) }
+pub fn Tracer.note_late(edit self, sale: SaleId, kind: Kind) { @histories.note_late((sale, kind)) }
 
 // Call this before the confirmation is booked.
 pub fn Tracer.note_confirmation(
@@ -253,7 +235,7 @@ pub fn Tracer.note_confirmation(
   confirmation: Confirmation,
 ) {
   if books.papers[sale].is_revised_by(books.day.sales[sale], confirmation.terms) {
-    @revised.add((sale, kind))
+    @histories.note_revision((sale, kind))
   }
 
   @lengths.note_confirmation(sale, kind, confirmation)
@@ -265,12 +247,13 @@ pub fn Tracer.note_bank_answer(edit self, answer: BankAnswer) { @lengths.note_ba
 pub fn Tracer.delay_behind(self, books: Ledger, origin: Origin) -> Origin? {
   sale = origin.sale
   delay: Origin = match origin.trouble {
-    :refused(kind, _) | :expiring(kind) | :renewing(kind) => try @renewed_during.get((sale, kind))
-    :seller_short(_) => try @behind_revision([(sale, :figures)])
+    :refused(kind, _) | :expiring(kind) | :renewing(kind) =>
+      try @histories.all.get((sale, kind))?.blamed
+    :seller_short(_) => try @histories.behind_revision([(sale, :figures)])
     :buyer_short(_) | :circle(_) => {
-      var amounts: List<(SaleId, Kind)> = [(sale, :figures), (sale, :approval)]
+      var amounts: List<ConfirmationId> = [(sale, :figures), (sale, :approval)]
       if books.day.buyer(sale).sale is some(own) { amounts.push((own, :figures)) }
-      revision = @behind_revision(amounts)
+      revision = @histories.behind_revision(amounts)
       if origin.trouble is :circle(_)
           and @behind_circle.get(sale) is some(common)
           and not common.is_like(revision) {
@@ -290,13 +273,4 @@ pub fn Tracer.delay_behind(self, books: Ledger, origin: Origin) -> Origin? {
 
   // So is a shortfall that a renewal only changed in size.
   if delay.sale == sale and rank(delay.trouble) == rank(origin.trouble) { none } else { delay }
-}
-
-// Of several amounts that renewals changed, a change from before the latest delay did no harm.
-fn Tracer.behind_revision(self, amounts: [(SaleId, Kind)]) -> Origin? {
-  revised = amounts.filter(amount => @revised.has(amount))
-  behind: List<Origin> = revised.filter_map(amount => @renewed_during.get(amount))
-  latest = behind.filter(origin => @is_delay(origin)).max_by(origin => origin.as_of)
-    else return @renewed_during.get(try revised.first())
-  behind.first_where(origin => origin.is_like(latest))
 }
