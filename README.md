@@ -1,28 +1,19 @@
 # close-chain
 
-Brings a day of linked home sales to completion. It asks simulated offices for signatures, lender
-approvals and final figures, all at once, and renews those that would expire too early. It calls
-for a top-up from a household that's short, closes each part of the chain that can go ahead, pays
-out the sellers that ask, and traces each postponement to its original cause.
+close-chain brings a brokerage's day of linked home sales to completion. On such a day, many buyers
+need the proceeds of their own sale, so one late signature can hold up a whole chain.
+
+You describe the day in a JSON file. The program asks simulated offices for their *confirmations*,
+which are the signatures, the lender's approval and the final figures, and renews those that would
+expire too early. It closes each part of the chain that can go ahead, and traces each postponement
+to its original cause. It can also call a household's bank for a *top-up* when the household is
+short, and pay a seller as soon as its home is sold.
+
+## Running a day
+Build the program, and give it a day file, or `-` to read one from standard input. In this day, Bell
+needs the proceeds of Alder to buy Birch, so the two close together, once Cruz has signed.
 
     stet build -o tmp/close-chain
-    tmp/close-chain examples/friday.json
-
-That prints [the plan, the day's log and the outcome](examples/friday.txt). Time is simulated, so
-the day takes an instant, and the same file always gives the same report. Nothing is saved.
-
-| Exit code | Meaning |
-|-|-|
-| 0 | Every sale completed |
-| 1 | Some were postponed |
-| 2 | The command line or the day file is wrong |
-| 3 | The report couldn't be written |
-| 4 | A closing's status is still unknown |
-
-## The day file
-Name a JSON file, or `-` for standard input. Here Bell needs the proceeds of Alder to buy Birch, so
-the two close together, once Cruz has signed.
-
     tmp/close-chain - <<'END'
     {
       "households": [{"name": "Ames", "cash": 20000}, {"name": "Bell"}, {"name": "Cruz"}],
@@ -33,6 +24,46 @@ the two close together, once Cruz has signed.
       ]
     }
     END
+
+It prints the plan, the day's log and the outcome:
+
+    Plan, before final figures
+      Together: Alder; Birch
+
+    The day
+      09:05 Alder: got the buyer's signature
+      09:05 Alder: got the seller's signature
+      09:05 Alder: got the lender's approval for $80,000.00
+      09:05 Alder: got the statement of final figures (buyer's fees $0.00, seller's fees $0.00, payoff $0.00)
+      09:05 Birch: got the buyer's signature
+      09:05 Birch: the seller's signature isn't ready yet
+      09:05 Birch: got the statement of final figures (buyer's fees $0.00, seller's fees $0.00, payoff $0.00)
+      13:05 Birch: got the seller's signature
+      13:05 Closing together: Alder; Birch
+      13:05 Alder: INSTRUCTED, with $20,000.00 from Ames and a loan of $80,000.00
+      13:10 Alder: CLOSED
+      13:10 Birch: INSTRUCTED, with $100,000.00 from Bell
+      13:15 Birch: CLOSED
+
+    Completed
+      Alder: Ames bought it for $100,000.00, and Bell received $100,000.00.
+      Birch: Bell bought it for $100,000.00, and Cruz received $100,000.00.
+
+    2 completed, 0 postponed, 0 unresolved
+
+Time is simulated, so the day takes an instant, and the same file always gives the same report.
+Nothing is saved. For a day on which things go wrong, run `tmp/close-chain examples/friday.json`.
+
+| Exit code | Meaning |
+|-|-|
+| 0 | Every sale completed |
+| 1 | Some were postponed |
+| 2 | The command line or the day file is wrong |
+| 3 | The report couldn't be written |
+| 4 | A closing's status is still unknown |
+
+## The day file
+A day file lists `households` and `sales`. The values in parentheses are the defaults.
 
 - **The day** may set `opens` (`"09:00"`), `cutoff` (`"16:00"`), `closing_time` (`"15m"`), which is
   the time allowed for each closing before it's uncertain, and `patience` (`"1h"`), which is how
@@ -59,16 +90,20 @@ the two close together, once Cruz has signed.
 | `buyer_fees`, `seller_fees`, `payoff` | 0 | The final figures |
 
 ## How it decides
+The *desk* is the part of the program that decides, each minute, what to send. To *instruct* a sale
+is to tell its office to close it, which can't be undone.
+
 A purchase depends on the buyer's own sale if it needs the proceeds. A sale depends on the seller's
-own purchase unless the seller has agreed to a gap. Sales that depend on each other are a group. A
-group starts only when all of it is funded, confirmed through each sale's turn and able to finish by
-the cutoff. Then each sale is instructed once the one that funds it has closed, and the rest of the
-group is checked again each time.
+own purchase unless the seller has agreed to a *gap*, which is time between homes. Sales that depend
+on each other are a *group*. A group starts only when all of it is funded, confirmed through each
+sale's turn and able to finish by the cutoff. Then each sale is instructed once the one that funds
+it has closed, and the rest of the group is checked again each time.
 
 When confirmed amounts show that a household is short, the desk calls its bank for exactly that, if
-what's left of its reserve covers it. A reserve stands in for proceeds only to start a circle. The
-money counts once it has arrived. The report's `Top-ups` section says what arrived, what goes back,
-what was refused and what may still arrive, and a cause says if its household was waiting for one.
+what's left of its reserve covers it. A reserve stands in for proceeds only to start a *circle*, in
+which every buyer needs its proceeds first. The money counts once it has arrived. The report's
+`Top-ups` section says what arrived, what goes back, what was refused and what may still arrive.
+
 A seller who owes more than the price brings the rest in cash. That debt is set aside from the
 minute that the figures show it, so the seller's purchase can't use it.
 
@@ -85,8 +120,8 @@ everything while the purchase's amounts may change. What the purchase doesn't us
   has no effect, and there's no warning.
 
 ## What's proved
-The *ledger* (src/ledger.stet) keeps the books, and is the only part that can make an instruction to
-close. The *desk* (src/desk.stet) decides each minute what to send. A sale is *open* until it's
+`stet prove` checks the statements below for every possible input. The *ledger* keeps the books, and
+is the only part of the program that can make an instruction to close. A sale is *open* until it's
 instructed, and opens again only on word that the instruction never arrived.
 
 **Money**
@@ -109,7 +144,8 @@ instructed, and opens again only on word that the instruction never arrived.
 - The desk reopens a sale, or records a closing or a rejection, only when it's told so.
 
 **Confirmations**
-- A confirmation replaces just its own sale's of that kind, and a withdrawal removes just that one.
+- A confirmation replaces just its own sale's of that kind. Recording a refusal withdraws just that
+  one, and the sale is never instructed afterwards.
 - A yes or no counts if its request is still out, however long ago that was sent, and not otherwise.
   It ends every other request for that confirmation. Silence ends none, and "not yet" ends no other.
 
@@ -145,30 +181,34 @@ if an outcome comes for a sale that isn't instructed, if a bank answers a call t
 a postponed sale has no cause. None of those is proved impossible, and no generated day has done it.
 
 ## What's only tested
-- **Input and output:** reading the file, tracing causes and the report.
-- **Confirmations:** timing renewals, passing the offices' answers to the ledger, choosing between
-  two answers in one minute, and dropping overdue requests at an instruction or the cutoff.
-- **Closings:** finding the groups, holding one while a renewal is out, keeping its order when a
-  top-up arrives, and handing each instruction or call to one task.
-- **Top-ups:** choosing who calls, and for how much, and the amount that would start a circle.
-- **Payouts:** when they're made, marking a purchase as stopped, keeping money back for one that's
-  uncertain, is waiting for a top-up or has amounts that may change, and passing what's kept back to
-  the ledger.
+Everything else is only tested, by `stet test --scripts`. That includes reading the day file,
+finding each postponement's cause and printing the report. It also includes most of the desk's
+choices:
+- The desk times renewals, passes the offices' answers to the ledger, chooses between two answers in
+  one minute, and drops overdue requests at an instruction or the cutoff.
+- It finds the groups, holds one while a renewal is out, keeps its order when a top-up arrives, and
+  hands each instruction or call to one task.
+- It chooses who calls for a top-up and for how much, and works out what would start a circle.
+- It decides when to pay out and which purchases have stopped. It keeps money back for a purchase
+  that's uncertain, is waiting for a top-up or has amounts that may change, and passes that amount
+  to the ledger.
 
-Besides examples, these are the tests:
-- An independent auditor replays thousands of generated days, with varied hours, prices and fees. It
-  checks the log against the calls that reached the offices and against their scripts, and then
+The days in src/cases, and the example above, have to print exactly their reports. Some days are
+also run with their tasks in many orders. Most other checking is done on generated days:
+- An independent auditor (src/auditor.tests) replays thousands of them, with varied hours, prices
+  and fees. It checks the log against what reached the offices and against their scripts, and then
   checks rules 1 to 5, 16 and 17 of NOTES.md at each instruction.
-- On days with reserves, a slow model works out each minute's calls, which have to be just those
+- A slow model (src/call_model.tests) works out each minute's calls, which have to be just those
   that reached the banks. A top-up that arrives halfway up a group has to strand nobody.
-- Such days go through the command too, and the report's amounts, endings and exit code are checked,
-  as is the top-up that each cause names. The size of a shortfall is checked only on days with no
-  reserves, whose offices never change their amounts.
-- Days are run with and without payouts. A slow model works out each minute's payouts, and the rest
-  of the two reports has to be the same, so no purchase is lost and the same top-ups go back.
-- A model that tries every subset of sales checks that all that could close did, at one price.
-- Another works out all that the desk should hear from slow offices. A group has to start in the
-  minute of its last yes, if those last all day and there's time to close.
+- Another (src/payout_model.tests) works out each minute's payouts. The rest of the report has to be
+  the same as with none, so no purchase is lost and the same top-ups go back.
+- A third (src/subset_model.tests) tries every subset of the sales, and checks that all that could
+  close did. Every home has the same price on those days.
+- A fourth (src/answer_model.tests) works out all that the desk should hear from slow offices. A
+  group has to start in the minute of its last yes, if those last all day and there's time to close.
+- A fifth (src/report_model.tests) checks the amounts, the endings and the exit code that the
+  command gives, and the top-up that each cause names. It checks the size of a shortfall only on
+  days with no reserves, whose offices never change their amounts.
 - Short-lived confirmations have to meet if their offices keep their pace, and soon enough for the
   groups that follow. A group whose confirmations will outlast `patience` has to start by then.
 - One delay is added to days that would have closed, with or without renewals or top-ups, and has to
@@ -177,6 +217,6 @@ Besides examples, these are the tests:
 - Tight days are run with and without waits. A sale that closes with none is never blamed on its
   chain's length, and a row that's too long anyway is given the same minutes if its banks are late.
   An office's first amounts, and a bank's yes or no, are the same in both runs.
-- A day is run with its tasks in many orders.
-- A script runs 10,000 sales, with and without top-ups or payouts, each in about two seconds and
-  under 150 MB.
+
+Finally, test/large.sh runs six days of 10,000 sales through the built program. Measured by hand,
+each takes about two seconds and under 200 MB.

@@ -88,6 +88,22 @@ test "the example prints its report, and exits with 1 for its postponements" wit
   })
 }
 
+const readme: [u8] = embed "../README.md"
+
+// The README's indented block between those words, without its indent.
+fn readme_block(after: Str, before: Str) -> Text {
+  text = readme.utf8_lossy()
+  rest = text.cut_text(after).1 else panic("the README has no such words")
+  rest.cut_text(before).0.replace("\n    ", "\n").trim() + "\n"
+}
+
+test "the README's example prints what the README shows" with scenarios {
+  with_tool(() => {
+    expect run_command("-", input: readme_block("<<'END'", "END"))
+      == CommandResult { stdout: readme_block("and the outcome:", "Time is simulated") }
+  })
+}
+
 test "an unresolved closing exits with 4" with scenarios {
   silent = one_sale.replace(`"price"`, `"offices": {"closing": [{"takes": "9h"}]}, "price"`)
   with_tool(() => { expect run_command("-", input: silent).exit_code == 4 })
